@@ -1,0 +1,42 @@
+// How one kind of reader may see each label.
+import ./treatment { Treatment, is_as_strict, stricter }
+
+pub type Audience { rules: List<(Text, Treatment)> }
+
+// Each rule is a label and its treatment. A label with several rules gets the strictest.
+pub fn Audience.new(take rules: List<(Text, Treatment)>) -> Audience {
+  claim result.rules == old rules
+
+  Audience { rules }
+}
+
+// Returns the treatment of a value that has these labels, and is inside one that gets `outer`.
+pub fn Audience.treatment_of(self, labels: [Text], outer: Treatment = :keep) -> Treatment {
+  claim is_as_strict(result, outer)
+  claim every (label, rule) in @rules {
+    if labels.has(label) { is_as_strict(result, rule) }
+  }
+
+  // A label that was forgotten or misspelled shows nothing.
+  claim if labels.any(label => not @has_rule_for(label)) { result is :drop }
+
+  // Nothing is hidden without a reason.
+  claim result == outer
+    or (result is :drop and labels.any(label => not @has_rule_for(label)))
+    or any (label, rule) in @rules { labels.has(label) and result == rule }
+
+  if labels.any(label => not @has_rule_for(label)) { return :drop }
+
+  var strictest = outer
+  for (label, rule) in @rules {
+    if labels.has(label) { strictest = stricter(strictest, rule) }
+  }
+
+  strictest
+}
+
+fn Audience.has_rule_for(self, label: Str) -> Bool {
+  claim result == any rule in @rules { rule.0 == label }
+
+  @rules.any(rule => rule.0 == label)
+}

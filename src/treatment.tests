@@ -1,0 +1,27 @@
+test stricter {
+  :keep, :mask(4)              => :mask(4)
+  :mask(4), :mask(2)           => :mask(2)
+  :mask(0), :replace("x")      => :replace("x")
+  :replace("y"), :replace("x") => :replace("x")
+  :replace("x"), :drop         => :drop
+}
+
+test "the order of treatments doesn't matter" (a: Treatment, b: Treatment, c: Treatment) {
+  expect stricter(a, b) == stricter(b, a)
+  expect stricter(stricter(a, b), c) == stricter(a, stricter(b, c))
+}
+
+test split_for_mask {
+  "4111222233334444", 4 => ("411122223333", "4444")
+  "1234", 4             => ("12", "34")
+  "x", 4                => ("x", "")
+  "", 4                 => ("", "")
+  "secret", 0           => ("secret", "")
+  "Zoë Ångström", 2     => ("Zoë Ångstr", "öm")
+}
+
+test "a mask shows no more than was asked for, and no more than half" (text: Text, last: Size) {
+  (covered, shown) = split_for_mask(text, last)
+  expect covered + shown == text
+  expect shown.char_count() <= last and shown.char_count() <= covered.char_count()
+}
