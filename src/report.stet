@@ -1,0 +1,38 @@
+// Says where a document was changed, without quoting any of it.
+import json { Json }
+import ./schema { Name }
+
+// Each list has paths into the original document, in its order, such as `$.customer.email`. A name
+// that only the document gives may be private, so it's written as its position: `$.customer{2}` is
+// that object's third member.
+pub data Report {
+  dropped: List<Text> = [],
+  masked: List<Text> = [],
+  replaced: List<Text> = [],
+  // These were left out because the schema doesn't describe them.
+  undescribed: List<Text> = [],
+}
+
+pub Report is Json
+
+// No step can hold text from a document.
+internal type Step = field(read Name) | member(Size)
+
+const plain = ascii_set_where(c => c is 'a'..='z' | 'A'..='Z' | '0'..='9' | '_' | '-')
+
+internal fn path_text(steps: [Step]) -> Text {
+  var path = "$"
+  for step in steps {
+    path.add(match step {
+      :field(name) if is_plain(name.text) => ".{name.text}"
+      :field(name) => "[{json.quote(name.text)}]"
+      :member(position) => "\{{position}}"
+    })
+  }
+
+  path
+}
+
+fn is_plain(name: Str) -> Bool {
+  not name.is_empty() and name.bytes.all(byte => plain.has(byte))
+}
