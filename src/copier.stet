@@ -1,6 +1,6 @@
 // The second pass: writes the safe copy and its report.
 import json { Tree }
-import ./parts { Member, Part }
+import ./parts { Entry, Member, Part }
 import ./report { Report, Step, path_text }
 import ./treatment { Treatment, split_for_mask, stars }
 
@@ -32,6 +32,9 @@ fn Copier.copy_part(edit self, part: Part) -> Tree? {
       :text(text)
     }
     (_, :record(members)) => @copy_record(members)
+    (_, :list(items)) => @copy_items(items, keeps_places: false)
+    (_, :tuple(items)) => @copy_items(items, keeps_places: true)
+    (_, :map(entries)) => @copy_map(entries)
     (:mask(last), :text(text)) => :text(@mask(text, last))
     (:mask(last), :number(number)) => :text(@mask(number.source, last))
     // Even one letter would tell true from false.
@@ -66,6 +69,46 @@ fn Copier.copy_record(edit self, members: [Member]) -> Tree {
   }
 
   object
+}
+
+fn Copier.copy_items(edit self, items: [Part], keeps_places: Bool) -> Tree {
+  from items
+
+  var copied = List<Tree>()
+  for position, item in items {
+    match @copy_child(:item(position), item) {
+      some(value) => copied.push(value)
+      none => if keeps_places { copied.push(:null) }
+    }
+  }
+
+  :list(copied)
+}
+
+fn Copier.copy_map(edit self, entries: [Entry]) -> Tree {
+  from entries
+
+  var object = json.from_members([])
+  for position, entry in entries {
+    value = @copy_child(:member(position), entry.value) else continue
+    key = @copy_key(entry.key, position) else continue
+    if object.get(key) is none {
+      _ = object.put(key, value)
+    } else {
+      // A document can have a key that's spelled just like one that was made up for another entry.
+      @report.dropped.push(path_text(@path + [:member(position)]))
+    }
+  }
+
+  object
+}
+
+// A key that's changed ends with its position, so that two keys don't become the same.
+fn Copier.copy_key(edit self, key: Part, position: Size) -> Text? {
+  from key
+
+  :text(shown) = try @copy_child(:key(position), key) else panic("a copy of text is text")
+  if key.treatment is :keep { shown } else { "{shown}#{position}" }
 }
 
 fn Copier.mask(edit self, text: Str, last: Size) -> Text {

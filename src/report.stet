@@ -2,9 +2,9 @@
 import json { Json }
 import ./schema { Name }
 
-// Each list has paths into the original document, in its order, such as `$.customer.email`. A name
-// that only the document gives may be private, so it's written as its position: `$.customer{2}` is
-// that object's third member.
+// Each list has paths into the original document, in its order, such as `$.orders[0].email`. A name
+// that only the document gives may be private, so it's written as its position: `$.scores{2}` is
+// that object's third member, and `$.scores{key 2}` is that member's key.
 pub data Report {
   dropped: List<Text> = [],
   masked: List<Text> = [],
@@ -16,7 +16,7 @@ pub data Report {
 pub Report is Json
 
 // No step can hold text from a document.
-internal type Step = field(read Name) | member(Size)
+internal type Step = field(read Name) | item(Size) | member(Size) | key(Size)
 
 const plain = ascii_set_where(c => c is 'a'..='z' | 'A'..='Z' | '0'..='9' | '_' | '-')
 
@@ -26,6 +26,8 @@ internal fn path_text(steps: [Step]) -> Text {
     path.add(match step {
       :field(name) if is_plain(name.text) => ".{name.text}"
       :field(name) => "[{json.quote(name.text)}]"
+      :item(position) => "[{position}]"
+      :key(position) => "\{key {position}}"
       :member(position) => "\{{position}}"
     })
   }

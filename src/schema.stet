@@ -2,7 +2,14 @@
 
 pub type Schema { internal shape: Shape, internal labels: List<Text> = [] }
 
-internal type Shape = text | number | bool | record(Map<Text, Field>)
+internal type Shape =
+  | text
+  | number
+  | bool
+  | record(Map<Text, Field>)
+  | list(Box<Schema>)
+  | tuple(List<Schema>)
+  | map(key_labels: List<Text>, values: Box<Schema>)
 
 internal type Field { internal name: Name, internal schema: Schema }
 
@@ -19,6 +26,16 @@ pub fn Schema.record(take fields: List<(Text, Schema)>) -> Schema {
   require has_distinct_names(fields)
 
   Schema { shape: :record(by_name(fields)) }
+}
+
+pub fn Schema.list(take items: Schema) -> Schema { Schema { shape: :list(Box.of(items)) } }
+
+// An array of exactly these items, each with its own schema.
+pub fn Schema.tuple(take items: List<Schema>) -> Schema { Schema { shape: :tuple(items) } }
+
+// An object whose names are data. They're treated as text that has the labels in `key_labels`.
+pub fn Schema.map(take values: Schema, take key_labels: List<Text> = []) -> Schema {
+  Schema { shape: :map(key_labels, Box.of(values)) }
 }
 
 // Adds a label, which applies to the value and to everything inside it.
