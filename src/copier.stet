@@ -35,6 +35,10 @@ fn Copier.copy_part(edit self, part: Part) -> Tree? {
     (_, :list(items)) => @copy_items(items, keeps_places: false)
     (_, :tuple(items)) => @copy_items(items, keeps_places: true)
     (_, :map(entries)) => @copy_map(entries)
+    (_, :case(entry)) => @copy_case(entry)
+    // Its fields' names would tell which case it is.
+    (:mask(_), :variant(_)) => :text(@mask("", 0))
+    (:keep, :variant(case)) => @copy_part(case)
     (:mask(last), :text(text)) => :text(@mask(text, last))
     (:mask(last), :number(number)) => :text(@mask(number.source, last))
     // Even one letter would tell true from false.
@@ -98,6 +102,18 @@ fn Copier.copy_map(edit self, entries: [Entry]) -> Tree {
       // A document can have a key that's spelled just like one that was made up for another entry.
       @report.dropped.push(path_text(@path + [:member(position)]))
     }
+  }
+
+  object
+}
+
+// A case stays even if its value is left out, since the case itself wasn't labeled.
+fn Copier.copy_case(edit self, case: Entry) -> Tree {
+  from case
+
+  var object = json.from_members([])
+  if @copy_key(case.key, 0) is some(name) {
+    _ = object.put(name, @copy_child(:member(0), case.value) else :null)
   }
 
   object

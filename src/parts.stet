@@ -16,7 +16,11 @@ internal type Content =
   | list(List<Part>)
   | tuple(List<Part>)
   | map(List<Entry>)
-  // The schema has another kind of value here.
+  // A case with a value. Its name comes from the document, so it's text like any other.
+  | case(Box<Entry>)
+  // Holds a case, the name of one, or a record with a tag.
+  | variant(Box<Part>)
+  // The schema has another kind of value here, or doesn't list this case.
   | undescribed
 
 internal type Member = field(read Name, Part) | undescribed
@@ -41,6 +45,10 @@ pub fn match_schema(value: Tree, schema: Schema, audience: Audience, outer: Trea
     )
     (:map(key_labels, values), :object(entries)) =>
       match_map(entries, key_labels, values, audience, treatment)
+    (:variant(_) | :tagged(_, _), _) => match match_case(value, schema, audience, treatment) {
+      some(case) => :variant(Box.of(Part { treatment, content: case }))
+      none => :undescribed
+    }
     else => :undescribed
   }
 
@@ -87,4 +95,23 @@ fn match_map(
   }
 
   :map(entries)
+}
+
+// Returns none if the value isn't one of the schema's cases.
+fn match_case(value: Tree, schema: Schema, audience: Audience, treatment: Treatment) -> Content? {
+  from value, schema
+
+  match (schema.shape, value) {
+    (:variant(cases), :text(name)) if cases.has(name) => :text(name)
+    (:variant(cases), :object(object)) if object.names.size == 1 => {
+      name = object.names[0]
+      inside = match_schema(object.values[0], try cases.get(name), audience, treatment)
+      :case(Box.of(Entry { key: Part { treatment, content: :text(name) }, value: inside }))
+    }
+    (:tagged(tag, cases), :object(object)) => {
+      fields = try cases.get(try value.get(tag)?.as_text())
+      match_record(object, fields, audience, treatment)
+    }
+    else => none
+  }
 }

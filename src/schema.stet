@@ -10,6 +10,9 @@ internal type Shape =
   | list(Box<Schema>)
   | tuple(List<Schema>)
   | map(key_labels: List<Text>, values: Box<Schema>)
+  | variant(Map<Text, Schema>)
+  // Each case is a record, whose fields include the tag.
+  | tagged(tag: Text, cases: Map<Text, Map<Text, Field>>)
 
 internal type Field { internal name: Name, internal schema: Schema }
 
@@ -21,10 +24,8 @@ pub fn Schema.text() -> Schema { Schema { shape: :text } }
 pub fn Schema.number() -> Schema { Schema { shape: :number } }
 pub fn Schema.bool() -> Schema { Schema { shape: :bool } }
 
-// An object with these fields, any of which may be missing.
+// An object with these fields, any of which may be missing. No name may be given twice.
 pub fn Schema.record(take fields: List<(Text, Schema)>) -> Schema {
-  require has_distinct_names(fields)
-
   Schema { shape: :record(by_name(fields)) }
 }
 
@@ -38,17 +39,37 @@ pub fn Schema.map(take values: Schema, take key_labels: List<Text> = []) -> Sche
   Schema { shape: :map(key_labels, Box.of(values)) }
 }
 
+// One of these cases, written as `{"card": value}`, or as `"cash"` if it has no value. That's how
+// `json.encode` writes a variant by default.
+pub fn Schema.variant(take cases: List<(Text, Schema)>) -> Schema {
+  require has_distinct_names(cases)
+
+  Schema { shape: :variant(Map.of_pairs(cases)) }
+}
+
+// An object whose member `tag` names one of these cases, as in `{"type": "card", "number": "…"}`.
+// Each case lists its other fields.
+pub fn Schema.tagged(take tag: Text, take cases: List<(Text, List<(Text, Schema)>)>) -> Schema {
+  require has_distinct_names(cases)
+
+  var records = Map<Text, Map<Text, Field>>()
+  for (name, fields) in take cases { records[name] = by_name(fields + [(tag, Schema.text())]) }
+  Schema { shape: :tagged(tag, records) }
+}
+
 // Adds a label, which applies to the value and to everything inside it.
 pub fn Schema.labeled(take self, take label: Text) -> Schema {
   Schema { shape: @shape, labels: @labels + [label] }
 }
 
 // If a name could be described twice, one description would silently lose its labels.
-pub fn has_distinct_names<T>(pairs: [(Text, T)]) -> Bool {
+fn has_distinct_names<T>(pairs: [(Text, T)]) -> Bool {
   Set.of(pairs.map(pair => pair.0)).size == pairs.size
 }
 
 fn by_name(take fields: List<(Text, Schema)>) -> Map<Text, Field> {
+  require has_distinct_names(fields)
+
   var found = Map<Text, Field>()
   for (text, schema) in take fields { found[text] = Field { name: Name { text }, schema } }
   found
