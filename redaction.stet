@@ -5,9 +5,11 @@ pub module
 import json { Tree }
 import ./src/audience
 import ./src/copier
+import ./src/hidden
 import ./src/parts
 import ./src/report
 import ./src/schema
+import ./src/scrubber { Scrubber }
 import ./src/treatment
 
 pub type Audience = audience.Audience
@@ -18,5 +20,6 @@ pub type Treatment = treatment.Treatment
 
 // Returns what the audience may see of the document, and the paths of what was changed.
 pub fn redact(document: Tree, schema: Schema, audience: Audience) -> Redacted {
-  copier.safe_copy(parts.match_schema(document, schema, audience, :keep))
+  root = parts.match_schema(document, schema, audience, :keep)
+  copier.safe_copy(root, Scrubber(hidden.hidden_texts(root), audience.min_length, audience.marker))
 }

@@ -1,13 +1,24 @@
 // How one kind of reader may see each label.
 import ./treatment { Treatment, is_as_strict, stricter }
 
-pub type Audience { rules: List<(Text, Treatment)> }
+pub type Audience {
+  rules: List<(Text, Treatment)>,
+  pub readonly min_length: Size,
+  pub readonly marker: Text,
+}
 
 // Each rule is a label and its treatment. A label with several rules gets the strictest.
-pub fn Audience.new(take rules: List<(Text, Treatment)>) -> Audience {
-  claim result.rules == old rules
+//
+// Hidden text of `min_length` characters or more is searched for in the rest of the document, and
+// `marker` takes the place of each echo.
+pub fn Audience.new(
+  take rules: List<(Text, Treatment)>,
+  min_length: Size = 4,
+  take marker: Text = "[redacted]",
+) -> Audience {
+  claim result.rules == old rules and result.min_length == min_length
 
-  Audience { rules }
+  Audience { rules, min_length, marker }
 }
 
 // Returns the treatment of a value that has these labels, and is inside one that gets `outer`.

@@ -2,24 +2,25 @@
 import json { Tree }
 import ./parts { Entry, Member, Part }
 import ./report { Report, Step, path_text }
+import ./scrubber { Scrubber }
 import ./treatment { Treatment, split_for_mask, stars }
 
 pub data Redacted { document: Tree, report: Report }
 
-pub fn safe_copy(root: Part) -> Redacted {
-  var copier = Copier {}
+pub fn safe_copy(root: Part, scrubber: Scrubber) -> Redacted {
+  var copier = Copier { scrubber }
   document = copier.copy_part(root) else :null
   Redacted { document, report: copier.report }
 }
 
-type Copier { path: List<Step> = [], report: Report = Report {} }
+type Copier { scrubber: read Scrubber, path: List<Step> = [], report: Report = Report {} }
 
 // Returns none if the part is left out.
 fn Copier.copy_part(edit self, part: Part) -> Tree? {
   from part
 
   match (part.treatment, part.content) {
-    (_, :undescribed) => {
+    (_, :undescribed(_)) => {
       @report.undescribed.push(path_text(@path))
       none
     }
@@ -29,22 +30,24 @@ fn Copier.copy_part(edit self, part: Part) -> Tree? {
     }
     (:replace(text), _) => {
       @report.replaced.push(path_text(@path))
-      :text(text)
+      :text(@scrub(text) else text)
     }
     (_, :record(members)) => @copy_record(members)
     (_, :list(items)) => @copy_items(items, keeps_places: false)
     (_, :tuple(items)) => @copy_items(items, keeps_places: true)
     (_, :map(entries)) => @copy_map(entries)
     (_, :case(entry)) => @copy_case(entry)
-    // Its fields' names would tell which case it is.
-    (:mask(_), :variant(_)) => :text(@mask("", 0))
     (:keep, :variant(case)) => @copy_part(case)
     (:mask(last), :text(text)) => :text(@mask(text, last))
     (:mask(last), :number(number)) => :text(@mask(number.source, last))
-    // Even one letter would tell true from false.
-    (:mask(_), :null | :bool(_)) => :text(@mask("", 0))
-    (:keep, :text(text)) => :text(text)
-    (:keep, :number(number)) => :number(number)
+    // Even one letter would tell true from false, or one case from another.
+    (:mask(_), :null | :bool(_) | :variant(_)) => :text(@mask("", 0))
+    (:keep, :text(text)) => :text(@scrub(text) else text)
+    (:keep, :number(number)) => if @scrub(number.source) is some(text) {
+      :text(text)
+    } else {
+      :number(number)
+    }
     (:keep, :bool(flag)) => :bool(flag)
     (:keep, :null) => :null
   }
@@ -68,7 +71,7 @@ fn Copier.copy_record(edit self, members: [Member]) -> Tree {
       :field(name, part) => if @copy_child(:field(name), part) is some(value) {
         _ = object.put(name.text, value)
       }
-      :undescribed => @report.undescribed.push(path_text(@path + [:member(position)]))
+      :undescribed(_, _) => @report.undescribed.push(path_text(@path + [:member(position)]))
     }
   }
 
@@ -94,12 +97,12 @@ fn Copier.copy_map(edit self, entries: [Entry]) -> Tree {
 
   var object = json.from_members([])
   for position, entry in entries {
-    value = @copy_child(:member(position), entry.value) else continue
+    value = @copy_child(:member(position), entry.item) else continue
     key = @copy_key(entry.key, position) else continue
     if object.get(key) is none {
       _ = object.put(key, value)
     } else {
-      // A document can have a key that's spelled just like one that was made up for another entry.
+      // A changed key can still be the same as another, and then the first entry stays.
       @report.dropped.push(path_text(@path + [:member(position)]))
     }
   }
@@ -113,21 +116,33 @@ fn Copier.copy_case(edit self, case: Entry) -> Tree {
 
   var object = json.from_members([])
   if @copy_key(case.key, 0) is some(name) {
-    _ = object.put(name, @copy_child(:member(0), case.value) else :null)
+    _ = object.put(name, @copy_child(:member(0), case.item) else :null)
   }
 
   object
 }
 
-// A key that's changed ends with its position, so that two keys don't become the same.
+// A key that's changed ends with its position, so that two keys don't become the same, unless that
+// would spell hidden text.
 fn Copier.copy_key(edit self, key: Part, position: Size) -> Text? {
   from key
 
   :text(shown) = try @copy_child(:key(position), key) else panic("a copy of text is text")
-  if key.treatment is :keep { shown } else { "{shown}#{position}" }
+  if key.treatment is :keep and key.content is :text(name) and shown == name { return shown }
+
+  numbered = "{shown}#{position}"
+  if @scrubber.is_clean(numbered) { numbered } else { shown }
 }
 
 fn Copier.mask(edit self, text: Str, last: Size) -> Text {
   @report.masked.push(path_text(@path))
-  stars + split_for_mask(text, last).1
+  masked = stars + split_for_mask(text, last).1
+  @scrub(masked) else masked
+}
+
+// All the text in the copy goes through here, since even a mask or a replacement can have an echo.
+fn Copier.scrub(edit self, text: Str) -> Text? {
+  scrubbed = try @scrubber.scrub(text)
+  @report.echoes.push(path_text(@path))
+  scrubbed
 }

@@ -10,7 +10,7 @@ internal data Part { treatment: Treatment, content: Content }
 internal type Content =
   | null
   | bool(Bool)
-  | number(json.Number)
+  | number(read json.Number)
   | text(Str)
   | record(List<Member>)
   | list(List<Part>)
@@ -21,12 +21,12 @@ internal type Content =
   // Holds a case, the name of one, or a record with a tag.
   | variant(Box<Part>)
   // The schema has another kind of value here, or doesn't list this case.
-  | undescribed
+  | undescribed(read Tree)
 
-internal type Member = field(read Name, Part) | undescribed
+internal type Member = field(read Name, Part) | undescribed(Str, read Tree)
 
 // The key is text. It's dropped if the value is left out, and the value is dropped if the key is.
-internal data Entry { key: Part, value: Part }
+internal data Entry { key: Part, item: Part }
 
 pub fn match_schema(value: Tree, schema: Schema, audience: Audience, outer: Treatment) -> Part {
   from value, schema
@@ -45,11 +45,15 @@ pub fn match_schema(value: Tree, schema: Schema, audience: Audience, outer: Trea
     )
     (:map(key_labels, values), :object(entries)) =>
       match_map(entries, key_labels, values, audience, treatment)
-    (:variant(_) | :tagged(_, _), _) => match match_case(value, schema, audience, treatment) {
-      some(case) => :variant(Box.of(Part { treatment, content: case }))
-      none => :undescribed
+    (:variant(_) | :tagged(_, _), _) => {
+      // A mask shows nothing of a variant, since its fields' names would tell which case it is.
+      inner: Treatment = if treatment is :mask(_) { :drop } else { treatment }
+      match match_case(value, schema, audience, inner) {
+        some(case) => :variant(Box.of(Part { treatment: inner, content: case }))
+        none => :undescribed(value)
+      }
     }
-    else => :undescribed
+    else => :undescribed(value)
   }
 
   Part { treatment, content }
@@ -68,7 +72,7 @@ fn match_record(
     members.push(match fields.get(name) {
       some(field) =>
         :field(field.name, match_schema(object.values[at], field.schema, audience, outer))
-      none => :undescribed
+      none => :undescribed(name, object.values[at])
     })
   }
 
@@ -88,10 +92,10 @@ fn match_map(
   for_values: Treatment = if for_keys is :drop { :drop } else { outer }
   var entries = List<Entry>()
   for at, name in object.names {
-    value = match_schema(object.values[at], values, audience, for_values)
-    is_left_out = value.treatment is :drop or value.content is :undescribed
+    item = match_schema(object.values[at], values, audience, for_values)
+    is_left_out = item.treatment is :drop or item.content is :undescribed(_)
     key = Part { treatment: if is_left_out { :drop } else { for_keys }, content: :text(name) }
-    entries.push(Entry { key, value })
+    entries.push(Entry { key, item })
   }
 
   :map(entries)
@@ -106,7 +110,7 @@ fn match_case(value: Tree, schema: Schema, audience: Audience, treatment: Treatm
     (:variant(cases), :object(object)) if object.names.size == 1 => {
       name = object.names[0]
       inside = match_schema(object.values[0], try cases.get(name), audience, treatment)
-      :case(Box.of(Entry { key: Part { treatment, content: :text(name) }, value: inside }))
+      :case(Box.of(Entry { key: Part { treatment, content: :text(name) }, item: inside }))
     }
     (:tagged(tag, cases), :object(object)) => {
       fields = try cases.get(try value.get(tag)?.as_text())

@@ -11,6 +11,8 @@ pub data Report {
   replaced: List<Text> = [],
   // These were left out because the schema doesn't describe them.
   undescribed: List<Text> = [],
+  // These held a copy of some hidden text, which was taken out.
+  echoes: List<Text> = [],
 }
 
 pub Report is Json

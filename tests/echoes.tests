@@ -1,0 +1,79 @@
+import json
+import redaction { Audience, Report, Schema }
+import ./helpers { reader, redacted, text }
+
+// Returns the note after it's been redacted beside this value.
+fn note_beside(value: Str, schema: Schema, note: Str, audience: Audience = reader()) -> Text {
+  source = "\{\"note\":{json.quote(note)},\"other\":{value}}"
+  record = Schema.record([("note", Schema.text()), ("other", schema)])
+  redacted(source, record, audience).document.at("note").text()
+}
+
+test "a hidden value's echo is taken out, whatever its treatment" {
+  label = each("mask", "replace", "drop", "no rule")
+  expect note_beside(`"hunter2"`, text(label), "I typed hunter2.") == "I typed [redacted]."
+}
+
+test "a value that's shown has no echoes" {
+  expect note_beside(`"hunter2"`, text("keep"), "hunter2") == "hunter2"
+}
+
+test "the part that a mask covers is hidden text too" {
+  expect note_beside(`"4111222233334444"`, text("mask"), "411122223333, 4444") == "[redacted], 4444"
+}
+
+test "everything in an undescribed value is hidden text" {
+  expect note_beside(
+    `[{"ann@x.org":["hunter2",90210,true]}]`,
+    Schema.text(),
+    "ann@x.org hunter2 90210 true",
+  ) == "[redacted] [redacted] [redacted] true"
+
+  expect note_beside(`{"ann@x.org":1}`, Schema.record([]), "ann@x.org") == "[redacted]"
+}
+
+test "a dropped value's keys and cases are hidden text, but not its field names" {
+  illness = Schema.variant([("asthma", Schema.record([("since", Schema.number())]))])
+  schema = Schema.map(illness).labeled(each("drop", "replace", "mask"))
+  expect note_beside(`{"Ann Lee":{"asthma":{"since":2019}}}`, schema, "Ann Lee: asthma since 2019")
+    == "[redacted]: [redacted] since [redacted]"
+}
+
+test "the audience chooses the minimum length and the marker" {
+  expect note_beside(`"Bo"`, text("x"), "Bo") == "Bo"
+  expect note_beside(`"Bo"`, text("x"), "Bo", Audience([], min_length: 2, marker: "…")) == "…"
+}
+
+test "an echo is found however the JSON spelled it" {
+  expect note_beside(`"Zo\u00eb \"Z\""`, text("drop"), `hi Zoë "Z"`) == "hi [redacted]"
+}
+
+test "an echo is found in a number, a key, a case, a mask and a replacement" {
+  schema = Schema.tuple([
+    Schema.list(text("drop")),
+    Schema.number(),
+    Schema.map(Schema.bool()),
+    Schema.variant([("asthma", Schema.bool())]),
+    text("mask"),
+    text("replace"),
+  ])
+
+  source = `[["4444","asthma","gone"],144445,{"a":true,"has asthma":true},{"asthma":true},"4111222233334444","x"]`
+  safe = redacted(source, schema)
+  expect safe.document.json()
+    == `[[],"1[redacted]5",{"a":true,"has [redacted]#1":true},{"[redacted]#0":true},"****[redacted]","[[redacted]]"]`
+  expect safe.report.echoes == ["$[1]", `$[2]{key 1}`, `$[3]{key 0}`, "$[4]", "$[5]"]
+}
+
+test "a key's position is left off if it would spell hidden text" {
+  schema = Schema.tuple([text("drop"), Schema.map(Schema.number(), key_labels: ["replace"])])
+  expect redacted(`["e]#1",{"a":1,"b":2}]`, schema).document.json()
+    == `[null,{"[gone]#0":1,"[gone]":2}]`
+}
+
+test "an entry is dropped, and reported, if its key would overwrite another" {
+  schema = Schema.tuple([text("drop"), Schema.map(Schema.number())])
+  safe = redacted(`["hunter2",{"[redacted]#1":1,"hunter2":2}]`, schema)
+  expect safe.document.json() == `[null,{"[redacted]#1":1}]`
+  expect safe.report == Report { dropped: ["$[0]", `$[1]{1}`], echoes: [`$[1]{key 1}`] }
+}
