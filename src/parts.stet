@@ -45,14 +45,7 @@ pub fn match_schema(value: Tree, schema: Schema, audience: Audience, outer: Trea
     )
     (:map(key_labels, values), :object(entries)) =>
       match_map(entries, key_labels, values, audience, treatment)
-    (:variant(_) | :tagged(_, _), _) => {
-      // A mask shows nothing of a variant, since its fields' names would tell which case it is.
-      inner: Treatment = if treatment is :mask(_) { :drop } else { treatment }
-      match match_case(value, schema, audience, inner) {
-        some(case) => :variant(Box.of(Part { treatment: inner, content: case }))
-        none => :undescribed(value)
-      }
-    }
+    (:variant(_) | :tagged(_, _), _) => return match_variant(value, schema, audience, treatment)
     else => :undescribed(value)
   }
 
@@ -99,6 +92,28 @@ fn match_map(
   }
 
   :map(entries)
+}
+
+fn match_variant(value: Tree, schema: Schema, audience: Audience, outer: Treatment) -> Part {
+  from value, schema
+
+  // A case that has no value has only its name for its labels to hide.
+  treatment = if schema.shape is :variant(cases)
+      and value is :text(name)
+      and cases.get(name) is some(case) {
+    audience.treatment_of(case.labels, outer)
+  } else {
+    outer
+  }
+
+  // A mask shows nothing of a variant, since its fields' names would tell which case it is.
+  inner: Treatment = if treatment is :mask(_) { :drop } else { treatment }
+  content: Content = match match_case(value, schema, audience, inner) {
+    some(case) => :variant(Box.of(Part { treatment: inner, content: case }))
+    none => :undescribed(value)
+  }
+
+  Part { treatment, content }
 }
 
 // Returns none if the value isn't one of the schema's cases.

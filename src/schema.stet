@@ -40,7 +40,8 @@ pub fn Schema.map(take values: Schema, take key_labels: List<Text> = []) -> Sche
 }
 
 // One of these cases, written as `{"card": value}`, or as `"cash"` if it has no value. That's how
-// `json.encode` writes a variant by default.
+// `json.encode` writes a variant by default. A case's labels apply to its value, or to its name if
+// it has none.
 pub fn Schema.variant(take cases: List<(Text, Schema)>) -> Schema {
   require has_distinct_names(cases)
 

@@ -55,3 +55,14 @@ test "a masked variant doesn't show its case" {
     == :text("****")
   expect redacted(`"nobody"`, contact().labeled("mask")).document == :text("****")
 }
+
+test "a label on a case that has no value hides its name" {
+  schema = Schema.variant([
+    ("well", Schema.record([])),
+    ("asthma", Schema.record([]).labeled("mask")),
+    ("cancer", Schema.record([]).labeled("drop")),
+  ])
+
+  safe = redacted(`["well","asthma","cancer"]`, Schema.list(schema))
+  expect safe.document.json() == `["well","****"]`
+}
