@@ -23,3 +23,37 @@ pub fn redact(document: Tree, schema: Schema, audience: Audience) -> Redacted {
   root = parts.match_schema(document, schema, audience, :keep)
   copier.safe_copy(root, Scrubber(hidden.hidden_texts(root), audience.min_length, audience.marker))
 }
+
+// Says why a text couldn't be read. A json.Error isn't passed on, since its path quotes the text.
+pub data Unreadable { cause: json.Cause, offset: Size? }
+
+pub Unreadable is Shown {
+  fn text(self) -> Text {
+    problem = match @cause {
+      :too_large => "is too large"
+      :too_deep => "is nested deeper than max_depth"
+      :duplicate_name => "repeats a name in one object"
+      :not_json | :missing | :invalid => "isn't JSON"
+    }
+
+    if @offset is some(at) {
+      "the document {problem}, at byte {at}"
+    } else {
+      "the document {problem}"
+    }
+  }
+}
+
+// Reads JSON text and redacts it. It may be nested `max_depth` levels deep, up to 10,000.
+pub fn redact_json(
+  source: [u8],
+  schema: Schema,
+  audience: Audience,
+  max_depth: Size = 100,
+) -> Redacted fails Unreadable {
+  document = json.parse_with(source, json.Options { max_depth }).tree() catch e {
+    fail Unreadable { cause: e.cause, offset: e.offset }
+  }
+
+  redact(document, schema, audience)
+}

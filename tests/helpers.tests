@@ -1,4 +1,3 @@
-import json
 import redaction { Audience, Redacted, Schema }
 
 // Each label is named after its treatment.
@@ -15,5 +14,5 @@ pub fn reader() -> Audience {
 pub fn text(label: Str) -> Schema { Schema.text().labeled(label) }
 
 pub fn redacted(source: Str, schema: Schema, audience: Audience = reader()) -> Redacted {
-  redaction.redact(json.parse(source).tree(), schema, audience)
+  redaction.redact_json(source, schema, audience)
 }
