@@ -1,0 +1,59 @@
+// Tries the rules in NOTES.md on random documents, without saying how the copy should be made.
+import json { Tree }
+import random
+import redaction { Audience, Report, Schema, redact }
+import ./samples { Label, audience, draw_document, draw_plan }
+
+// Every text, number and name in the tree, apart from the schemas' names, which are in capitals.
+fn texts_in(tree: Tree) -> List<Text> {
+  match tree {
+    :null | :bool(_) => []
+    :number(number) => [number.source]
+    :text(text) => [text]
+    :list(items) => items.flat_map(item => texts_in(item))
+    :object(object) => object.names.filter(name => name == name.lower_ascii())
+      + object.values.flat_map(value => texts_in(value))
+  }
+}
+
+test "nothing that's withheld can be read in the copy or the report" (seed: u32) {
+  var rng = random.new(seed)
+  for _ in 0..20 {
+    (private_plan, public_plan) = (draw_plan(edit rng, 2), draw_plan(edit rng, 3))
+    private = draw_document(edit rng, private_plan)
+    public = draw_document(edit rng, public_plan)
+    min_length = 1 + rng.below(4)
+    for hiding in [
+      private_plan.schema().labeled("last_three"),
+      private_plan.schema().labeled("swapped"),
+      private_plan.schema().labeled("secret"),
+      Schema.bool(),
+    ] {
+      schema = Schema.tuple([public_plan.schema(), hiding])
+      safe = redact(:list([public, private]), schema, audience(min_length))
+      shown = texts_in(safe.document)
+      for text in texts_in(private) {
+        expect text.char_count() < min_length or not shown.any(other => other.contains(text))
+      }
+
+      report = safe.report
+      paths = report.dropped + report.masked + report.replaced + report.undescribed + report.echoes
+      for path in paths {
+        expect path.replace("key ", "").chars.all(c => `$.[]{}0123456789FTAG`.contains("{c}"))
+      }
+    }
+  }
+}
+
+test "an audience that may see everything gets all that's described, unchanged" (seed: u32) {
+  var rng = random.new(seed)
+  everything = Audience(Label.all.map(label => ("{label.name}", redaction.Treatment.keep)))
+  for _ in 0..20 {
+    plan = draw_plan(edit rng, 2)
+    document = draw_document(edit rng, plan)
+    safe = redact(document, plan.schema(), everything)
+    if safe.report.undescribed.is_empty() {
+      expect safe.document == document and safe.report == Report {}
+    }
+  }
+}
