@@ -1,0 +1,217 @@
+// A slow, plain redactor to compare with. It walks the document once to learn what's hidden, and
+// again to write the copy.
+import json { Tree }
+import random
+import redaction { Redacted, Report, redact }
+import ./samples { Label, Plan, case_name, field_name, tag_name }
+
+// These are values of a Label's strictness. 1 and 2 are the masks.
+const shown = 0
+const replaced = 3
+const dropped = 4
+
+type Model { min_length: Size, hidden: List<Text> = [], report: Report = Report {} }
+
+fn strictest(labels: [Label], outer: Int) -> Int {
+  max(outer, labels.map(label => label.strictness).max() else shown)
+}
+
+fn fits(plan: Plan, value: Tree) -> Bool {
+  match (plan.kind, value) {
+    (_, :null) | (:text, :text(_)) | (:number, :number(_)) | (:bool, :bool(_)) => true
+    (:list, :list(_)) | (:record | :map(_), :object(_)) => true
+    (:tuple, :list(items)) => items.size == plan.children.size
+    (:variant, :text(name)) => name == case_name
+    (:variant, :object(object)) => object.names == [case_name]
+    (:tagged, :object(_)) => value.at(tag_name).as_text() == case_name
+    else => false
+  }
+}
+
+fn Model.hide_all(edit self, value: Tree) {
+  match value {
+    :null | :bool(_) => {}
+    :number(number) => @hidden.push(number.source)
+    :text(text) => @hidden.push(text)
+    :list(items) => for item in items { @hide_all(item) }
+    :object(object) => for at, name in object.names {
+      @hidden.push(name)
+      @hide_all(object.values[at])
+    }
+  }
+}
+
+fn Model.needles(self) -> List<Text> { @hidden.filter(text => text.char_count() >= @min_length) }
+
+fn Model.has_echo(self, text: Str) -> Bool { @needles().any(needle => text.contains(needle)) }
+
+fn Model.scrub(edit self, text: Str, path: Str) -> Text {
+  if not @has_echo(text) { return text }
+
+  @report.echoes.push(path)
+  for marker in [samples.marker, "█"] {
+    var out = List<u8>(), covered_to = 0
+    for at, byte in text.bytes {
+      longest = @needles()
+        .filter(needle => text.bytes[at..].starts_with(needle))
+        .map(needle => needle.size)
+        .max()
+      if at >= covered_to {
+        out.extend(if longest is none { [byte] } else { marker.bytes })
+      }
+
+      covered_to = max(covered_to, at + (longest else 0))
+    }
+
+    if not @has_echo(out.utf8_lossy()) { return out.utf8_lossy() }
+  }
+
+  ""
+}
+
+fn Model.text(edit self, text: Str, level: Int, path: Str) -> Text {
+  if level == shown { return @scrub(text, path) }
+
+  @hidden.push(text)
+  if level >= replaced {
+    @report.replaced.push(path)
+    return @scrub(samples.replacement, path)
+  }
+
+  var covered: Text = text, tail = ""
+  while tail.char_count() < [0, 3, 1][level] and tail.char_count() + 2 <= covered.char_count() {
+    tail = "{covered.pop() else panic("it has two characters")}{tail}"
+  }
+
+  @hidden.push(covered)
+  @report.masked.push(path)
+  @scrub("****{tail}", path)
+}
+
+fn Model.key(edit self, name: Str, level: Int, path: Str, at: Int) -> Text {
+  key = @text(name, level, "{path}\{key {at}}")
+  if (level == shown and key == name) or @has_echo("{key}#{at}") { key } else { "{key}#{at}" }
+}
+
+fn Model.walk(edit self, plan: Plan, value: Tree, outer: Int, path: Str) -> Tree? {
+  if not fits(plan, value) {
+    @hide_all(value)
+    @report.undescribed.push(path)
+    return none
+  }
+
+  is_bare_case = plan.kind is :variant and value is :text(_)
+  level = strictest(plan.labels + if is_bare_case { plan.children[0].labels } else { [] }, outer)
+  if level == shown or (level < replaced and plan.kind is not :variant | :tagged) {
+    return @contents(plan, value, level, path)
+  }
+
+  // All that's inside is hidden, and none of it is reported.
+  report = copy @report
+  _ = @contents(plan, value, dropped, path)
+  @report = report
+  if level < dropped { return :text(@text("", level, path)) }
+
+  @report.dropped.push(path)
+  none
+}
+
+fn Model.contents(edit self, plan: Plan, value: Tree, level: Int, path: Str) -> Tree {
+  match value {
+    :null | :bool(_) => if level == shown { value } else { :text(@text("", level, path)) }
+    :text(text) => :text(@text(text, level, path))
+    :number(number) => {
+      text = @text(number.source, level, path)
+      if text == number.source { value } else { :text(text) }
+    }
+    :list(items) => {
+      var copied = List<Tree>()
+      for at, item in items {
+        child = plan.children[if plan.kind is :tuple { at } else { 0 }]
+        found = @walk(child, item, level, "{path}[{at}]")
+        if found is not none or plan.kind is :tuple { copied.push(found else :null) }
+      }
+
+      :list(copied)
+    }
+    :object(object) => {
+      var copied = json.from_members([])
+      for at, name in object.names {
+        if @member(plan, name, object.values[at], level, path, at) is some((key, item)) {
+          if copied.get(key) is none {
+            _ = copied.put(key, item)
+          } else {
+            @report.dropped.push("{path}\{{at}}")
+          }
+        }
+      }
+
+      copied
+    }
+  }
+}
+
+fn Model.member(
+  edit self,
+  plan: Plan,
+  name: Str,
+  value: Tree,
+  level: Int,
+  path: Str,
+  at: Int,
+) -> (Text, Tree)? {
+  by_position = "{path}\{{at}}"
+  if plan.kind is :variant {
+    key = @key(name, level, path, at)
+    return (key, @walk(plan.children[0], value, level, by_position) else :null)
+  }
+
+  if plan.kind is :map(key_labels) {
+    key_level = strictest(key_labels, level)
+    item = @walk(
+      plan.children[0],
+      value,
+      if key_level == dropped { dropped } else { level },
+      by_position,
+    )
+    if item is some(kept) { return (@key(name, key_level, path, at), kept) }
+
+    @hidden.push(name)
+    return none
+  }
+
+  if plan.kind is :tagged and name == tag_name {
+    return (name, :text(@text(case_name, level, "{path}.{name}")))
+  }
+
+  for position, child in plan.children {
+    if name == field_name(position) {
+      return (name, try @walk(child, value, level, "{path}.{name}"))
+    }
+  }
+
+  @hidden.push(name)
+  @hide_all(value)
+  @report.undescribed.push(by_position)
+  none
+}
+
+fn plain_redact(document: Tree, plan: Plan, min_length: Size) -> Redacted {
+  var first = Model { min_length }
+  _ = first.walk(plan, document, shown, "$")
+
+  var second = Model { min_length, hidden: first.hidden }
+  copied = second.walk(plan, document, shown, "$") else :null
+  Redacted { document: copied, report: second.report }
+}
+
+test "the copy and the report are the same as a plain redactor's" (seed: u32) {
+  var rng = random.new(seed)
+  for _ in 0..30 {
+    plan = samples.draw_plan(edit rng, 4)
+    document = samples.draw_document(edit rng, plan)
+    min_length = 1 + rng.below(4)
+    expect redact(document, plan.schema(), samples.audience(min_length))
+      == plain_redact(document, plan, min_length)
+  }
+}
