@@ -62,6 +62,8 @@ fn Copier.copy_child(edit self, take step: Step, part: Part) -> Tree? {
   copied
 }
 
+fn Copier.path_of_member(self, position: Size) -> Text { path_text(@path + [:member(position)]) }
+
 fn Copier.copy_record(edit self, members: [Member]) -> Tree {
   from members
 
@@ -71,7 +73,7 @@ fn Copier.copy_record(edit self, members: [Member]) -> Tree {
       :field(name, part) => if @copy_child(:field(name), part) is some(value) {
         _ = object.put(name.text, value)
       }
-      :undescribed(_, _) => @report.undescribed.push(path_text(@path + [:member(position)]))
+      :undescribed(_, _) => @report.undescribed.push(@path_of_member(position))
     }
   }
 
@@ -103,7 +105,7 @@ fn Copier.copy_map(edit self, entries: [Entry]) -> Tree {
       _ = object.put(key, value)
     } else {
       // A changed key can still be the same as another, and then the first entry stays.
-      @report.dropped.push(path_text(@path + [:member(position)]))
+      @report.dropped.push(@path_of_member(position))
     }
   }
 
