@@ -1,0 +1,54 @@
+// Times the package on many small documents, and on large and hostile ones.
+import json
+import redaction { Audience, Schema }
+
+fn ticket(n: Int) -> Text {
+  email = "customer{n * 7919}@example.com"
+  json.object()
+    .put("email", email)
+    .put("card", "{4_111_000_000_000_000 + n * 104_729}")
+    .put(
+      "note",
+      "Wrote to {email} about the late parcel, and offered to send another one tomorrow.",
+    )
+    .finish()
+}
+
+fn time(title: Str, source: Str, schema: Schema, repeats: Int = 1) {
+  audience = Audience([("contact", :replace("[email]")), ("financial", :mask(4))])
+  start = Clock.monotonic()
+  var echoes = 0
+  for _ in 0..repeats {
+    echoes += redaction.redact_json(source, schema, audience).report.echoes.size
+  }
+
+  Console.print("{title}: {source.size} bytes, {echoes} echoes, {Clock.monotonic() - start}")
+}
+
+fn main() {
+  schema = Schema.record([
+    ("email", Schema.text().labeled("contact")),
+    ("card", Schema.text().labeled("financial")),
+    ("note", Schema.text()),
+  ])
+
+  time("one ticket, 100,000 times", ticket(1), schema, repeats: 100_000)
+  time(
+    "200,000 tickets",
+    "[{List.filled_by(200_000, n => ticket(n)).join(",")}]",
+    Schema.list(schema),
+  )
+
+  entries = List.filled_by(500_000, n => "\"customer{n}@example.com\":{n}").join(",")
+  time("500,000 hidden keys", "\{{entries}}", Schema.map(Schema.number(), key_labels: ["contact"]))
+
+  run = "a".repeat(10_000_000)
+  time(
+    "a near miss at every byte",
+    json.object().put("email", run + "b").put("note", run).finish(),
+    schema,
+  )
+
+  nested = List.filled_by(4000, n => json.quote("a".repeat(n))).join(",")
+  time("4,000 echoes at every byte", "\{\"extra\":[{nested}],\"note\":\"{run}\"}", schema)
+}
