@@ -4,6 +4,8 @@
 // in their sizes. extra/multi_search either takes up to a kilobyte for each byte of the needles, or
 // passes over copies that overlap.
 
+part proofs/search
+
 pub data Span { start: Size, end: Size }
 
 const root: u32 = 0
@@ -18,6 +20,7 @@ data Node {
   fallback: u32 = root,
   // The size of the longest needle that this word ends with, or 0.
   longest_needle: u32 = 0,
+  depth: ProofOnly<Size> = proof_only(0),
 }
 
 pub type Search { nodes: List<Node>, other_children: Map<(u32, u8), u32> }
@@ -27,30 +30,115 @@ data Cursor { needle: Str, node: u32 }
 
 // An empty needle is never found.
 pub fn Search.new(needles: [Str]) -> Search {
+  claim result.is_sound()
+  claim every needle in needles { needle.is_empty() or result.has_needle(needle) }
+
   var search = Search { nodes: [Node {}], other_children: Map() }
   var cursors = needles.map(needle => Cursor { needle, node: root }), depth = 0
 
   // The needles are added side by side, since a node's fallback is found among the shallower nodes.
   loop {
+    invariant search.is_sound() and search.is_no_deeper_than(depth) and depth >= 0
+    invariant every cursor in cursors {
+      cursor.needle.size >= depth
+        and search.node_for(cursor.needle.bytes[..depth]) == Int(cursor.node)
+    }
+
+    invariant every needle in needles {
+      needle.is_empty()
+        or search.has_needle(needle)
+        or (needle.size > depth and any cursor in cursors { cursor.needle == needle })
+    }
+
     cursors.retain(cursor => cursor.needle.size > depth)
     if cursors.is_empty() { return search }
 
-    for edit cursor in cursors {
-      byte = cursor.needle[depth]
-      cursor.node = search.child(cursor.node, byte) else search.add_child(cursor.node, byte)
-      if cursor.needle.size == depth + 1 {
-        search.nodes[cursor.node].longest_needle = u32(depth + 1)
-      }
+    spec before = search
+    search.add_level(edit cursors, depth)
+    prove every needle in needles {
+      if before.has_needle(needle) { search.has_needle(needle) }
+    } by {
+      word_is_kept(before, search, needle)
     }
 
     depth += 1
   }
 }
 
+// Moves each cursor past its needle's byte at this depth.
+fn Search.add_level(edit self, edit cursors: [Cursor], depth: Size) {
+  proved require @is_sound() and @is_no_deeper_than(depth)
+  proved require every cursor in cursors {
+    cursor.needle.size > depth and @node_for(cursor.needle.bytes[..depth]) == Int(cursor.node)
+  }
+
+  claim @is_sound() and @is_no_deeper_than(depth + 1) and @extends(old self)
+  claim every at, cursor in cursors {
+    cursor.needle == (old cursors)[at].needle and @has_passed(cursor, depth)
+  }
+
+  for at in 0..cursors.size {
+    invariant @is_sound() and @is_no_deeper_than(depth + 1) and @extends(old self)
+    invariant every later in at..cursors.size { cursors[later] == (old cursors)[later] }
+    invariant every done in 0..at {
+      cursors[done].needle == (old cursors)[done].needle and @has_passed(cursors[done], depth)
+    }
+
+    Cursor { needle, node } = cursors[at]
+    spec before = self
+    proof word_is_kept(old self, self, needle.bytes[..depth])
+    proof word_is_a_node(self, needle.bytes[..depth])
+    child = @child(node, needle[depth]) else @add_child(node, needle[depth])
+    spec middle = self
+    if needle.size == depth + 1 { @end_needle(child, u32(depth + 1)) }
+    prove @extends(before)
+    prove every done in 0..at { @has_passed(cursors[done], depth) } by {
+      word_is_kept(before, self, cursors[done].needle.bytes[..depth + 1])
+    }
+
+    proof word_is_kept(before, self, needle.bytes[..depth])
+    prove needle.bytes[..depth + 1][..depth] == needle.bytes[..depth]
+    prove @edge(node, needle[depth]) == Int(child)
+    cursors[at].node = child
+    prove @has_passed(cursors[at], depth)
+  }
+}
+
+fn Search.end_needle(edit self, node: u32, size: u32) {
+  proved require @is_sound()
+    and 0 < node < @nodes.size
+    and @depth(node) == size
+    and @is_no_deeper_than(size)
+  claim @is_sound() and @extends(old self) and @is_no_deeper_than(size) and @longest(node) >= size
+
+  @nodes[node].longest_needle = size
+  prove every other in 0..@nodes.size {
+    every byte: u8 { @edge(other, byte) == (old self).edge(other, byte) }
+  }
+
+  prove every other in 0..@nodes.size {
+    every byte: u8 { @step(other, byte) == (old self).step(other, byte) }
+  } by {
+    step_is_unchanged(old self, self, size + 1, other, byte)
+  }
+}
+
 fn Search.add_child(edit self, parent: u32, byte: u8) -> u32 {
+  proved require @is_sound()
+    and parent < @nodes.size
+    and @edge(parent, byte) is none
+    and @is_no_deeper_than(@depth(parent) + 1)
+  claim @is_sound() and @extends(old self) and @is_no_deeper_than(@depth(parent) + 1)
+  claim @edge(parent, byte) == Int(result)
+
   child = u32(@nodes.size)
   fallback = if parent == root { root } else { @next(@nodes[parent].fallback, byte) }
-  @nodes.push(Node { fallback, longest_needle: @nodes[fallback].longest_needle })
+  proof if parent != root { step_is_a_node(self, @fallback(parent), byte) }
+  @nodes.push(Node {
+    fallback,
+    longest_needle: @nodes[fallback].longest_needle,
+    depth: proof_only(@depth(parent) + 1),
+  })
 
   edit node = @nodes[parent]
   if node.first_child == root {
@@ -61,10 +149,38 @@ fn Search.add_child(edit self, parent: u32, byte: u8) -> u32 {
     @other_children[(parent, byte)] = child
   }
 
+  prove every other in 0..@nodes.size {
+    every next: u8 {
+      @edge(other, next)
+        == if other == parent and next == byte {
+          some(Int(child))
+        } else {
+          (old self).edge(other, next)
+        }
+    }
+  }
+
+  prove @has_sound_nodes()
+  prove @has_sound_edges()
+  prove every other in 0..(old self).nodes.size {
+    every next: u8 {
+      if @depth(other) < @depth(parent) { @step(other, next) == (old self).step(other, next) }
+    }
+  } by {
+    step_is_unchanged(old self, self, @depth(parent), other, next)
+  }
+
+  prove @has_sound_fallbacks()
+
   child
 }
 
 fn Search.child(self, parent: u32, byte: u8) -> u32? {
+  claim match result {
+    some(child) => @edge(parent, byte) == Int(child)
+    none => @edge(parent, byte) is none
+  }
+
   node = @nodes[parent]
   if node.first_child != root and node.first_byte == byte { return node.first_child }
   if node.has_other_children { @other_children.get((parent, byte)) } else { none }
@@ -72,8 +188,14 @@ fn Search.child(self, parent: u32, byte: u8) -> u32? {
 
 // Returns the node for the longest word that the text ends with, after one more byte of it.
 fn Search.next(self, start: u32, byte: u8) -> u32 {
+  proved require @is_sound() and start < @nodes.size
+  claim result == @step(start, byte) and result < @nodes.size
+
   var node = start
   loop {
+    invariant node < @nodes.size and @step(node, byte) == @step(start, byte)
+    decreases node
+
     if @child(node, byte) is some(child) { return child }
     if node == root { return root }
     node = @nodes[node].fallback
@@ -82,8 +204,21 @@ fn Search.next(self, start: u32, byte: u8) -> u32 {
 
 // Returns the stretches of the text that needles cover, in order. Copies that overlap make one.
 pub fn Search.spans(self, text: Str) -> List<Span> {
+  proved require @is_sound()
+  claim if result.is_empty() {
+    every needle: Text {
+      if @has_needle(needle) and not needle.is_empty() { not text.contains(needle) }
+    }
+  }
+
   var spans = List<Span>(), node = root
   for at, byte in text.bytes {
+    invariant node == @run(text.bytes[..at]) and node < @nodes.size
+    invariant if spans.is_empty() {
+      every end in 1..=at { @longest(@run(text.bytes[..end])) == 0 }
+    }
+
+    prove text.bytes[..at + 1][..at] == text.bytes[..at]
     node = @next(node, byte)
     size = @nodes[node].longest_needle
     if size == 0 { continue }
@@ -97,5 +232,23 @@ pub fn Search.spans(self, text: Str) -> List<Span> {
     spans.push(Span { start, end: at + 1 })
   }
 
+  prove every needle: Text {
+    every at in 0..text.size {
+      if @has_needle(needle) and not needle.is_empty() and appears_at(text, needle, at) {
+        not spans.is_empty()
+      }
+    }
+  } by {
+    needle_is_seen(self, text, needle, at)
+  }
+
   spans
+}
+
+pub spec fn Search.is_sound(self) -> Bool {
+  @has_sound_nodes() and @has_sound_edges() and @has_sound_fallbacks()
+}
+
+pub spec fn Search.has_needle(self, needle: [u8]) -> Bool {
+  @node_for(needle) is some(node) and 0 <= node < @nodes.size and @longest(node) >= needle.size
 }
