@@ -9,7 +9,6 @@ import ./src/hidden
 import ./src/parts
 import ./src/report
 import ./src/schema
-import ./src/scrubber { Scrubber }
 import ./src/treatment
 
 pub type Audience = audience.Audience
@@ -21,7 +20,7 @@ pub type Treatment = treatment.Treatment
 // Returns what the audience may see of the document, and the paths of what was changed.
 pub fn redact(document: Tree, schema: Schema, audience: Audience) -> Redacted {
   root = parts.match_schema(document, schema, audience, :keep)
-  copier.safe_copy(root, Scrubber(hidden.hidden_texts(root), audience.min_length, audience.marker))
+  copier.safe_copy(root, hidden.hidden_texts(root), audience)
 }
 
 // Says why a text couldn't be read. A json.Error isn't passed on, since its path quotes the text.

@@ -1,5 +1,6 @@
 // The second pass: writes the safe copy and its report.
 import json { Tree }
+import ./audience { Audience }
 import ./parts { Entry, Member, Part }
 import ./report { Report, Step, path_text }
 import ./scrubber { Scrubber }
@@ -7,9 +8,20 @@ import ./treatment { Treatment, split_for_mask, stars }
 
 pub data Redacted { document: Tree, report: Report }
 
-pub fn safe_copy(root: Part, scrubber: Scrubber) -> Redacted {
+pub fn safe_copy(root: Part, hidden: [Str], audience: Audience) -> Redacted {
+  claim every text in hidden {
+    text.is_empty() or text.char_count() < audience.min_length or not shows(result.document, text)
+  }
+
+  scrubber = Scrubber(hidden, audience.min_length, audience.marker)
   var copier = Copier { scrubber }
   document = copier.copy_part(root) else :null
+  prove every text in hidden {
+    if scrubber.looks_for(text) { not shows(document, text) }
+  } by {
+    clean_tree_shows_nothing(document, scrubber, text)
+  }
+
   Redacted { document, report: copier.report }
 }
 
@@ -18,6 +30,8 @@ type Copier { scrubber: read Scrubber, path: List<Step> = [], report: Report = R
 // Returns none if the part is left out.
 fn Copier.copy_part(edit self, part: Part) -> Tree? {
   from part
+  claim identical(@scrubber, old @scrubber)
+  claim if result is some(copied) { has_clean_values(copied, @scrubber) }
 
   match (part.treatment, part.content) {
     (_, :undescribed(_)) => {
@@ -55,6 +69,8 @@ fn Copier.copy_part(edit self, part: Part) -> Tree? {
 
 fn Copier.copy_child(edit self, take step: Step, part: Part) -> Tree? {
   from part
+  claim identical(@scrubber, old @scrubber)
+  claim if result is some(copied) { has_clean_values(copied, @scrubber) }
 
   @path.push(step)
   copied = @copy_part(part)
@@ -66,6 +82,8 @@ fn Copier.path_of_member(self, position: Size) -> Text { path_text(@path + [:mem
 
 fn Copier.copy_record(edit self, members: [Member]) -> Tree {
   from members
+  claim identical(@scrubber, old @scrubber)
+  claim has_clean_values(result, @scrubber)
 
   var object = json.from_members([])
   for position, member in members {
@@ -82,6 +100,8 @@ fn Copier.copy_record(edit self, members: [Member]) -> Tree {
 
 fn Copier.copy_items(edit self, items: [Part], keeps_places: Bool) -> Tree {
   from items
+  claim identical(@scrubber, old @scrubber)
+  claim has_clean_values(result, @scrubber)
 
   var copied = List<Tree>()
   for position, item in items {
@@ -96,6 +116,9 @@ fn Copier.copy_items(edit self, items: [Part], keeps_places: Bool) -> Tree {
 
 fn Copier.copy_map(edit self, entries: [Entry]) -> Tree {
   from entries
+  claim identical(@scrubber, old @scrubber)
+  claim has_clean_values(result, @scrubber)
+  claim has_clean_keys(result, @scrubber)
 
   var object = json.from_members([])
   for position, entry in entries {
@@ -115,6 +138,9 @@ fn Copier.copy_map(edit self, entries: [Entry]) -> Tree {
 // A case stays even if its value is left out, since the case itself wasn't labeled.
 fn Copier.copy_case(edit self, case: Entry) -> Tree {
   from case
+  claim identical(@scrubber, old @scrubber)
+  claim has_clean_values(result, @scrubber)
+  claim has_clean_keys(result, @scrubber)
 
   var object = json.from_members([])
   if @copy_key(case.key, 0) is some(name) {
@@ -128,6 +154,8 @@ fn Copier.copy_case(edit self, case: Entry) -> Tree {
 // would spell hidden text.
 fn Copier.copy_key(edit self, key: Part, position: Size) -> Text? {
   from key
+  claim identical(@scrubber, old @scrubber)
+  claim if result is some(name) { @scrubber.allows(name) }
 
   :text(shown) = try @copy_child(:key(position), key) else panic("a copy of text is text")
   if key.treatment is :keep and key.content is :text(name) and shown == name { return shown }
@@ -147,4 +175,47 @@ fn Copier.scrub(edit self, text: Str) -> Text? {
   scrubbed = try @scrubber.scrub(text)
   @report.echoes.push(path_text(@path))
   scrubbed
+}
+
+// Whether some text or number in the tree contains the text.
+spec fn shows(tree: Tree, text: Str) -> Bool {
+  match tree {
+    :null | :bool(_) => false
+    :number(number) => number.source.contains(text)
+    :text(shown) => shown.contains(text)
+    :list(items) => any item in items { shows(item, text) }
+    :object(object) => any value in object.values { shows(value, text) }
+  }
+}
+
+// The scrubber allows every text and number in the tree.
+spec fn has_clean_values(tree: Tree, scrubber: Scrubber) -> Bool {
+  match tree {
+    :null | :bool(_) => true
+    :number(number) => scrubber.allows(number.source)
+    :text(text) => scrubber.allows(text)
+    :list(items) => every item in items { has_clean_values(item, scrubber) }
+    :object(object) => every value in object.values { has_clean_values(value, scrubber) }
+  }
+}
+
+spec fn has_clean_keys(tree: Tree, scrubber: Scrubber) -> Bool {
+  tree is :object(object) and every name in object.names { scrubber.allows(name) }
+}
+
+proof fn clean_tree_shows_nothing(tree: Tree, scrubber: Scrubber, text: Str) {
+  require has_clean_values(tree, scrubber), scrubber.looks_for(text)
+  claim not shows(tree, text)
+
+  if tree is :list(items) {
+    prove every item in items { not shows(item, text) } by {
+      clean_tree_shows_nothing(item, scrubber, text)
+    }
+  }
+
+  if tree is :object(object) {
+    prove every value in object.values { not shows(value, text) } by {
+      clean_tree_shows_nothing(value, scrubber, text)
+    }
+  }
 }
