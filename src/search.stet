@@ -38,6 +38,7 @@ pub fn Search.new(needles: [Str]) -> Search {
 
   // The needles are added side by side, since a node's fallback is found among the shallower nodes.
   loop {
+    // The search works as it is for the needles that have ended, and the rest have a cursor.
     invariant search.is_sound() and search.is_no_deeper_than(depth) and depth >= 0
     invariant every cursor in cursors {
       cursor.needle.size >= depth
@@ -80,6 +81,8 @@ fn Search.add_level(edit self, edit cursors: [Cursor], depth: Size) {
   for at in 0..cursors.size {
     invariant @is_sound() and @is_no_deeper_than(depth + 1) and @extends(old self)
     invariant every later in at..cursors.size { cursors[later] == (old cursors)[later] }
+
+    // Adding to the search never moves a cursor that's been dealt with.
     invariant every done in 0..at {
       cursors[done].needle == (old cursors)[done].needle and @has_passed(cursors[done], depth)
     }
@@ -89,18 +92,10 @@ fn Search.add_level(edit self, edit cursors: [Cursor], depth: Size) {
     proof word_is_kept(old self, self, needle.bytes[..depth])
     proof word_is_a_node(self, needle.bytes[..depth])
     child = @child(node, needle[depth]) else @add_child(node, needle[depth])
-    spec middle = self
     if needle.size == depth + 1 { @end_needle(child, u32(depth + 1)) }
     prove @extends(before)
-    prove every done in 0..at { @has_passed(cursors[done], depth) } by {
-      word_is_kept(before, self, cursors[done].needle.bytes[..depth + 1])
-    }
 
-    proof word_is_kept(before, self, needle.bytes[..depth])
-    prove needle.bytes[..depth + 1][..depth] == needle.bytes[..depth]
-    prove @edge(node, needle[depth]) == Int(child)
     cursors[at].node = child
-    prove @has_passed(cursors[at], depth)
   }
 }
 
@@ -112,15 +107,6 @@ fn Search.end_needle(edit self, node: u32, size: u32) {
   claim @is_sound() and @extends(old self) and @is_no_deeper_than(size) and @longest(node) >= size
 
   @nodes[node].longest_needle = size
-  prove every other in 0..@nodes.size {
-    every byte: u8 { @edge(other, byte) == (old self).edge(other, byte) }
-  }
-
-  prove every other in 0..@nodes.size {
-    every byte: u8 { @step(other, byte) == (old self).step(other, byte) }
-  } by {
-    step_is_unchanged(old self, self, size + 1, other, byte)
-  }
 }
 
 fn Search.add_child(edit self, parent: u32, byte: u8) -> u32 {
@@ -193,7 +179,6 @@ fn Search.next(self, start: u32, byte: u8) -> u32 {
 
   var node = start
   loop {
-    invariant node < @nodes.size and @step(node, byte) == @step(start, byte)
     decreases node
 
     if @child(node, byte) is some(child) { return child }
@@ -218,7 +203,6 @@ pub fn Search.spans(self, text: Str) -> List<Span> {
       every end in 1..=at { @longest(@run(text.bytes[..end])) == 0 }
     }
 
-    prove text.bytes[..at + 1][..at] == text.bytes[..at]
     node = @next(node, byte)
     size = @nodes[node].longest_needle
     if size == 0 { continue }

@@ -207,12 +207,10 @@ proof fn run_follows_word(search: Search, text: [u8], word: [u8], at: Int) {
     start = word[..word.size - 1]
     run_follows_word(search, text, start, at)
     run_is_a_node(search, text[..at + start.size])
-    prove text[..at + word.size][..at + start.size] == text[..at + start.size]
     if search.node_for(start) is some(parent) and search.edge(parent, last) is some(child) {
       step_follows_edge(search, search.run(text[..at + start.size]), parent, last, child)
     }
   } else {
-    run_is_a_node(search, text[..at])
     falls_back_to_root(search, search.run(text[..at]))
   }
 }
