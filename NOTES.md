@@ -11,7 +11,21 @@ The spec leaves these open. Where one answer is safer, the package takes it.
 ## Rules that must always hold
 1. A field that the schema doesn't describe never reaches the copy.
 2. No hidden text of the minimum length or more can be read verbatim in the copy.
-3. When two labels apply, the stricter treatment wins, so adding a label never shows more.
+3. When two labels apply, the stricter treatment wins.
 4. The report never quotes a hidden value, and nor does an error.
 5. A label that the audience has no rule for is never shown.
 6. What the audience may see, and holds no echo, arrives unchanged.
+
+## Other rules
+- Of two replacements, the one that sorts first wins, so the order of labels never matters.
+- A label that an audience lists twice gets the stricter of its rules.
+- A masked Bool, null or variant is just `****`. A masked number becomes text.
+- A label on a variant's case applies to the case's value, or to its name if it's written without one. To hide which case it is, label the variant.
+- A map's entry is left out along with its key or its value, and then both are hidden text.
+- A key that's masked, replaced or scrubbed ends with its position, as in `[email]#2`, unless that would spell hidden text. If two keys are still the same, the later entry is dropped and reported.
+- A hidden case's name is hidden text. True, false, null and empty text never are.
+- Lengths count Unicode code points, and a number counts as it was written.
+- A number that holds an echo becomes text, as in `"1[redacted]5"`.
+- Echoes that overlap get one marker.
+- If the marker would spell hidden text, `█` is used in that text. If that would too, the text is emptied.
+- What's inside a value that's dropped, replaced or withheld isn't reported.
