@@ -39,6 +39,11 @@ test "a dropped value's keys and cases are hidden text, but not its field names"
     == "[redacted]: [redacted] since [redacted]"
 }
 
+test "the minimum length is 4 by default" {
+  expect note_beside(`"Ann"`, text("drop"), "Ann") == "Ann"
+  expect note_beside(`"Anna"`, text("drop"), "Anna") == "[redacted]"
+}
+
 test "the audience chooses the minimum length and the marker" {
   expect note_beside(`"Bo"`, text("x"), "Bo") == "Bo"
   expect note_beside(`"Bo"`, text("x"), "Bo", Audience([], min_length: 2, marker: "…")) == "…"

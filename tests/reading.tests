@@ -10,6 +10,24 @@ test "an error doesn't quote the text" {
   expect message_for(`{"ann@example.com":hunter2}`) == "the document isn't JSON, at byte 19"
   expect message_for(`{"ann":1,"ann":2}`) == "the document repeats a name in one object"
   expect message_for("") == "the document isn't JSON, at byte 0"
+  expect message_for(`{"ann":1,"\u0061nn":2}`) == "the document repeats a name in one object"
+  expect message_for(concat([`"ann`, [u8(255)], `"`])) == "the document isn't JSON"
+}
+
+fn nested(depth: Size) -> Text { "[".repeat(depth) + "]".repeat(depth) }
+
+test "100 levels are read by default, and no more" {
+  expect message_for(nested(100)) == "no error"
+  expect message_for(nested(101)) == "the document is nested deeper than max_depth"
+}
+
+test "the caller's limit on nesting is exact" {
+  max_depth = each(1, 101, 10_000)
+  expect redact_json(nested(max_depth), Schema.text(), reader(), max_depth) succeeds
+  expect redact_json(nested(max_depth + 1), Schema.text(), reader(), max_depth) fails Unreadable {
+    cause: :too_deep,
+    ..,
+  }
 }
 
 test "deep nesting is refused unless the caller allows it" {
