@@ -3,7 +3,7 @@
 import json { Tree }
 import random
 import redaction { Redacted, Report, redact }
-import ./samples { Label, Plan, case_name, field_name, tag_name }
+import ./samples { Label, Plan, case_names, field_name, tag_name }
 
 // These are values of a Label's strictness. 1 and 2 are the masks.
 const shown = 0
@@ -16,15 +16,24 @@ fn strictest(labels: [Label], outer: Int) -> Int {
   max(outer, labels.map(label => label.strictness).max() else shown)
 }
 
+// Which of a variant's cases the value is.
+fn case_of(plan: Plan, value: Tree) -> Int? {
+  name: Text = match (plan.kind, value) {
+    (:variant, :text(name)) => name
+    (:variant, :object(object)) if object.names.size == 1 => object.names[0]
+    (:tagged, :object(_)) => try value.at(tag_name).as_text()
+    else => return none
+  }
+
+  case_names.find(name)
+}
+
 fn fits(plan: Plan, value: Tree) -> Bool {
   match (plan.kind, value) {
     (_, :null) | (:text, :text(_)) | (:number, :number(_)) | (:bool, :bool(_)) => true
     (:list, :list(_)) | (:record | :map(_), :object(_)) => true
     (:tuple, :list(items)) => items.size == plan.children.size
-    (:variant, :text(name)) => name == case_name
-    (:variant, :object(object)) => object.names == [case_name]
-    (:tagged, :object(_)) => value.at(tag_name).as_text() == case_name
-    else => false
+    else => case_of(plan, value) is not none
   }
 }
 
@@ -100,8 +109,11 @@ fn Model.walk(edit self, plan: Plan, value: Tree, outer: Int, path: Str) -> Tree
     return none
   }
 
-  is_bare_case = plan.kind is :variant and value is :text(_)
-  level = strictest(plan.labels + if is_bare_case { plan.children[0].labels } else { [] }, outer)
+  var level = strictest(plan.labels, outer)
+  if value is :text(_) and case_of(plan, value) is some(case) {
+    level = strictest(plan.children[case].labels, level)
+  }
+
   if level == shown or (level < replaced and plan.kind is not :variant | :tagged) {
     return @contents(plan, value, level, path)
   }
@@ -136,8 +148,9 @@ fn Model.contents(edit self, plan: Plan, value: Tree, level: Int, path: Str) -> 
     }
     :object(object) => {
       var copied = json.from_members([])
+      case = case_of(plan, value) else 0
       for at, name in object.names {
-        if @member(plan, name, object.values[at], level, path, at) is some((key, item)) {
+        if @member(plan, case, name, object.values[at], level, path, at) is some((key, item)) {
           if copied.get(key) is none {
             _ = copied.put(key, item)
           } else {
@@ -154,6 +167,7 @@ fn Model.contents(edit self, plan: Plan, value: Tree, level: Int, path: Str) -> 
 fn Model.member(
   edit self,
   plan: Plan,
+  case: Int,
   name: Str,
   value: Tree,
   level: Int,
@@ -163,7 +177,7 @@ fn Model.member(
   by_position = "{path}\{{at}}"
   if plan.kind is :variant {
     key = @key(name, level, path, at)
-    return (key, @walk(plan.children[0], value, level, by_position) else :null)
+    return (key, @walk(plan.children[case], value, level, by_position) else :null)
   }
 
   if plan.kind is :map(key_labels) {
@@ -181,10 +195,10 @@ fn Model.member(
   }
 
   if plan.kind is :tagged and name == tag_name {
-    return (name, :text(@text(case_name, level, "{path}.{name}")))
+    return (name, :text(@text(case_names[case], level, "{path}.{name}")))
   }
 
-  for position, child in plan.children {
+  for position, child in plan.children[case..] {
     if name == field_name(position) {
       return (name, try @walk(child, value, level, "{path}.{name}"))
     }

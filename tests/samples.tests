@@ -30,28 +30,35 @@ pub fn audience(min_length: Size) -> Audience {
 }
 
 // A schema that a test can look inside. A record's fields are named by `field_name`, and a variant
-// has one case.
+// has a case for each child. Case n of a tagged variant has the children from n on as its fields,
+// so a field's name means something else in each case.
 pub data Plan { labels: List<Label>, kind: Kind, children: List<Plan> }
 pub type Kind = text | number | bool | record | tuple | list | map(List<Label>) | variant | tagged
 
-pub const case_name = "xyx"
+pub const case_names: List<Text> = ["xyx", "yé1y", "x"]
 pub const tag_name = "TAG"
 
 pub fn field_name(position: Int) -> Text { "F".repeat(position + 1) }
 
+fn named(fields: [Schema]) -> List<(Text, Schema)> {
+  List.filled_by(fields.size, at => (field_name(at), fields[at]))
+}
+
 pub fn Plan.schema(self) -> Schema {
   children = @children.map(child => child.schema())
-  fields = List.filled_by(children.size, at => (field_name(at), children[at]))
   var schema = match @kind {
     :text => Schema.text()
     :number => Schema.number()
     :bool => Schema.bool()
-    :record => Schema.record(fields)
+    :record => Schema.record(named(children))
     :tuple => Schema.tuple(children)
     :list => Schema.list(children[0])
     :map(key_labels) => Schema.map(children[0], key_labels.map(label => "{label.name}"))
-    :variant => Schema.variant([(case_name, children[0])])
-    :tagged => Schema.tagged(tag_name, [(case_name, fields)])
+    :variant => Schema.variant(List.filled_by(3, case => (case_names[case], children[case])))
+    :tagged => Schema.tagged(
+      tag_name,
+      List.filled_by(3, case => (case_names[case], named(children[case..]))),
+    )
   }
 
   for label in @labels { schema = schema.labeled(label.name) }
@@ -84,7 +91,26 @@ fn draw_word(edit rng: Rng) -> Text {
   letters = ["x", "x", "x", "y", "y", "y", "é", "1", "<", "*", "#"]
   var word = ""
   for _ in 0..rng.below(9) { word.add(letters[rng.below(letters.size)]) }
-  word
+
+  // There are only two long tokens, so that they have echoes too.
+  if rng.below(12) > 0 { return word }
+  token = ["k" + "e".repeat(64), "t" + "ö".repeat(130)][rng.below(2)]
+  if rng.below(2) == 0 { token } else { word + token }
+}
+
+fn draw_number(edit rng: Rng) -> Tree {
+  spellings = ["1", "11", "111", "1121", "21112", "-11", "1.11", "-11.10", "1e11", "1.11E-11"]
+  :number(json.Number.of(spellings[rng.below(spellings.size)]) else panic("each is a number"))
+}
+
+// Only a collection of plain values is ever long, or the documents would be huge.
+fn draw_count(edit rng: Rng, items: Plan) -> Int {
+  if items.children.is_empty() and rng.below(20) == 0 { 50 + rng.below(20) } else { rng.below(4) }
+}
+
+// Now and then it isn't the name of a case.
+fn draw_case_name(edit rng: Rng, case: Int) -> Text {
+  if rng.below(10) == 0 { draw_word(edit rng) } else { case_names[case] }
 }
 
 pub fn draw_document(edit rng: Rng, plan: Plan) -> Tree {
@@ -96,21 +122,28 @@ pub fn draw_document(edit rng: Rng, plan: Plan) -> Tree {
   }
 
   var object = json.from_members([]), items = List<Tree>()
+  case = if plan.kind is :variant | :tagged { rng.below(3) } else { 0 }
   match plan.kind {
     :text => return :text(draw_word(edit rng))
-    :number => return json.from_int([1, 11, 111, 1121, 21112][rng.below(5)])
+    :number => return draw_number(edit rng)
     :bool => return :bool(rng.below(2) == 0)
     :tuple => for child in plan.children { items.push(draw_document(edit rng, child)) }
-    :list => for _ in 0..rng.below(4) { items.push(draw_document(edit rng, plan.children[0])) }
-    :map(_) => for _ in 0..rng.below(4) {
+    :list => for _ in 0..draw_count(edit rng, plan.children[0]) {
+      items.push(draw_document(edit rng, plan.children[0]))
+    }
+    :map(_) => for _ in 0..draw_count(edit rng, plan.children[0]) {
       _ = object.put(draw_word(edit rng), draw_document(edit rng, plan.children[0]))
     }
     :variant => {
-      if rng.below(3) == 0 { return :text(case_name) }
-      _ = object.put(case_name, draw_document(edit rng, plan.children[0]))
+      name = draw_case_name(edit rng, case)
+      if rng.below(3) == 0 { return :text(name) }
+      _ = object.put(name, draw_document(edit rng, plan.children[case]))
     }
-    :record | :tagged => for at, child in plan.children {
-      if at == 1 and plan.kind is :tagged { _ = object.put(tag_name, :text(case_name)) }
+    :record | :tagged => for at, child in plan.children[case..] {
+      if at == case % 2 and plan.kind is :tagged {
+        _ = object.put(tag_name, :text(draw_case_name(edit rng, case)))
+      }
+
       name = if rng.below(8) == 0 { draw_word(edit rng) } else { field_name(at) }
       _ = object.put(name, draw_document(edit rng, child))
     }
