@@ -22,10 +22,10 @@ The spec leaves these open. Where one answer is safer, the package takes it.
 - A masked Bool, null or variant is just `****`. A masked number becomes text.
 - A label on a variant's case applies to the case's value, or to its name if it's written without one. To hide which case it is, label the variant.
 - A map's entry is left out along with its key or its value, and then both are hidden text.
-- A key that's masked, replaced or scrubbed ends with its position, as in `[email]#2`, unless that would spell hidden text. If two keys are still the same, the later entry is dropped and reported.
+- A key that's masked, replaced or scrubbed ends with its position, as in `[email]#2`, unless that would spell hidden text. If it's still the same as an unchanged key or an earlier one, its entry is dropped and reported.
 - A hidden case's name is hidden text. True, false, null and empty text never are.
 - Lengths count Unicode code points, and a number counts as it was written.
 - A number that holds an echo becomes text, as in `"1[redacted]5"`.
 - Echoes that overlap get one marker.
 - If the marker would spell hidden text, `█` is used in that text. If that would too, the text is emptied.
-- What's inside a value that's dropped, replaced or withheld isn't reported.
+- What's inside a value that's dropped, replaced or withheld isn't reported, unless it's in an entry that was dropped only because its key was taken.

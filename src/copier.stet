@@ -120,19 +120,42 @@ fn Copier.copy_map(edit self, entries: [Entry]) -> Tree {
   claim has_clean_values(result, @scrubber)
   claim has_clean_keys(result, @scrubber)
 
-  var object = json.from_members([])
+  var object = json.from_members([]), kept_keys: Set<Str>? = none
   for position, entry in entries {
     value = @copy_child(:member(position), entry.item) else continue
     key = @copy_key(entry.key, position) else continue
-    if object.get(key) is none {
-      _ = object.put(key, value)
-    } else {
-      // A changed key can still be the same as another, and then the first entry stays.
-      @report.dropped.push(@path_of_member(position))
+
+    // A changed key can still be the same as another. It gives way to any that's kept, even a later
+    // one. Most maps have no changed key, so those are only gathered once there is one.
+    if kept_text(entry.key) != key {
+      if kept_keys is none { kept_keys = kept_keys_of(entries) }
+      if object.get(key) is not none or (kept_keys is some(kept) and kept.has(key)) {
+        @report.dropped.push(@path_of_member(position))
+        continue
+      }
     }
+
+    _ = object.put(key, value)
   }
 
   object
+}
+
+fn kept_text(key: Part) -> Str? {
+  from key
+
+  if key.treatment is :keep and key.content is :text(name) { name } else { none }
+}
+
+fn kept_keys_of(entries: [Entry]) -> Set<Str> {
+  from entries
+
+  var kept = Set<Str>()
+  for entry in entries {
+    if kept_text(entry.key) is some(name) { kept.add(name) }
+  }
+
+  kept
 }
 
 // A case stays even if its value is left out, since the case itself wasn't labeled.
@@ -158,7 +181,7 @@ fn Copier.copy_key(edit self, key: Part, position: Size) -> Text? {
   claim if result is some(name) { @scrubber.allows(name) }
 
   :text(shown) = try @copy_child(:key(position), key) else panic("a copy of text is text")
-  if key.treatment is :keep and key.content is :text(name) and shown == name { return shown }
+  if kept_text(key) == shown { return shown }
 
   numbered = "{shown}#{position}"
   if @scrubber.is_clean(numbered) { numbered } else { shown }

@@ -82,3 +82,19 @@ test "an entry is dropped, and reported, if its key would overwrite another" {
   expect safe.document.json() == `[null,{"[redacted]#1":1}]`
   expect safe.report == Report { dropped: ["$[0]", `$[1]{1}`], echoes: [`$[1]{key 1}`] }
 }
+
+test "a changed key never takes the place of an entry that comes after it" {
+  schema = Schema.tuple([text("drop"), Schema.map(Schema.number())])
+  safe = redacted(`["hunter2",{"hunter2":1,"[redacted]#0":2}]`, schema)
+  expect safe.document.json() == `[null,{"[redacted]#0":2}]`
+  expect safe.report == Report { dropped: ["$[0]", `$[1]{0}`], echoes: [`$[1]{key 0}`] }
+}
+
+test "of two changed keys that are the same, the first stays" {
+  schema =
+    Schema.tuple([Schema.list(text("drop")), Schema.map(Schema.number(), key_labels: ["replace"])])
+
+  safe = redacted(`[["e]#0","e]#1"],{"a":1,"b":2}]`, schema)
+  expect safe.document.json() == `[[],{"[gone]":1}]`
+  expect safe.report.dropped == ["$[0][0]", "$[0][1]", `$[1]{1}`]
+}

@@ -151,7 +151,8 @@ fn Model.contents(edit self, plan: Plan, value: Tree, level: Int, path: Str) -> 
       case = case_of(plan, value) else 0
       for at, name in object.names {
         if @member(plan, case, name, object.values[at], level, path, at) is some((key, item)) {
-          if copied.get(key) is none {
+          is_owed = key != name and @keeps_key(plan, object, key, level)
+          if copied.get(key) is none and not is_owed {
             _ = copied.put(key, item)
           } else {
             @report.dropped.push("{path}\{{at}}")
@@ -162,6 +163,15 @@ fn Model.contents(edit self, plan: Plan, value: Tree, level: Int, path: Str) -> 
       copied
     }
   }
+}
+
+// Whether the object is a map with an entry that's shown under this key, unchanged.
+fn Model.keeps_key(self, plan: Plan, object: json.Fields, key: Str, level: Int) -> Bool {
+  :map(key_labels) = plan.kind else return false
+  at = object.names.find_where(name => name == key) else return false
+  var trial = copy self
+  strictest(key_labels, level) == shown
+    and trial.walk(plan.children[0], object.values[at], level, "") is not none
 }
 
 fn Model.member(

@@ -132,7 +132,9 @@ pub fn draw_document(edit rng: Rng, plan: Plan) -> Tree {
       items.push(draw_document(edit rng, plan.children[0]))
     }
     :map(_) => for _ in 0..draw_count(edit rng, plan.children[0]) {
-      _ = object.put(draw_word(edit rng), draw_document(edit rng, plan.children[0]))
+      // Some keys are spelled like a key that's been scrubbed.
+      key = if rng.below(6) == 0 { "{marker}#{rng.below(2)}" } else { draw_word(edit rng) }
+      _ = object.put(key, draw_document(edit rng, plan.children[0]))
     }
     :variant => {
       name = draw_case_name(edit rng, case)
