@@ -2,7 +2,7 @@
 import json { Tree }
 import ./audience { Audience }
 import ./parts { Entry, Member, Part }
-import ./report { Report, Step, path_text }
+import ./report { Report, Reporter, Step }
 import ./scrubber { Scrubber }
 import ./treatment { Treatment, split_for_mask, stars }
 
@@ -22,10 +22,10 @@ pub fn safe_copy(root: Part, hidden: [Str], audience: Audience) -> Redacted {
     clean_tree_shows_nothing(document, scrubber, text)
   }
 
-  Redacted { document, report: copier.report }
+  Redacted { document, report: copier.reporter.finish() }
 }
 
-type Copier { scrubber: read Scrubber, path: List<Step> = [], report: Report = Report {} }
+type Copier { scrubber: read Scrubber, reporter: Reporter = Reporter() }
 
 // Returns none if the part is left out.
 fn Copier.copy_part(edit self, part: Part) -> Tree? {
@@ -35,15 +35,15 @@ fn Copier.copy_part(edit self, part: Part) -> Tree? {
 
   match (part.treatment, part.content) {
     (_, :undescribed(_)) => {
-      @report.undescribed.push(path_text(@path))
+      @reporter.note(:undescribed)
       none
     }
     (:drop, _) => {
-      @report.dropped.push(path_text(@path))
+      @reporter.note(:dropped)
       none
     }
     (:replace(text), _) => {
-      @report.replaced.push(path_text(@path))
+      @reporter.note(:replaced)
       :text(@scrub(text) else text)
     }
     (_, :record(members)) => @copy_record(members)
@@ -72,13 +72,11 @@ fn Copier.copy_child(edit self, take step: Step, part: Part) -> Tree? {
   claim identical(@scrubber, old @scrubber)
   claim if result is some(copied) { has_clean_values(copied, @scrubber) }
 
-  @path.push(step)
+  @reporter.enter(step)
   copied = @copy_part(part)
-  _ = @path.pop()
+  @reporter.leave()
   copied
 }
-
-fn Copier.path_of_member(self, position: Size) -> Text { path_text(@path + [:member(position)]) }
 
 fn Copier.copy_record(edit self, members: [Member]) -> Tree {
   from members
@@ -91,7 +89,7 @@ fn Copier.copy_record(edit self, members: [Member]) -> Tree {
       :field(name, part) => if @copy_child(:field(name), part) is some(value) {
         _ = object.put(name.text, value)
       }
-      :undescribed(_, _) => @report.undescribed.push(@path_of_member(position))
+      :undescribed(_, _) => @reporter.note_member(position, :undescribed)
     }
   }
 
@@ -130,7 +128,7 @@ fn Copier.copy_map(edit self, entries: [Entry]) -> Tree {
     if kept_text(entry.key) != key {
       if kept_keys is none { kept_keys = kept_keys_of(entries) }
       if object.get(key) is not none or (kept_keys is some(kept) and kept.has(key)) {
-        @report.dropped.push(@path_of_member(position))
+        @reporter.note_member(position, :dropped)
         continue
       }
     }
@@ -188,7 +186,7 @@ fn Copier.copy_key(edit self, key: Part, position: Size) -> Text? {
 }
 
 fn Copier.mask(edit self, text: Str, last: Size) -> Text {
-  @report.masked.push(path_text(@path))
+  @reporter.note(:masked)
   masked = stars + split_for_mask(text, last).1
   @scrub(masked) else masked
 }
@@ -196,7 +194,7 @@ fn Copier.mask(edit self, text: Str, last: Size) -> Text {
 // All the text in the copy goes through here, since even a mask or a replacement can have an echo.
 fn Copier.scrub(edit self, text: Str) -> Text? {
   scrubbed = try @scrubber.scrub(text)
-  @report.echoes.push(path_text(@path))
+  @reporter.note(:echo)
   scrubbed
 }
 
