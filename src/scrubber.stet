@@ -5,26 +5,28 @@ import ./search { Search, Span }
 const spare_marker = "█"
 
 pub type Scrubber { search: Search, marker: Text }
-  claim @search.is_sound()
+  claim @search.is_ready()
 
 // It looks for each hidden text that has at least `min_length` characters.
 pub fn Scrubber.new(hidden: [Str], min_length: Size, take marker: Text) -> Scrubber {
-  claim every text in hidden {
-    if text.char_count() >= min_length and not text.is_empty() { result.looks_for(text) }
+  claim every text: Text {
+    result.looks_for(text)
+      == (hidden.has(text) and text.char_count() >= min_length and not text.is_empty())
   }
 
   Scrubber { search: Search(hidden.filter(text => text.char_count() >= min_length)), marker }
 }
 
 pub fn Scrubber.is_clean(self, text: Str) -> Bool {
-  claim if result { @allows(text) }
+  claim result == @allows(text)
 
   @search.spans(text).is_empty()
 }
 
 // Returns the text with a marker in place of each echo, or none if it has no echo.
 pub fn Scrubber.scrub(self, text: Str) -> Text? {
-  claim if result is some(scrubbed) { @allows(scrubbed) } else { @allows(text) }
+  claim (result is none) == @allows(text)
+  claim if result is some(scrubbed) { @allows(scrubbed) }
 
   echoes = @search.spans(text)
   if echoes.is_empty() { return none }
@@ -49,12 +51,10 @@ fn with_markers(text: Str, echoes: [Span], marker: Str) -> Text {
   out + text[done..]
 }
 
-pub spec fn Scrubber.looks_for(self, hidden: Str) -> Bool {
-  not hidden.is_empty() and @search.has_needle(hidden)
-}
+pub spec fn Scrubber.looks_for(self, hidden: Str) -> Bool { @search.looks_for(hidden) }
 
 // The text holds nothing that the scrubber looks for.
-pub spec fn Scrubber.allows(self, text: Str) -> Bool {
+pub spec fn Scrubber.allows(self, text: [u8]) -> Bool {
   every hidden: Text {
     if @looks_for(hidden) { not text.contains(hidden) }
   }

@@ -4,7 +4,7 @@
 // in their sizes. extra/multi_search either takes up to a kilobyte for each byte of the needles, or
 // passes over copies that overlap.
 
-part proofs/search
+part proofs/search, proofs/search_words
 
 pub data Span { start: Size, end: Size }
 
@@ -21,25 +21,34 @@ data Node {
   // The size of the longest needle that this word ends with, or 0.
   longest_needle: u32 = 0,
   depth: ProofOnly<Size> = proof_only(0),
+  word: ProofOnly<List<u8>> = proof_only([]),
 }
 
-pub type Search { nodes: List<Node>, other_children: Map<(u32, u8), u32> }
+pub type Search {
+  nodes: List<Node>,
+  other_children: Map<(u32, u8), u32>,
+  needles: ProofOnly<List<Text>>,
+}
 
 // A needle, and the node for as much of it as has been added.
 data Cursor { needle: Str, node: u32 }
 
 // An empty needle is never found.
 pub fn Search.new(needles: [Str]) -> Search {
-  claim result.is_sound()
-  claim every needle in needles { needle.is_empty() or result.has_needle(needle) }
+  claim result.is_ready()
+  claim every text: Text {
+    result.looks_for(text) == (needles.has(text) and not text.is_empty())
+  }
 
-  var search = Search { nodes: [Node {}], other_children: Map() }
+  var search = Search { nodes: [Node {}], other_children: Map(), needles: proof_only(needles) }
   var cursors = needles.map(needle => Cursor { needle, node: root }), depth = 0
 
   // The needles are added side by side, since a node's fallback is found among the shallower nodes.
   loop {
     // The search works as it is for the needles that have ended, and the rest have a cursor.
     invariant search.is_sound() and search.is_no_deeper_than(depth) and depth >= 0
+    invariant search.has_true_words() and search.needles == needles
+    invariant every cursor in cursors { search.needles.has(cursor.needle) }
     invariant every cursor in cursors {
       cursor.needle.size >= depth
         and search.node_for(cursor.needle.bytes[..depth]) == Int(cursor.node)
@@ -73,13 +82,17 @@ fn Search.add_level(edit self, edit cursors: [Cursor], depth: Size) {
     cursor.needle.size > depth and @node_for(cursor.needle.bytes[..depth]) == Int(cursor.node)
   }
 
+  proved require @has_true_words() and every cursor in cursors { @needles.has(cursor.needle) }
+
   claim @is_sound() and @is_no_deeper_than(depth + 1) and @extends(old self)
+  claim @has_true_words() and @needles == old @needles
   claim every at, cursor in cursors {
     cursor.needle == (old cursors)[at].needle and @has_passed(cursor, depth)
   }
 
   for at in 0..cursors.size {
     invariant @is_sound() and @is_no_deeper_than(depth + 1) and @extends(old self)
+    invariant @has_true_words() and @needles == old @needles
     invariant every later in at..cursors.size { cursors[later] == (old cursors)[later] }
 
     // Adding to the search never moves a cursor that's been dealt with.
@@ -91,7 +104,9 @@ fn Search.add_level(edit self, edit cursors: [Cursor], depth: Size) {
     spec before = self
     proof word_is_kept(old self, self, needle.bytes[..depth])
     proof word_is_a_node(self, needle.bytes[..depth])
+    proof node_has_its_word(self, needle.bytes[..depth])
     child = @child(node, needle[depth]) else @add_child(node, needle[depth])
+    prove @word(child) == needle.bytes[..depth + 1]
     if needle.size == depth + 1 { @end_needle(child, u32(depth + 1)) }
     prove @extends(before)
 
@@ -104,7 +119,9 @@ fn Search.end_needle(edit self, node: u32, size: u32) {
     and 0 < node < @nodes.size
     and @depth(node) == size
     and @is_no_deeper_than(size)
+  proved require @has_true_words() and @ends_with_needle(@word(node))
   claim @is_sound() and @extends(old self) and @is_no_deeper_than(size) and @longest(node) >= size
+  claim @has_true_words() and @needles == old @needles
 
   @nodes[node].longest_needle = size
 }
@@ -114,16 +131,30 @@ fn Search.add_child(edit self, parent: u32, byte: u8) -> u32 {
     and parent < @nodes.size
     and @edge(parent, byte) is none
     and @is_no_deeper_than(@depth(parent) + 1)
+  proved require @has_true_words()
   claim @is_sound() and @extends(old self) and @is_no_deeper_than(@depth(parent) + 1)
+  claim @has_true_words()
+    and @needles == old @needles
+    and @word(result) == (old self).word(parent) + [byte]
   claim @edge(parent, byte) == Int(result)
 
   child = u32(@nodes.size)
   fallback = if parent == root { root } else { @next(@nodes[parent].fallback, byte) }
   proof if parent != root { step_is_a_node(self, @fallback(parent), byte) }
+  proof if parent != root {
+    step_keeps_an_ending(self, @fallback(parent), byte, @word(parent))
+  }
+
+  prove is_ending(@word(fallback), @word(parent) + [byte])
+  proof if @longest(fallback) > 0 {
+    needle_ends_longer_text(self, @word(fallback), @word(parent) + [byte])
+  }
+
   @nodes.push(Node {
     fallback,
     longest_needle: @nodes[fallback].longest_needle,
     depth: proof_only(@depth(parent) + 1),
+    word: proof_only(@word(parent) + [byte]),
   })
 
   edit node = @nodes[parent]
@@ -157,6 +188,7 @@ fn Search.add_child(edit self, parent: u32, byte: u8) -> u32 {
   }
 
   prove @has_sound_fallbacks()
+  prove every other in 0..(old self).nodes.size { @word(other) == (old self).word(other) }
 
   child
 }
@@ -189,12 +221,8 @@ fn Search.next(self, start: u32, byte: u8) -> u32 {
 
 // Returns the stretches of the text that needles cover, in order. Copies that overlap make one.
 pub fn Search.spans(self, text: Str) -> List<Span> {
-  proved require @is_sound()
-  claim if result.is_empty() {
-    every needle: Text {
-      if @has_needle(needle) and not needle.is_empty() { not text.contains(needle) }
-    }
-  }
+  proved require @is_ready()
+  claim result.is_empty() == @allows(text)
 
   var spans = List<Span>(), node = root
   for at, byte in text.bytes {
@@ -203,10 +231,13 @@ pub fn Search.spans(self, text: Str) -> List<Span> {
       every end in 1..=at { @longest(@run(text.bytes[..end])) == 0 }
     }
 
+    invariant spans.is_empty() or not @allows(text)
+
     node = @next(node, byte)
     size = @nodes[node].longest_needle
     if size == 0 { continue }
 
+    proof what_is_seen_is_a_needle(self, text, at + 1)
     var start: Size = at + 1 - size
     while spans.last() is some(last) and last.end > start {
       start = min(start, last.start)
@@ -229,10 +260,27 @@ pub fn Search.spans(self, text: Str) -> List<Span> {
   spans
 }
 
-pub spec fn Search.is_sound(self) -> Bool {
+pub spec fn Search.is_ready(self) -> Bool {
+  @is_sound()
+    and @has_true_words()
+    and every needle in @needles { needle.is_empty() or @has_needle(needle) }
+}
+
+pub spec fn Search.looks_for(self, needle: Str) -> Bool {
+  @needles.has(needle) and not needle.is_empty()
+}
+
+// The text holds nothing that the search looks for.
+pub spec fn Search.allows(self, text: [u8]) -> Bool {
+  every needle: Text {
+    if @looks_for(needle) { not text.contains(needle) }
+  }
+}
+
+spec fn Search.is_sound(self) -> Bool {
   @has_sound_nodes() and @has_sound_edges() and @has_sound_fallbacks()
 }
 
-pub spec fn Search.has_needle(self, needle: [u8]) -> Bool {
+spec fn Search.has_needle(self, needle: [u8]) -> Bool {
   @node_for(needle) is some(node) and 0 <= node < @nodes.size and @longest(node) >= needle.size
 }
