@@ -16,7 +16,9 @@ pub fn Audience.new(
   min_length: Size = 4,
   take marker: Text = "[redacted]",
 ) -> Audience {
-  claim result.rules == old rules and result.min_length == min_length
+  claim result.rules == old rules
+    and result.min_length == min_length
+    and result.marker == old marker
 
   Audience { rules, min_length, marker }
 }

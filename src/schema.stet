@@ -1,6 +1,10 @@
 // Describes what a document may hold, and labels its private parts. Null fits every schema.
 
-pub type Schema { internal shape: Shape, internal labels: List<Text> = [] }
+pub type Schema { internal readonly shape: Shape, internal readonly labels: List<Text> = [] }
+  claim if @shape is :record(fields) { is_filed_by_name(fields) }
+  claim if @shape is :tagged(_, cases) {
+    every _, fields in cases { is_filed_by_name(fields) }
+  }
 
 internal type Shape =
   | text
@@ -26,6 +30,8 @@ pub fn Schema.bool() -> Schema { Schema { shape: :bool } }
 
 // An object with these fields, any of which may be missing. No name may be given twice.
 pub fn Schema.record(take fields: List<(Text, Schema)>) -> Schema {
+  claim result.shape is :record(found) and are_fields(found, old fields)
+
   Schema { shape: :record(by_name(fields)) }
 }
 
@@ -60,6 +66,8 @@ pub fn Schema.tagged(take tag: Text, take cases: List<(Text, List<(Text, Schema)
 
 // Adds a label, which applies to the value and to everything inside it.
 pub fn Schema.labeled(take self, take label: Text) -> Schema {
+  claim identical(result.shape, old @shape) and result.labels == old @labels + [old label]
+
   Schema { shape: @shape, labels: @labels + [label] }
 }
 
@@ -70,8 +78,20 @@ fn has_distinct_names<T>(pairs: [(Text, T)]) -> Bool {
 
 fn by_name(take fields: List<(Text, Schema)>) -> Map<Text, Field> {
   require has_distinct_names(fields)
+  claim is_filed_by_name(result) and are_fields(result, old fields)
 
   var found = Map<Text, Field>()
   for (text, schema) in take fields { found[text] = Field { name: Name { text }, schema } }
   found
+}
+
+internal spec fn is_filed_by_name(fields: Map<Text, Field>) -> Bool {
+  every name, field in fields { field.name.text == name }
+}
+
+// The map describes just the names that were given, and each by a schema that was given for it.
+spec fn are_fields(found: Map<Text, Field>, given: [(Text, Schema)]) -> Bool {
+  (every (name, _) in given { found.has(name) }) and every name, field in found {
+    any pair in given { pair.0 == name and identical(pair.1, field.schema) }
+  }
 }

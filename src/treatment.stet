@@ -32,6 +32,9 @@ pub fn stricter(a: Treatment, b: Treatment) -> Treatment {
 // Splits a text into the part that a mask covers and the part that it shows. At least half is
 // covered, or a mask that suits a card number would show the whole of a PIN.
 pub fn split_for_mask(text: Str, last: Size) -> (Str, Str) {
+  claim result.0 + result.1 == text
+  claim result.1.char_count() == min(last, text.char_count() / 2)
+
   length = text.char_count()
   covered = text.first_chars(length - min(last, length / 2))
   (covered, text[covered.size..])
