@@ -1,7 +1,11 @@
 // The first pass: matches a document against its schema, and decides on each part's treatment.
+
+part proofs/parts
+
 import json { Tree }
 import ./audience { Audience }
-import ./schema { Field, Name, Schema }
+import ./places { Place }
+import ./schema { Field, Name, Schema, is_filed_by_name }
 import ./treatment { Treatment }
 
 // A part's treatment is never less strict than that of the part around it.
@@ -30,6 +34,7 @@ internal data Entry { key: Part, item: Part }
 
 pub fn match_schema(value: Tree, schema: Schema, audience: Audience, outer: Treatment) -> Part {
   from value, schema
+  claim stands_for(result, value, Place { schema, audience, outer })
 
   treatment = audience.treatment_of(schema.labels, outer)
   content: Content = match (schema.shape, value) {
@@ -59,6 +64,12 @@ fn match_record(
   outer: Treatment,
 ) -> Content {
   from object, fields
+  proved require is_filed_by_name(fields)
+  claim result is :record(members)
+    and members.size == object.names.size
+    and every at in 0..members.size {
+      is_member(members[at], object.names[at], object.values[at], fields, audience, outer)
+    }
 
   var members = List<Member>()
   for at, name in object.names {
@@ -80,6 +91,17 @@ fn match_map(
   outer: Treatment,
 ) -> Content {
   from object, values
+  claim result is :map(entries)
+    and entries.size == object.names.size
+    and every at in 0..entries.size {
+      is_entry(
+        entries[at],
+        object.names[at],
+        object.values[at],
+        Place { schema: values, audience, outer },
+        audience.treatment_of(key_labels, outer),
+      )
+    }
 
   for_keys = audience.treatment_of(key_labels, outer)
   for_values: Treatment = if for_keys is :drop { :drop } else { outer }
@@ -96,6 +118,14 @@ fn match_map(
 
 fn match_variant(value: Tree, schema: Schema, audience: Audience, outer: Treatment) -> Part {
   from value, schema
+  proved require schema.shape is :variant(_) | :tagged(_, _) and value is not :null
+
+  // `outer` already has the variant's own labels, on top of whatever is around it.
+  claim every around: Treatment {
+    if audience.treatment_of(schema.labels, around) == outer {
+      stands_for(result, value, Place { schema, audience, outer: around })
+    }
+  }
 
   // A case that has no value has only its name for its labels to hide.
   treatment = if schema.shape is :variant(cases)
@@ -119,6 +149,15 @@ fn match_variant(value: Tree, schema: Schema, audience: Audience, outer: Treatme
 // Returns none if the value isn't one of the schema's cases.
 fn match_case(value: Tree, schema: Schema, audience: Audience, treatment: Treatment) -> Content? {
   from value, schema
+  proved require schema.shape is :variant(_) | :tagged(_, _) and value is not :null
+  claim every around: Treatment {
+    place = Place { schema, audience, outer: around }
+    match result {
+      some(content) => place.fits(value)
+        and if place.inner(value) == treatment { is_content_of(content, value, place) }
+      none => not place.fits(value)
+    }
+  }
 
   match (schema.shape, value) {
     (:variant(cases), :text(name)) if cases.has(name) => :text(name)
