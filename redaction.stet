@@ -9,6 +9,7 @@ import ./src/hidden
 import ./src/parts
 import ./src/report
 import ./src/schema
+import ./src/secrets { Job }
 import ./src/treatment
 
 pub type Audience = audience.Audience
@@ -19,7 +20,20 @@ pub type Treatment = treatment.Treatment
 
 // Returns what the audience may see of the document, and the paths of what was changed.
 pub fn redact(document: Tree, schema: Schema, audience: Audience) -> Redacted {
+  spec job = Job { document, schema, audience }
+
+  // No hidden text of the minimum length or more is left in a text or a number.
+  claim every text: Text {
+    if job.forbids(text) { not copier.shows(result.document, text) }
+  }
+
   root = parts.match_schema(document, schema, audience, :keep)
+  prove every text: Text {
+    hidden.part_hides(root, text) == secrets.hides(job.top(), document, text)
+  } by {
+    hidden.parts_hide_the_same(root, document, job.top(), text)
+  }
+
   copier.safe_copy(root, hidden.hidden_texts(root), audience)
 }
 

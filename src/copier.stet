@@ -199,7 +199,7 @@ fn Copier.scrub(edit self, text: Str) -> Text? {
 }
 
 // Whether some text or number in the tree contains the text.
-spec fn shows(tree: Tree, text: Str) -> Bool {
+pub spec fn shows(tree: Tree, text: Str) -> Bool {
   match tree {
     :null | :bool(_) => false
     :number(number) => number.source.contains(text)

@@ -1,11 +1,18 @@
 // Gathers the text that the copy mustn't show, so that its echoes can be found.
+
+part proofs/hidden
+
 import json { Tree }
-import ./parts { Entry, Part }
+import ./parts { Entry, Part, is_content_of, member_part, stands_for }
+import ./places { Place }
+import ./secrets { hides, holds, is_hidden_by }
 import ./treatment { Treatment, split_for_mask }
 
 // A number counts as the text that it was written with. True, false, null and the schema's field
 // names aren't hidden text.
 pub fn hidden_texts(root: Part) -> List<Str> {
+  claim every text: Text { result.has(text) == part_hides(root, text) }
+
   var hidden = List<Str>()
   add_part(edit hidden, root)
   hidden
@@ -13,6 +20,9 @@ pub fn hidden_texts(root: Part) -> List<Str> {
 
 fn add_part(edit hidden: List<Str>, part: Part) {
   from part
+  claim every text: Text {
+    hidden.has(text) == ((old hidden).has(text) or part_hides(part, text))
+  }
 
   match part.content {
     :null | :bool(_) => {}
@@ -43,6 +53,9 @@ fn add_part(edit hidden: List<Str>, part: Part) {
 
 fn add_text(edit hidden: List<Str>, text: Str, treatment: Treatment) {
   from text
+  claim every other: Text {
+    hidden.has(other) == ((old hidden).has(other) or is_hidden_by(treatment, text, other))
+  }
 
   match treatment {
     :keep => {}
@@ -56,9 +69,17 @@ fn add_text(edit hidden: List<Str>, text: Str, treatment: Treatment) {
 // this doesn't recurse.
 fn add_undescribed(edit hidden: List<Str>, value: Tree) {
   from value
+  claim every text: Text {
+    hidden.has(text) == ((old hidden).has(text) or holds(value, text))
+  }
 
   var pending: List<read Tree> = [value]
   while pending.pop() is some(next) {
+    invariant every text: Text {
+      (hidden.has(text) or any tree in pending { holds(tree, text) })
+        == ((old hidden).has(text) or holds(value, text))
+    }
+
     match next {
       :null | :bool(_) => {}
       :number(number) => hidden.push(number.source)

@@ -84,3 +84,13 @@ spec fn is_entry(entry: Entry, name: Str, value: Tree, values: Place, for_keys: 
   stands_for(entry.item, value, place)
     and is_key(entry.key, name, if place.leaves_out(value) { :drop } else { for_keys })
 }
+
+// The part for the value of an object's member, unless its name is undescribed.
+internal spec fn member_part(content: Content, at: Int) -> Part? {
+  match content {
+    :record(members) => if members.get(at) is some(:field(_, part)) { part } else { none }
+    :map(entries) => (try entries.get(at)).item
+    :case(entry) => entry.item
+    else => none
+  }
+}
