@@ -5,6 +5,7 @@ pub module
 import json { Tree }
 import ./src/audience
 import ./src/copier
+import ./src/copies
 import ./src/hidden
 import ./src/parts
 import ./src/report
@@ -21,6 +22,8 @@ pub type Treatment = treatment.Treatment
 // Returns what the audience may see of the document, and the paths of what was changed.
 pub fn redact(document: Tree, schema: Schema, audience: Audience) -> Redacted {
   spec job = Job { document, schema, audience }
+
+  claim copies.is_copy_or_null(result.document, document, job.top(), job)
 
   // No hidden text of the minimum length or more is left in a text or a number.
   claim every text: Text {

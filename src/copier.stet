@@ -1,9 +1,15 @@
 // The second pass: writes the safe copy and its report.
+
+part proofs/copier
+
 import json { Tree }
 import ./audience { Audience }
-import ./parts { Entry, Member, Part }
+import ./copies { are_items, are_members, is_copy, is_copy_or_null, is_key_copy, is_text, treated }
+import ./parts { Content, Entry, Member, Part, is_content_of, stands_for }
+import ./places { Place }
 import ./report { Report, Reporter, Step }
 import ./scrubber { Scrubber }
+import ./secrets { Job }
 import ./treatment { Treatment, split_for_mask, stars }
 
 pub data Redacted { document: Tree, report: Report }
@@ -11,6 +17,16 @@ pub data Redacted { document: Tree, report: Report }
 pub fn safe_copy(root: Part, hidden: [Str], audience: Audience) -> Redacted {
   claim every text in hidden {
     text.is_empty() or text.char_count() < audience.min_length or not shows(result.document, text)
+  }
+
+  claim every job: Job {
+    if stands_for(root, job.document, job.top())
+        and job.audience.min_length == audience.min_length
+        and every text: Text {
+          hidden.has(text) == secrets.hides(job.top(), job.document, text)
+        } {
+      is_copy_or_null(result.document, job.document, job.top(), job)
+    }
   }
 
   scrubber = Scrubber(hidden, audience.min_length, audience.marker)
@@ -32,6 +48,7 @@ fn Copier.copy_part(edit self, part: Part) -> Tree? {
   from part
   claim identical(@scrubber, old @scrubber)
   claim if result is some(copied) { has_clean_values(copied, @scrubber) }
+  claim is_right(result, part, @scrubber) and is_right_text(result, part, @scrubber)
 
   match (part.treatment, part.content) {
     (_, :undescribed(_)) => {
@@ -71,6 +88,7 @@ fn Copier.copy_child(edit self, take step: Step, part: Part) -> Tree? {
   from part
   claim identical(@scrubber, old @scrubber)
   claim if result is some(copied) { has_clean_values(copied, @scrubber) }
+  claim is_right(result, part, @scrubber) and is_right_text(result, part, @scrubber)
 
   @reporter.enter(step)
   copied = @copy_part(part)
@@ -82,9 +100,15 @@ fn Copier.copy_record(edit self, members: [Member]) -> Tree {
   from members
   claim identical(@scrubber, old @scrubber)
   claim has_clean_values(result, @scrubber)
+  claim is_right_up_to(members.size, result, :record(members), @scrubber)
 
   var object = json.from_members([])
   for position, member in members {
+    invariant is_right_up_to(position, object, :record(members), @scrubber)
+    invariant object is :object(fields) and every name in fields.names {
+      any done in 0..position { members[done] is :field(known, _) and known.text == name }
+    }
+
     match member {
       :field(name, part) => if @copy_child(:field(name), part) is some(value) {
         _ = object.put(name.text, value)
@@ -100,9 +124,13 @@ fn Copier.copy_items(edit self, items: [Part], keeps_places: Bool) -> Tree {
   from items
   claim identical(@scrubber, old @scrubber)
   claim has_clean_values(result, @scrubber)
+  spec content = if keeps_places { Content.tuple(items) } else { Content.list(items) }
+  claim is_right_up_to(items.size, result, content, @scrubber)
 
   var copied = List<Tree>()
   for position, item in items {
+    invariant is_right_up_to(position, :list(copied), content, @scrubber)
+
     match @copy_child(:item(position), item) {
       some(value) => copied.push(value)
       none => if keeps_places { copied.push(:null) }
@@ -117,9 +145,23 @@ fn Copier.copy_map(edit self, entries: [Entry]) -> Tree {
   claim identical(@scrubber, old @scrubber)
   claim has_clean_values(result, @scrubber)
   claim has_clean_keys(result, @scrubber)
+  claim is_right_up_to(entries.size, result, :map(entries), @scrubber)
 
   var object = json.from_members([]), kept_keys: Set<Str>? = none
   for position, entry in entries {
+    invariant is_right_up_to(position, object, :map(entries), @scrubber)
+    invariant if kept_keys is some(kept) {
+      every name: Text {
+        kept.has(name) == any other in entries { kept_text(other.key) == name }
+      }
+    }
+
+    // No key that's still to be kept has been taken.
+    invariant object is :object(fields) and every name in fields.names {
+      (any done in 0..position { kept_text(entries[done].key) == name })
+        or every other in entries { kept_text(other.key) != name }
+    }
+
     value = @copy_child(:member(position), entry.item) else continue
     key = @copy_key(entry.key, position) else continue
 
@@ -147,6 +189,9 @@ fn kept_text(key: Part) -> Str? {
 
 fn kept_keys_of(entries: [Entry]) -> Set<Str> {
   from entries
+  claim every name: Text {
+    result.has(name) == any entry in entries { kept_text(entry.key) == name }
+  }
 
   var kept = Set<Str>()
   for entry in entries {
@@ -162,6 +207,7 @@ fn Copier.copy_case(edit self, case: Entry) -> Tree {
   claim identical(@scrubber, old @scrubber)
   claim has_clean_values(result, @scrubber)
   claim has_clean_keys(result, @scrubber)
+  claim is_right_up_to(1, result, :case(Box.of(case)), @scrubber)
 
   var object = json.from_members([])
   if @copy_key(case.key, 0) is some(name) {
@@ -177,6 +223,7 @@ fn Copier.copy_key(edit self, key: Part, position: Size) -> Text? {
   from key
   claim identical(@scrubber, old @scrubber)
   claim if result is some(name) { @scrubber.allows(name) }
+  claim is_right_key(result, key, position, @scrubber)
 
   :text(shown) = try @copy_child(:key(position), key) else panic("a copy of text is text")
   if kept_text(key) == shown { return shown }

@@ -18,6 +18,13 @@ pub spec fn Job.forbids(self, text: Str) -> Bool {
     and text.char_count() >= @audience.min_length
 }
 
+// The text has no echo.
+pub spec fn Job.allows(self, text: [u8]) -> Bool {
+  every hidden: Text {
+    if @forbids(hidden) { not text.contains(hidden) }
+  }
+}
+
 // Whether the text is hidden somewhere in the value, whatever its length.
 pub spec fn hides(place: Place, value: Tree, text: Str) -> Bool {
   if not place.fits(value) { return holds(value, text) }

@@ -1,0 +1,122 @@
+// Defines, for the claims, what the copy of a document has to be. Like places.stet, it speaks only
+// of documents, schemas and audiences, and none of it runs.
+import json { Tree }
+import ./places { Place }
+import ./secrets { Job }
+import ./treatment { Treatment, split_for_mask }
+
+// The copy of a value that can't just be missing: a whole document, a tuple's item or a case's
+// value.
+pub spec fn is_copy_or_null(copied: Tree, value: Tree, place: Place, job: Job) -> Bool {
+  decreases (value.weight(), 2, 0)
+
+  if place.leaves_out(value) { copied is :null } else { is_copy(copied, value, place, job) }
+}
+
+// The copy of a value that isn't left out.
+pub spec fn is_copy(copied: Tree, value: Tree, place: Place, job: Job) -> Bool {
+  decreases (value.weight(), 1, 0)
+
+  treatment = place.treatment(value)
+  if treatment is :replace(text) { return is_text(copied, text, job) }
+  if treatment is :mask(_) and (value is :null | :bool(_) or place.holds_variant(value)) {
+    return is_text(copied, "****", job)
+  }
+
+  match value {
+    :null | :bool(_) => copied == value
+    :number(number) => if treatment is :keep and job.allows(number.source) {
+      copied == value
+    } else {
+      is_text(copied, treated(number.source, treatment), job)
+    }
+    :text(text) => is_text(copied, treated(text, treatment), job)
+    :list(items) => copied is :list(copies) and are_items(copies, value, items.size, place, job)
+    :object(object) => copied is :object(copies)
+      and are_members(copies.names, copies.values, value, object.names.size, place, job)
+  }
+}
+
+// These are the copies of the list's first `count` items, in order, and nothing else.
+pub spec fn are_items(copies: [Tree], list: Tree, count: Int, place: Place, job: Job) -> Bool {
+  decreases (list.weight(), 0, max(count, 0))
+
+  :list(items) = list else return false
+  at = count - 1
+  if not (0 <= at < items.size) { return copies.is_empty() }
+
+  inner = place.item(list, at)
+  if inner.leaves_out(items[at]) and place.schema.shape is not :tuple(_) {
+    return are_items(copies, list, at, place, job)
+  }
+
+  last = copies.size - 1
+  last >= 0
+    and is_copy_or_null(copies[last], items[at], inner, job)
+    and are_items(copies[..last], list, at, place, job)
+}
+
+// These are the copies of the object's first `count` members, in order, and nothing else.
+pub spec fn are_members(
+  names: [Text],
+  copies: [Tree],
+  object: Tree,
+  count: Int,
+  place: Place,
+  job: Job,
+) -> Bool {
+  decreases (object.weight(), 0, max(count, 0))
+
+  :object(members) = object else return false
+  at = count - 1
+  if not (0 <= at < members.names.size) { return names.is_empty() and copies.is_empty() }
+
+  (name, value) = (members.names[at], members.values[at])
+  is_missing = are_members(names, copies, object, at, place, job)
+  inner = place.member(object, name) else return is_missing
+  if inner.leaves_out(value) and place.schema.shape is not :variant(_) { return is_missing }
+
+  // An entry may be missing if its key has to change, and could become one that's taken.
+  for_key = place.for_keys(object)
+  if is_missing
+      and place.schema.shape is :map(_, _)
+      and not (for_key is :keep and job.allows(name))
+      and any other in names + members.names { is_key_copy(other, name, at, for_key, job) } {
+    return true
+  }
+
+  last = names.size - 1
+  last >= 0
+    and copies.size == names.size
+    and (if place.fields(object) is none {
+      is_key_copy(names[last], name, at, for_key, job)
+    } else {
+      names[last] == name
+    })
+    and is_copy_or_null(copies[last], value, inner, job)
+    and are_members(names[..last], copies[..last], object, at, place, job)
+}
+
+// What a text would be shown as if there were no echoes.
+pub spec fn treated(text: Str, treatment: Treatment) -> [u8] {
+  match treatment {
+    :keep => text.bytes
+    :mask(last) => "****".bytes + split_for_mask(text, last).1.bytes
+    :replace(replacement) => replacement.bytes
+    :drop => []
+  }
+}
+
+// The copy has no echo, and is just as it was meant to be unless that has one.
+pub spec fn is_text(copied: Tree, meant: [u8], job: Job) -> Bool {
+  copied is :text(shown) and job.allows(shown) and (shown.bytes == meant or not job.allows(meant))
+}
+
+// The same for a key, which may end with its position if it was masked or replaced.
+pub spec fn is_key_copy(key: Str, name: Str, at: Int, treatment: Treatment, job: Job) -> Bool {
+  meant = treated(name, treatment)
+  job.allows(key)
+    and (key.bytes == meant
+      or (treatment is not :keep and key.bytes == meant + "#".bytes + signed_decimal(at))
+      or not job.allows(meant))
+}

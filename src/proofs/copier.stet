@@ -1,0 +1,75 @@
+// What each of the copier's steps owes, for any value that its part could have come from.
+part of copier
+
+spec fn serves(scrubber: Scrubber, job: Job) -> Bool {
+  every text: Text { scrubber.looks_for(text) == job.forbids(text) }
+}
+
+// The part stands for the value, or is the case inside a variant that's kept.
+spec fn comes_from(part: Part, value: Tree, place: Place) -> Bool {
+  stands_for(part, value, place)
+    or (place.fits(value)
+      and place.treatment(value) is :keep
+      and part.treatment is :keep
+      and is_content_of(part.content, value, place))
+}
+
+spec fn is_right(copied: Tree?, part: Part, scrubber: Scrubber) -> Bool {
+  every value: Tree {
+    every place: Place {
+      every job: Job {
+        if comes_from(part, value, place) and serves(scrubber, job) {
+          match copied {
+            some(tree) => not place.leaves_out(value) and is_copy(tree, value, place, job)
+            none => place.leaves_out(value)
+          }
+        }
+      }
+    }
+  }
+}
+
+// The copy is right for the first `count` items or members of the contents.
+spec fn is_right_up_to(count: Int, copied: Tree, content: Content, scrubber: Scrubber) -> Bool {
+  every value: Tree {
+    every place: Place {
+      every job: Job {
+        if is_content_of(content, value, place)
+            and place.fits(value)
+            and place.inner(value) is not :drop
+            and serves(scrubber, job) {
+          match value {
+            :list(_) => copied is :list(copies) and are_items(copies, value, count, place, job)
+            else => copied is :object(copies)
+              and are_members(copies.names, copies.values, value, count, place, job)
+          }
+        }
+      }
+    }
+  }
+}
+
+spec fn is_right_key(copied: Text?, key: Part, position: Int, scrubber: Scrubber) -> Bool {
+  every job: Job {
+    if key.content is :text(name) and serves(scrubber, job) {
+      match copied {
+        some(shown) =>
+          key.treatment is not :drop and is_key_copy(shown, name, position, key.treatment, job)
+        none => key.treatment is :drop
+      }
+    }
+  }
+}
+
+// A key stands for no value, so this says what the copy of any text is.
+spec fn is_right_text(copied: Tree?, part: Part, scrubber: Scrubber) -> Bool {
+  every job: Job {
+    if part.content is :text(text) and serves(scrubber, job) {
+      match copied {
+        some(tree) =>
+          part.treatment is not :drop and is_text(tree, treated(text, part.treatment), job)
+        none => part.treatment is :drop
+      }
+    }
+  }
+}
