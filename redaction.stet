@@ -6,6 +6,7 @@ import json { Tree }
 import ./src/audience
 import ./src/copier
 import ./src/copies
+import ./src/harms
 import ./src/hidden
 import ./src/parts
 import ./src/report
@@ -23,11 +24,17 @@ pub type Treatment = treatment.Treatment
 pub fn redact(document: Tree, schema: Schema, audience: Audience) -> Redacted {
   spec job = Job { document, schema, audience }
 
+  // What's undescribed or dropped is left out, and the rest is shown in order, as its labels say.
+  // - What a text with an echo becomes is only tested, apart from having no echo.
+  // - The report is only tested.
   claim copies.is_copy_or_null(result.document, document, job.top(), job)
 
-  // No hidden text of the minimum length or more is left in a text or a number.
+  // No hidden text of the minimum length or more is left in a text, a number or a key, unless
+  // that key is one of the schema's field names.
   claim every text: Text {
-    if job.forbids(text) { not copier.shows(result.document, text) }
+    if job.forbids(text) { not harms.shows(result.document, text, schema) }
+  } by {
+    harms.copy_shows_nothing_hidden(result.document, document, job.top(), job, text)
   }
 
   root = parts.match_schema(document, schema, audience, :keep)

@@ -15,10 +15,6 @@ import ./treatment { Treatment, split_for_mask, stars }
 pub data Redacted { document: Tree, report: Report }
 
 pub fn safe_copy(root: Part, hidden: [Str], audience: Audience) -> Redacted {
-  claim every text in hidden {
-    text.is_empty() or text.char_count() < audience.min_length or not shows(result.document, text)
-  }
-
   claim every job: Job {
     if stands_for(root, job.document, job.top())
         and job.audience.min_length == audience.min_length
@@ -32,12 +28,6 @@ pub fn safe_copy(root: Part, hidden: [Str], audience: Audience) -> Redacted {
   scrubber = Scrubber(hidden, audience.min_length, audience.marker)
   var copier = Copier { scrubber }
   document = copier.copy_part(root) else :null
-  prove every text in hidden {
-    if scrubber.looks_for(text) { not shows(document, text) }
-  } by {
-    clean_tree_shows_nothing(document, scrubber, text)
-  }
-
   Redacted { document, report: copier.reporter.finish() }
 }
 
@@ -47,7 +37,6 @@ type Copier { scrubber: read Scrubber, reporter: Reporter = Reporter() }
 fn Copier.copy_part(edit self, part: Part) -> Tree? {
   from part
   claim identical(@scrubber, old @scrubber)
-  claim if result is some(copied) { has_clean_values(copied, @scrubber) }
   claim is_right(result, part, @scrubber) and is_right_text(result, part, @scrubber)
 
   match (part.treatment, part.content) {
@@ -87,7 +76,6 @@ fn Copier.copy_part(edit self, part: Part) -> Tree? {
 fn Copier.copy_child(edit self, take step: Step, part: Part) -> Tree? {
   from part
   claim identical(@scrubber, old @scrubber)
-  claim if result is some(copied) { has_clean_values(copied, @scrubber) }
   claim is_right(result, part, @scrubber) and is_right_text(result, part, @scrubber)
 
   @reporter.enter(step)
@@ -99,7 +87,6 @@ fn Copier.copy_child(edit self, take step: Step, part: Part) -> Tree? {
 fn Copier.copy_record(edit self, members: [Member]) -> Tree {
   from members
   claim identical(@scrubber, old @scrubber)
-  claim has_clean_values(result, @scrubber)
   claim is_right_up_to(members.size, result, :record(members), @scrubber)
 
   var object = json.from_members([])
@@ -123,7 +110,6 @@ fn Copier.copy_record(edit self, members: [Member]) -> Tree {
 fn Copier.copy_items(edit self, items: [Part], keeps_places: Bool) -> Tree {
   from items
   claim identical(@scrubber, old @scrubber)
-  claim has_clean_values(result, @scrubber)
   spec content = if keeps_places { Content.tuple(items) } else { Content.list(items) }
   claim is_right_up_to(items.size, result, content, @scrubber)
 
@@ -143,8 +129,6 @@ fn Copier.copy_items(edit self, items: [Part], keeps_places: Bool) -> Tree {
 fn Copier.copy_map(edit self, entries: [Entry]) -> Tree {
   from entries
   claim identical(@scrubber, old @scrubber)
-  claim has_clean_values(result, @scrubber)
-  claim has_clean_keys(result, @scrubber)
   claim is_right_up_to(entries.size, result, :map(entries), @scrubber)
 
   var object = json.from_members([]), kept_keys: Set<Str>? = none
@@ -205,8 +189,6 @@ fn kept_keys_of(entries: [Entry]) -> Set<Str> {
 fn Copier.copy_case(edit self, case: Entry) -> Tree {
   from case
   claim identical(@scrubber, old @scrubber)
-  claim has_clean_values(result, @scrubber)
-  claim has_clean_keys(result, @scrubber)
   claim is_right_up_to(1, result, :case(Box.of(case)), @scrubber)
 
   var object = json.from_members([])
@@ -222,7 +204,6 @@ fn Copier.copy_case(edit self, case: Entry) -> Tree {
 fn Copier.copy_key(edit self, key: Part, position: Size) -> Text? {
   from key
   claim identical(@scrubber, old @scrubber)
-  claim if result is some(name) { @scrubber.allows(name) }
   claim is_right_key(result, key, position, @scrubber)
 
   :text(shown) = try @copy_child(:key(position), key) else panic("a copy of text is text")
@@ -243,47 +224,4 @@ fn Copier.scrub(edit self, text: Str) -> Text? {
   scrubbed = try @scrubber.scrub(text)
   @reporter.note(:echo)
   scrubbed
-}
-
-// Whether some text or number in the tree contains the text.
-pub spec fn shows(tree: Tree, text: Str) -> Bool {
-  match tree {
-    :null | :bool(_) => false
-    :number(number) => number.source.contains(text)
-    :text(shown) => shown.contains(text)
-    :list(items) => any item in items { shows(item, text) }
-    :object(object) => any value in object.values { shows(value, text) }
-  }
-}
-
-// The scrubber allows every text and number in the tree.
-spec fn has_clean_values(tree: Tree, scrubber: Scrubber) -> Bool {
-  match tree {
-    :null | :bool(_) => true
-    :number(number) => scrubber.allows(number.source)
-    :text(text) => scrubber.allows(text)
-    :list(items) => every item in items { has_clean_values(item, scrubber) }
-    :object(object) => every value in object.values { has_clean_values(value, scrubber) }
-  }
-}
-
-spec fn has_clean_keys(tree: Tree, scrubber: Scrubber) -> Bool {
-  tree is :object(object) and every name in object.names { scrubber.allows(name) }
-}
-
-proof fn clean_tree_shows_nothing(tree: Tree, scrubber: Scrubber, text: Str) {
-  require has_clean_values(tree, scrubber), scrubber.looks_for(text)
-  claim not shows(tree, text)
-
-  if tree is :list(items) {
-    prove every item in items { not shows(item, text) } by {
-      clean_tree_shows_nothing(item, scrubber, text)
-    }
-  }
-
-  if tree is :object(object) {
-    prove every value in object.values { not shows(value, text) } by {
-      clean_tree_shows_nothing(value, scrubber, text)
-    }
-  }
 }
