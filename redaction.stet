@@ -37,6 +37,18 @@ pub fn redact(document: Tree, schema: Schema, audience: Audience) -> Redacted {
     harms.copy_shows_nothing_hidden(result.document, document, job.top(), job, text)
   }
 
+  // Nothing that's under a label, or in a field that the schema doesn't have, can be read in the
+  // copy. This says so apart from the rules that the claims above rest on.
+  claim every text: Text {
+    if harms.is_private(text, document, schema, audience)
+        and text.char_count() >= max(audience.min_length, 1) {
+      not harms.shows(result.document, text, schema)
+    }
+  } by {
+    harms.private_text_is_hidden(text, document, job.top())
+    harms.copy_shows_nothing_hidden(result.document, document, job.top(), job, text)
+  }
+
   root = parts.match_schema(document, schema, audience, :keep)
   prove every text: Text {
     hidden.part_hides(root, text) == secrets.hides(job.top(), document, text)

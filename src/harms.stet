@@ -1,10 +1,14 @@
-// What must never happen to a user, said without the rules in places.stet and copies.stet, and why
-// those rules prevent it. If one of them is loosened by mistake, a proof here should fail.
+// Defines the harms that the claims rule out, without the rules in places.stet, secrets.stet and
+// copies.stet. If one of those is loosened by mistake, a proof about these should fail.
+
+part proofs/harms
+
 import json { Tree }
+import ./audience { Audience }
 import ./copies { are_items, are_members, is_copy_or_null }
 import ./places { Place }
-import ./schema { Schema }
-import ./secrets { Job }
+import ./schema { Field, Schema }
+import ./secrets { Job, hides, holds }
 
 // Whether the text can be read in a text, a number or a key of the tree, at any depth. The names
 // that the schema gives to fields are exempt.
@@ -33,80 +37,54 @@ pub spec fn has_field(schema: Schema, name: Str) -> Bool {
   }
 }
 
-pub spec fn is_within(place: Place, job: Job) -> Bool {
-  every name: Text {
-    if has_field(place.schema, name) { has_field(job.schema, name) }
+// Whether the text is a text or a number somewhere inside a value that has a label which the
+// audience may not see in full, or inside a field that its record doesn't have.
+pub spec fn is_private(text: Str, value: Tree, schema: Schema, audience: Audience) -> Bool {
+  decreases (value.weight(), 1)
+
+  if audience.treatment_of(schema.labels) is not :keep { return has_value(value, text) }
+
+  match (schema.shape, value) {
+    (:list(inner), :list(items)) => any item in items { is_private(text, item, inner, audience) }
+    (:tuple(schemas), :list(items)) => any at in 0..min(items.size, schemas.size) {
+      is_private(text, items[at], schemas[at], audience)
+    }
+    (:map(_, inner), :object(object)) => any item in object.values {
+      is_private(text, item, inner, audience)
+    }
+    (:variant(cases), :object(object)) => any at, name in object.names {
+      cases.get(name) is some(case) and is_private(text, object.values[at], case, audience)
+    }
+    (:record(fields), _) => is_in_private_field(text, value, fields, audience)
+    (:tagged(tag, cases), _) => value.member_named(tag) is some(:text(name))
+      and cases.get(name) is some(fields)
+      and is_in_private_field(text, value, fields, audience)
+    else => false
   }
 }
 
-pub proof fn copy_shows_nothing_hidden(
-  copied: Tree,
-  value: Tree,
-  place: Place,
-  job: Job,
+spec fn is_in_private_field(
   text: Str,
-) {
-  require is_copy_or_null(copied, value, place, job), is_within(place, job), job.forbids(text)
-  claim not shows(copied, text, job.schema)
-  decreases (value.weight(), 1, 0)
+  record: Tree,
+  fields: Map<Text, Field>,
+  audience: Audience,
+) -> Bool {
+  decreases (record.weight(), 0)
 
-  if copied is :list(copies) and value is :list(items) {
-    items_show_nothing_hidden(copies, value, items.size, place, job, text)
-  }
-
-  if copied is :object(copies) and value is :object(members) {
-    members_show_nothing_hidden(
-      copies.names, copies.values, value, members.names.size, place, job, text,
-    )
-  }
-}
-
-proof fn items_show_nothing_hidden(
-  copies: [Tree],
-  list: Tree,
-  count: Int,
-  place: Place,
-  job: Job,
-  text: Str,
-) {
-  require are_items(copies, list, count, place, job), is_within(place, job), job.forbids(text)
-  claim every copied in copies { not shows(copied, text, job.schema) }
-  decreases (list.weight(), 0, max(count, 0))
-
-  (at, last) = (count - 1, copies.size - 1)
-  if list is :list(items) and 0 <= at < items.size {
-    if are_items(copies, list, at, place, job) {
-      items_show_nothing_hidden(copies, list, at, place, job, text)
-    } else {
-      copy_shows_nothing_hidden(copies[last], items[at], place.item(list, at), job, text)
-      items_show_nothing_hidden(copies[..last], list, at, place, job, text)
+  record is :object(object) and any at, name in object.names {
+    match fields.get(name) {
+      some(field) => is_private(text, object.values[at], field.schema, audience)
+      none => has_value(object.values[at], text)
     }
   }
 }
 
-proof fn members_show_nothing_hidden(
-  names: [Text],
-  copies: [Tree],
-  object: Tree,
-  count: Int,
-  place: Place,
-  job: Job,
-  text: Str,
-) {
-  require are_members(names, copies, object, count, place, job),
-    is_within(place, job),
-    job.forbids(text)
-  claim every copied in copies { not shows(copied, text, job.schema) }
-  claim every name in names { job.allows(name) or has_field(job.schema, name) }
-  decreases (object.weight(), 0, max(count, 0))
-
-  (at, last) = (count - 1, names.size - 1)
-  if object is :object(members) and 0 <= at < members.names.size {
-    if are_members(names, copies, object, at, place, job) {
-      members_show_nothing_hidden(names, copies, object, at, place, job, text)
-    } else if place.member(object, members.names[at]) is some(inner) {
-      copy_shows_nothing_hidden(copies[last], members.values[at], inner, job, text)
-      members_show_nothing_hidden(names[..last], copies[..last], object, at, place, job, text)
-    }
+spec fn has_value(tree: Tree, text: Str) -> Bool {
+  match tree {
+    :null | :bool(_) => false
+    :number(number) => text == number.source
+    :text(own) => text == own
+    :list(items) => any item in items { has_value(item, text) }
+    :object(object) => any value in object.values { has_value(value, text) }
   }
 }

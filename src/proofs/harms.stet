@@ -1,0 +1,125 @@
+// Why the rules for a copy prevent each harm.
+part of harms
+
+pub spec fn is_within(place: Place, job: Job) -> Bool {
+  every name: Text {
+    if has_field(place.schema, name) { has_field(job.schema, name) }
+  }
+}
+
+pub proof fn copy_shows_nothing_hidden(
+  copied: Tree,
+  value: Tree,
+  place: Place,
+  job: Job,
+  text: Str,
+) {
+  require is_copy_or_null(copied, value, place, job), is_within(place, job), job.forbids(text)
+  claim not shows(copied, text, job.schema)
+  decreases (value.weight(), 1, 0)
+
+  if copied is :list(copies) and value is :list(items) {
+    items_show_nothing_hidden(copies, value, items.size, place, job, text)
+  }
+
+  if copied is :object(copies) and value is :object(members) {
+    members_show_nothing_hidden(
+      copies.names, copies.values, value, members.names.size, place, job, text,
+    )
+  }
+}
+
+proof fn items_show_nothing_hidden(
+  copies: [Tree],
+  list: Tree,
+  count: Int,
+  place: Place,
+  job: Job,
+  text: Str,
+) {
+  require are_items(copies, list, count, place, job), is_within(place, job), job.forbids(text)
+  claim every copied in copies { not shows(copied, text, job.schema) }
+  decreases (list.weight(), 0, max(count, 0))
+
+  (at, last) = (count - 1, copies.size - 1)
+  if list is :list(items) and 0 <= at < items.size {
+    if are_items(copies, list, at, place, job) {
+      items_show_nothing_hidden(copies, list, at, place, job, text)
+    } else {
+      copy_shows_nothing_hidden(copies[last], items[at], place.item(list, at), job, text)
+      items_show_nothing_hidden(copies[..last], list, at, place, job, text)
+    }
+  }
+}
+
+proof fn members_show_nothing_hidden(
+  names: [Text],
+  copies: [Tree],
+  object: Tree,
+  count: Int,
+  place: Place,
+  job: Job,
+  text: Str,
+) {
+  require are_members(names, copies, object, count, place, job),
+    is_within(place, job),
+    job.forbids(text)
+  claim every copied in copies { not shows(copied, text, job.schema) }
+  claim every name in names { job.allows(name) or has_field(job.schema, name) }
+  decreases (object.weight(), 0, max(count, 0))
+
+  (at, last) = (count - 1, names.size - 1)
+  if object is :object(members) and 0 <= at < members.names.size {
+    if are_members(names, copies, object, at, place, job) {
+      members_show_nothing_hidden(names, copies, object, at, place, job, text)
+    } else if place.member(object, members.names[at]) is some(inner) {
+      copy_shows_nothing_hidden(copies[last], members.values[at], inner, job, text)
+      members_show_nothing_hidden(names[..last], copies[..last], object, at, place, job, text)
+    }
+  }
+}
+
+pub proof fn private_text_is_hidden(text: Str, value: Tree, place: Place) {
+  require is_private(text, value, place.schema, place.audience)
+    or (place.outer is not :keep and has_value(value, text))
+  claim hides(place, value, text)
+  decreases value.weight()
+
+  private_text_is_a_value(text, value, place.schema, place.audience)
+  value_is_held(value, text)
+  if place.fits(value) and value is :list(items) {
+    prove every at in 0..items.size {
+      if is_private(text, items[at], place.item(value, at).schema, place.audience)
+          or (place.inner(value) is not :keep and has_value(items[at], text)) {
+        hides(place.item(value, at), items[at], text)
+      }
+    } by {
+      private_text_is_hidden(text, items[at], place.item(value, at))
+    }
+  }
+
+  if place.fits(value) and value is :object(object) {
+    prove every at in 0..object.names.size {
+      match place.member(value, object.names[at]) {
+        some(inner) => if is_private(text, object.values[at], inner.schema, place.audience)
+            or (place.inner(value) is not :keep and has_value(object.values[at], text)) {
+          hides(inner, object.values[at], text)
+        }
+        none => if has_value(object.values[at], text) { holds(object.values[at], text) }
+      }
+    } by {
+      value_is_held(object.values[at], text)
+      if place.member(value, object.names[at]) is some(inner) {
+        private_text_is_hidden(text, object.values[at], inner)
+      }
+    }
+  }
+}
+
+proof fn value_is_held(tree: Tree, text: Str) {
+  claim if has_value(tree, text) { holds(tree, text) }
+}
+
+proof fn private_text_is_a_value(text: Str, value: Tree, schema: Schema, audience: Audience) {
+  claim if is_private(text, value, schema, audience) { has_value(value, text) }
+}
