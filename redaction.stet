@@ -86,6 +86,16 @@ pub fn redact_json(
   audience: Audience,
   max_depth: Size = 100,
 ) -> Redacted fails Unreadable {
+  spec options = json.Options { max_depth }
+
+  // Whatever can be read is redacted, so all that's claimed of `redact` holds here too.
+  claim if json.parse_with(source, options) returns parsed and parsed.tree() returns document {
+    succeeds and identical(result, redact(document, schema, audience))
+  }
+
+  // There's no copy of bad JSON, or of a text with a repeated name or too many levels.
+  claim if succeeds { json.is_valid_json_for_options(source, options) }
+
   document = json.parse_with(source, json.Options { max_depth }).tree() catch e {
     fail Unreadable { cause: e.cause, offset: e.offset }
   }
