@@ -49,6 +49,11 @@ pub fn redact(document: Tree, schema: Schema, audience: Audience) -> Redacted {
     harms.copy_shows_nothing_hidden(result.document, document, job.top(), job, text)
   }
 
+  // A document that has nothing to hide arrives unchanged.
+  claim if copies.is_open(document, job.top()) { harms.is_same(result.document, document) } by {
+    harms.open_document_is_unchanged(result.document, job)
+  }
+
   root = parts.match_schema(document, schema, audience, :keep)
   prove every text: Text {
     hidden.part_hides(root, text) == secrets.hides(job.top(), document, text)

@@ -120,3 +120,14 @@ pub spec fn is_key_copy(key: Str, name: Str, at: Int, treatment: Treatment, job:
       or (treatment is not :keep and key.bytes == meant + "#".bytes + signed_decimal(at))
       or not job.allows(meant))
 }
+
+// All of the value is described, and the audience may see every part of it in full.
+pub spec fn is_open(value: Tree, place: Place) -> Bool {
+  place.fits(value) and place.treatment(value) is :keep and match value {
+    :list(items) => every at in 0..items.size { is_open(items[at], place.item(value, at)) }
+    :object(object) => place.for_keys(value) is :keep and every at in 0..object.names.size {
+      place.member(value, object.names[at]) is some(inner) and is_open(object.values[at], inner)
+    }
+    else => true
+  }
+}

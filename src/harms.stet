@@ -5,7 +5,7 @@ part proofs/harms
 
 import json { Tree }
 import ./audience { Audience }
-import ./copies { are_items, are_members, is_copy_or_null }
+import ./copies { are_items, are_members, is_copy_or_null, is_open }
 import ./places { Place }
 import ./schema { Field, Schema }
 import ./secrets { Job, hides, holds }
@@ -86,5 +86,16 @@ spec fn has_value(tree: Tree, text: Str) -> Bool {
     :text(own) => text == own
     :list(items) => any item in items { has_value(item, text) }
     :object(object) => any value in object.values { has_value(value, text) }
+  }
+}
+
+// The trees have the same values and names, in the same order.
+pub spec fn is_same(a: Tree, b: Tree) -> Bool {
+  match (a, b) {
+    (:list(xs), :list(ys)) => xs.size == ys.size
+      and every at in 0..xs.size { is_same(xs[at], ys[at]) }
+    (:object(x), :object(y)) => x.names == y.names
+      and every at in 0..x.names.size { is_same(x.values[at], y.values[at]) }
+    else => a == b
   }
 }

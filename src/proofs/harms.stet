@@ -123,3 +123,79 @@ proof fn value_is_held(tree: Tree, text: Str) {
 proof fn private_text_is_a_value(text: Str, value: Tree, schema: Schema, audience: Audience) {
   claim if is_private(text, value, schema, audience) { has_value(value, text) }
 }
+
+pub proof fn open_document_is_unchanged(copied: Tree, job: Job) {
+  require is_copy_or_null(copied, job.document, job.top(), job), is_open(job.document, job.top())
+  claim is_same(copied, job.document)
+
+  prove every text: Text { not job.forbids(text) } by {
+    open_value_hides_nothing(job.document, job.top(), text)
+  }
+
+  open_value_is_unchanged(copied, job.document, job.top(), job)
+}
+
+proof fn open_value_hides_nothing(value: Tree, place: Place, text: Str) {
+  claim if is_open(value, place) { not hides(place, value, text) }
+}
+
+proof fn open_value_is_unchanged(copied: Tree, value: Tree, place: Place, job: Job) {
+  require is_copy_or_null(copied, value, place, job),
+    is_open(value, place),
+    every text: Text { not job.forbids(text) }
+  claim is_same(copied, value)
+  decreases (value.weight(), 1, 0)
+
+  if copied is :list(copies) and value is :list(items) {
+    open_items_are_unchanged(copies, value, items.size, place, job)
+  }
+
+  if copied is :object(copies) and value is :object(members) {
+    open_members_are_unchanged(copies.names, copies.values, value, members.names.size, place, job)
+  }
+}
+
+proof fn open_items_are_unchanged(copies: [Tree], list: Tree, count: Int, place: Place, job: Job) {
+  require are_items(copies, list, count, place, job),
+    is_open(list, place),
+    every text: Text { not job.forbids(text) }
+  claim if list is :list(items) and 0 <= count <= items.size {
+    copies.size == count and every at in 0..count { is_same(copies[at], items[at]) }
+  }
+
+  decreases (list.weight(), 0, max(count, 0))
+
+  (at, last) = (count - 1, copies.size - 1)
+  if list is :list(items) and 0 <= at < items.size {
+    open_value_is_unchanged(copies[last], items[at], place.item(list, at), job)
+    open_items_are_unchanged(copies[..last], list, at, place, job)
+  }
+}
+
+proof fn open_members_are_unchanged(
+  names: [Text],
+  copies: [Tree],
+  object: Tree,
+  count: Int,
+  place: Place,
+  job: Job,
+) {
+  require are_members(names, copies, object, count, place, job),
+    is_open(object, place),
+    every text: Text { not job.forbids(text) }
+  claim if object is :object(members) and 0 <= count <= members.names.size {
+    names == members.names[..count]
+      and copies.size == count
+      and every at in 0..count { is_same(copies[at], members.values[at]) }
+  }
+
+  decreases (object.weight(), 0, max(count, 0))
+
+  (at, last) = (count - 1, names.size - 1)
+  if object is :object(members)
+      and 0 <= at < members.names.size
+      and place.member(object, members.names[at]) is some(inner) {
+    open_value_is_unchanged(copies[last], members.values[at], inner, job)
+    open_members_are_unchanged(names[..last], copies[..last], object, at, place, job)
+  }
+}
