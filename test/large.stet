@@ -1,0 +1,61 @@
+// Runs large and hostile documents through a build of the package. Each takes a second or so if the
+// work is linear, and hours if it's quadratic, so the limit on CPU time is loose.
+import json
+import redaction { Audience, Schema }
+import tasks
+
+data WrongCopy { title: Text }
+
+fn check(title: Str, source: Str, schema: Schema, expected: Str) {
+  audience = Audience([("contact", :replace("[email]")), ("financial", :mask(4))])
+  is_right = tasks.isolated(
+    limits: tasks.Limits { cpu: :total(60s) },
+    () => redaction.redact_json(source, schema, audience).document.json() == expected,
+  )
+
+  if not is_right { fail WrongCopy { title } }
+}
+
+fn many(item: fn(Int) -> Text) -> Text { List.filled_by(200_000, n => item(n)).join(",") }
+
+fn ticket(email: Str, card: Str, note: Str) -> Text {
+  json.object().put("email", email).put("card", card).put("note", note).finish()
+}
+
+fn main() {
+  schema = Schema.record([
+    ("email", Schema.text().labeled("contact")),
+    ("card", Schema.text().labeled("financial")),
+    ("note", Schema.text()),
+  ])
+
+  check(
+    "tickets that each quote the one before",
+    "[{many(n => ticket("c{n}@x.org", "{4_111_000_000 + n}0042", "see c{max(n - 1, 0)}@x.org"))}]",
+    Schema.list(schema),
+    "[{many(_ => ticket("[email]", "****0042", "see [redacted]"))}]",
+  )
+
+  check(
+    "keys that all have an echo",
+    "[\"hunter2\",\{{many(n => "\"hunter2 {n}\":{n}")}}]",
+    Schema.tuple([Schema.bool(), Schema.map(Schema.number())]),
+    "[null,\{{many(n => "\"[redacted] {n}#{n}\":{n}")}}]",
+  )
+
+  run = "a".repeat(5_000_000)
+  check(
+    "a near miss at every byte",
+    ticket(run + "b", "", run),
+    schema,
+    ticket("[email]", "****", run),
+  )
+
+  nested = List.filled_by(3000, n => json.quote("a".repeat(n))).join(",")
+  check(
+    "thousands of echoes at every byte",
+    "\{\"extra\":[{nested}],\"note\":\"{run}\"}",
+    schema,
+    `{"note":"[redacted]"}`,
+  )
+}
