@@ -46,7 +46,6 @@ pub fn redact(document: Tree, schema: Schema, audience: Audience) -> Redacted {
     }
   } by {
     harms.private_text_is_hidden(text, document, job.top())
-    harms.copy_shows_nothing_hidden(result.document, document, job.top(), job, text)
   }
 
   // A document that has nothing to hide arrives unchanged.

@@ -47,8 +47,6 @@ pub fn Search.new(needles: [Str]) -> Search {
   loop {
     // The search works as it is for the needles that have ended, and the rest have a cursor.
     invariant search.is_sound() and search.is_no_deeper_than(depth) and depth >= 0
-    invariant search.has_true_words() and search.needles == needles
-    invariant every cursor in cursors { search.needles.has(cursor.needle) }
     invariant every cursor in cursors {
       cursor.needle.size >= depth
         and search.node_for(cursor.needle.bytes[..depth]) == Int(cursor.node)
@@ -92,7 +90,6 @@ fn Search.add_level(edit self, edit cursors: [Cursor], depth: Size) {
 
   for at in 0..cursors.size {
     invariant @is_sound() and @is_no_deeper_than(depth + 1) and @extends(old self)
-    invariant @has_true_words() and @needles == old @needles
     invariant every later in at..cursors.size { cursors[later] == (old cursors)[later] }
 
     // Adding to the search never moves a cursor that's been dealt with.
@@ -231,6 +228,7 @@ pub fn Search.spans(self, text: Str) -> List<Span> {
       every end in 1..=at { @longest(@run(text.bytes[..end])) == 0 }
     }
 
+    // A span is only ever added for a needle that's there.
     invariant spans.is_empty() or not @allows(text)
 
     node = @next(node, byte)

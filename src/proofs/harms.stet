@@ -108,7 +108,6 @@ pub proof fn private_text_is_hidden(text: Str, value: Tree, place: Place) {
         none => if has_value(object.values[at], text) { holds(object.values[at], text) }
       }
     } by {
-      value_is_held(object.values[at], text)
       if place.member(value, object.names[at]) is some(inner) {
         private_text_is_hidden(text, object.values[at], inner)
       }

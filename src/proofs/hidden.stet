@@ -31,6 +31,7 @@ pub proof fn parts_hide_the_same(part: Part, value: Tree, place: Place, text: St
     if place.holds_variant(value) and part.content is :variant(case) {
       contents_hide_the_same(case, value, place, text)
     } else {
+      // Only a variant has its contents in a part of their own.
       contents_hide_the_same(part, value, place, text)
     }
   }

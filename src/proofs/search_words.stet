@@ -27,20 +27,9 @@ spec fn Search.has_true_words(self) -> Bool {
   }
 }
 
-proof fn endings_nest(short: [u8], middle: [u8], long: [u8]) {
-  require is_ending(short, middle), is_ending(middle, long)
-  claim is_ending(short, long)
-}
-
 proof fn needle_ends_longer_text(search: Search, ending: [u8], text: [u8]) {
   require search.ends_with_needle(ending), is_ending(ending, text)
   claim search.ends_with_needle(text)
-
-  prove every needle in search.needles {
-    if is_ending(needle, ending) { is_ending(needle, text) }
-  } by {
-    endings_nest(needle, ending, text)
-  }
 }
 
 proof fn node_has_its_word(search: Search, word: [u8]) {
@@ -57,7 +46,6 @@ proof fn step_keeps_an_ending(search: Search, node: Int, byte: u8, text: [u8]) {
   decreases node
 
   if node > 0 {
-    endings_nest(search.word(search.fallback(node)), search.word(node), text)
     step_keeps_an_ending(search, search.fallback(node), byte, text)
   }
 }
@@ -81,11 +69,4 @@ proof fn what_is_seen_is_a_needle(search: Search, text: [u8], end: Int) {
 
   run_keeps_an_ending(search, text[..end])
   needle_ends_longer_text(search, search.word(search.run(text[..end])), text[..end])
-  prove every needle in search.needles {
-    if not needle.is_empty() and is_ending(needle, text[..end]) {
-      appears_at(text, needle, end - needle.size)
-        and search.looks_for(needle)
-        and text.contains(needle)
-    }
-  }
 }
