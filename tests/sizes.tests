@@ -32,6 +32,28 @@ test "an echo is found at the end of a long text" {
   expect safe.document.json() == "[null,\"{filler}[redacted]\"]"
 }
 
+test "each of many echoes gets a marker, and the text around them stays" {
+  filler = token(70_000)
+  (note, scrubbed) = ("hunter2, ".repeat(5000), "[redacted], ".repeat(5000))
+  safe = redacted("[\"hunter2\",\"{note}{filler}\"]", Schema.tuple([text("drop"), Schema.text()]))
+  expect safe.document.json() == "[null,\"{scrubbed}{filler}\"]"
+}
+
+test "a long report has every path" {
+  count = 5000
+  row = Schema.tuple([text("drop"), text("mask"), text("replace"), Schema.bool(), Schema.text()])
+  safe = redacted("[{repeated(count, _ => `["hunter2","a","b","c","hunter2"]`)}]", Schema.list(row))
+  columns: List<List<Text>> =
+    List.filled_by(5, column => List.filled_by(count, at => "$[{at}][{column}]"))
+  expect safe.report == Report {
+    dropped: columns[0],
+    masked: columns[1],
+    replaced: columns[2],
+    undescribed: columns[3],
+    echoes: columns[4],
+  }
+}
+
 test "a hidden number's echo is taken out, however it was written" {
   number = each("51.5072", "-1200", "-0.0", "1e999", "6.02E+23", "123456789012345678901234567890")
   (value, hiding) = each(
