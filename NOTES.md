@@ -7,6 +7,7 @@ The spec leaves these open. Where one answer is safer, the package takes it.
 - **Is a piece of a hidden value an echo?** No. Only whole values, spelled exactly, are searched for, along with the part that a mask covers. If "Ann Lee" is hidden, "Ann" and "ANN LEE" stay.
 - **Is the name of an undescribed field hidden text?** Yes, since it may be data, such as an e-mail address that's used as a key. So an undescribed field named `status` also takes the word "status" out of free text, until the schema describes it.
 - **What if a hidden value is spelled like one of the schema's field names?** The name stays, in the copy and in the report. It comes from the schema, and removing it would give the value away.
+- **Is it an echo if JSON's own syntax spells hidden text?** No. Each text, number and key is searched by itself, as it reads once it's decoded. If the text "true" is hidden, a Bool that's true stays, and if "1200" is, a path may still count to item 1200.
 
 ## Rules that must always hold
 1. A field that the schema doesn't describe never reaches the copy.

@@ -60,10 +60,24 @@ Only exact copies of a whole value are found. If "Ann Lee" is hidden, "Ann" and 
 It lists the paths that were `dropped`, `masked`, `replaced` or `undescribed`, and those that held `echoes`. A path is made of the schema's field names and of positions in the original document, which count from 0. A map's key or an unknown field's name may be private, so `$.scores{2}` stands for that object's third member, and `$.scores{key 2}` for the member's key.
 
 ## What's proved
-- Given the list of hidden texts, none of the minimum length or more is left in any text or number of the copy, or in a key that's written for a map or a case. That includes masks, replacements and markers. Gathering the list from the document is only tested.
-- The treatment that's chosen for a set of labels is the strictest of their rules and the enclosing value's treatment, and is `:drop` if one of them has no rule. Passing it down through the document and applying it are only tested.
+These hold for every call of `redact` that returns, whatever the document, the schema and the audience. The claims are in redaction.stet.
 
-The rest is tested, with examples and by comparing random documents with a plain redactor. That covers withholding what's undescribed, what a mask shows, leaving everything else unchanged, and keeping the document's text out of the report. That errors don't quote the document is tested with examples. A schema that gives a field or a case twice panics when it's built.
+- **What's undescribed or dropped is left out,** or is null where it has to keep its place.
+- **A label reaches everything inside its value, and the strictest treatment wins.** A label that has no rule is dropped.
+- **No hidden text of the minimum length or more is left** in any text, number or key of the copy, at any depth. That includes masks, replacements and markers. Hidden text is every text and number that's dropped, masked, replaced or withheld, the part that a mask covers, and the keys, unknown names and case names that are hidden.
+- **Everything else is there, in order.** A kept value is unchanged, and a mask or a replacement is just what the table says, unless it holds an echo. A document that has nothing to hide arrives unchanged.
+- **`redact_json` gives the same result** for the tree that std's parser reads, and fails on bad JSON, a repeated name or more levels than `max_depth`.
+
+The proofs stop here:
+- They're about the copy's values and keys, one at a time, and not about its JSON text. So a hidden text `"true"` can still be spelled by a Bool, and other text by JSON's quotes and escapes.
+- A key that's one of the schema's field names is exempt from the rule about hidden text.
+- Of a text, number or key that holds an echo, they say only that its copy holds none. Where the markers go, and that the rest of it stays, are only tested.
+- A map's entry may be missing if its key has to change and could become one that's taken. Exactly when that happens, and when a changed key ends with its position, are only tested.
+- They take the schema as it was built. `Schema.record` is proved to keep its fields, and `labeled` its labels. The other constructors are only tested.
+
+**Only tested:** the report, the errors' messages, the default limits, and speed. The report's paths are written by a type that takes only positions and the schema's field names, and an error has only a cause and an offset, so neither has a place for a document's text. The tests compare the copy and the report with a plain redactor's on random documents, and have examples with long texts, wide and deep values, and odd numbers. test/large.stet runs large and hostile documents through a build.
+
+**Checked at run time:** a schema that gives a field or a case twice panics when it's built. It isn't proved that a call never panics. `redact` recurses as deep as the schema does.
 
 ## Size and speed
-Time and memory are linear in the size of the document and its report, even for a hostile one. In bench/main.stet, a small ticket takes about 2 µs, and 36 MB of them take under a second. The search needs 16 bytes for each byte of hidden text, and panics beyond 4 GiB of it.
+Time and memory are linear in the size of the document and its report, even for a hostile one. In bench/main.stet, a small ticket takes about 2 µs, and 36 MB of them take about a second. The search needs 16 bytes for each byte of hidden text, and panics beyond 4 GiB of it.

@@ -26,6 +26,7 @@ pub fn redact(document: Tree, schema: Schema, audience: Audience) -> Redacted {
 
   // What's undescribed or dropped is left out, and the rest is shown in order, as its labels say.
   // - What a text with an echo becomes is only tested, apart from having no echo.
+  // - So is exactly when a map's entry is dropped because its changed key is taken.
   // - The report is only tested.
   claim copies.is_copy_or_null(result.document, document, job.top(), job)
 
@@ -37,8 +38,8 @@ pub fn redact(document: Tree, schema: Schema, audience: Audience) -> Redacted {
     harms.copy_shows_nothing_hidden(result.document, document, job.top(), job, text)
   }
 
-  // Nothing that's under a label, or in a field that the schema doesn't have, can be read in the
-  // copy. This says so apart from the rules that the claims above rest on.
+  // That covers each text and number that's under a label which isn't kept, or in a field that the
+  // schema doesn't have. This says so apart from the rules that the claims above rest on.
   claim every text: Text {
     if harms.is_private(text, document, schema, audience)
         and text.char_count() >= max(audience.min_length, 1) {
