@@ -56,3 +56,23 @@ test "a mask on a map covers its keys too" {
   safe = redacted(scores, Schema.map(Schema.number(), key_labels: ["keep"]).labeled("mask"))
   expect safe.document.json() == `{"****.com#0":"****","****.com#1":"****"}`
 }
+
+fn flags(count: Size, key: fn(Int) -> Text) -> Text {
+  "\{{List.filled_by(count, at => "\"{key(at)}\":true").join(",")}}"
+}
+
+test "a map keeps every entry when its hidden keys are numbers, as its positions are" {
+  schema = Schema.map(Schema.bool(), key_labels: ["replace"])
+  safe = redacted(flags(5000, at => "{at + 1}"), schema)
+  expect safe.document.json().count("true") == 5000 and safe.report.dropped.is_empty()
+}
+
+test "hidden PINs can't be read off the positions of a map's entries" {
+  schema =
+    Schema.tuple([Schema.list(text("drop")), Schema.map(Schema.bool(), key_labels: ["replace"])])
+
+  visitors = flags(5000, at => "c{at}@example.com")
+  safe = redacted("[[\"1234\",\"4821\"],{visitors}]", schema)
+  expect safe.report.dropped == ["$[0][0]", "$[0][1]"]
+  expect safe.document == redacted("[[\"2580\",\"1111\"],{visitors}]", schema).document
+}
