@@ -1,7 +1,7 @@
 // Tries the rules in NOTES.md on random documents, without saying how the copy should be made.
 import json { Tree }
 import random
-import redaction { Audience, Report, Schema, redact }
+import redaction { Audience, Report, Schema, Treatment, redact }
 import ./samples { Label, audience, draw_document, draw_plan }
 
 // Every text, number and name in the tree, apart from the schemas' names, which are in capitals.
@@ -47,7 +47,7 @@ test "nothing that's withheld can be read in the copy or the report" (seed: u32)
 
 test "an audience that may see everything gets all that's described, unchanged" (seed: u32) {
   var rng = random.new(seed)
-  everything = Audience(Label.all.map(label => ("{label.name}", redaction.Treatment.keep)))
+  everything = Audience(Label.all.map(label => ("{label.name}", Treatment.keep)))
   for _ in 0..20 {
     plan = draw_plan(edit rng, 2)
     document = draw_document(edit rng, plan)
@@ -56,4 +56,41 @@ test "an audience that may see everything gets all that's described, unchanged" 
       expect safe.document == document and safe.report == Report {}
     }
   }
+}
+
+test "an audience that drops no label loses nothing that's described" (seed: u32) {
+  var rng = random.new(seed)
+  treatments: List<Treatment> = [:keep, :mask(3), :mask(0), :replace(samples.replacement)]
+  for _ in 0..20 {
+    plan = draw_plan(edit rng, 3)
+    document = draw_document(edit rng, plan)
+    rules: List<(Text, Treatment)> =
+      Label.all.map(label => ("{label.name}", treatments[rng.below(treatments.size)]))
+    lenient = Audience(rules, 1 + rng.below(4), samples.marker)
+    expect redact(document, plan.schema(), lenient).report.dropped.is_empty()
+  }
+}
+
+test "a map's copy has every entry, and doesn't tell which number is hidden beside it" (seed: u32) {
+  var rng = random.new(seed)
+  digits = 1 + rng.below(4)
+  (lowest, count) = (10.pow(digits - 1), 10.pow(digits - 1) + 9)
+  prefix = ["", "#"][rng.below(2)]
+
+  // The keys have no digits, and each has an echo of the hidden "visitor".
+  var map = json.from_members([]), flags = List<Tree>()
+  for at in 0..count {
+    flags.push(:bool(rng.below(2) == 0))
+    _ = map.put("visitor " + "{at}".bytes.map(digit => digit - '0' + 'Q').utf8_lossy(), flags[at])
+  }
+
+  label = ["open", "last_three", "swapped"][rng.below(3)]
+  schema = Schema.tuple([Schema.bool(), Schema.map(Schema.bool(), key_labels: [label])])
+  copies = List.filled_by(2, _ => {
+    withheld: Tree = :list([:text("visitor"), :text("{prefix}{lowest + rng.below(9)}")])
+    redact(:list([withheld, map]), schema, audience(digits))
+  })
+
+  expect copies[0] == copies[1]
+  expect copies[0].document is :list([_, :object(shown)]) and shown.values == flags
 }
