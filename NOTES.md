@@ -23,7 +23,8 @@ The spec leaves these open. Where one answer is safer, the package takes it.
 - A masked Bool, null or variant is just `****`. A masked number becomes text.
 - A label on a variant's case applies to the case's value, or to its name if it's written without one. To hide which case it is, label the variant.
 - A map's entry is left out along with its key or its value, and then both are hidden text.
-- A key that's masked, replaced or scrubbed ends with its position, as in `[email]#2`, unless that would spell hidden text. If it's still the same as an unchanged key or an earlier one, its entry is dropped and reported.
+- If a changed key would spell hidden text even with its position in subscripts, it has no position. If it's the same as an unchanged key or an earlier one, its entry is dropped and reported. Only a document that has subscripts of its own can cause either.
+- A case's name that's scrubbed ends with `#0`, unless that would spell hidden text.
 - A hidden case's name is hidden text. True, false, null and empty text never are.
 - Lengths count Unicode code points, and a number counts as it was written.
 - A number that holds an echo becomes text, as in `"1[redacted]5"`.

@@ -51,6 +51,8 @@ An `Audience` has a treatment for each label. **A label that it doesn't list is 
 | `:replace(text)` | That text, in place of the whole value |
 | `:drop` | Nothing. A tuple's item, a case's value or the whole document becomes null |
 
+A map's key that's changed ends with its position, as in `[email]#2`, so that the keys stay distinct. If that would spell hidden text or another key anywhere in the map, the whole map uses subscripts, as in `[email]₍₂₎`.
+
 ## Echoes
 Every text and number that was dropped, masked, replaced or withheld is searched for in the whole copy, if it has at least 4 characters. Each echo becomes `[redacted]`. To choose both, write `Audience(rules, min_length: 6, marker: "…")`.
 

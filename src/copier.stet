@@ -5,6 +5,7 @@ part proofs/copier
 import json { Tree }
 import ./audience { Audience }
 import ./copies { are_items, are_members, is_copy, is_copy_or_null, is_key_copy, is_text, treated }
+import ./numbering { Digits, suffix }
 import ./parts { Content, Entry, Member, Part, is_content_of, stands_for }
 import ./places { Place }
 import ./report { Report, Reporter, Step }
@@ -131,6 +132,7 @@ fn Copier.copy_map(edit self, entries: [Entry]) -> Tree {
   claim identical(@scrubber, old @scrubber)
   claim is_right_up_to(entries.size, result, :map(entries), @scrubber)
 
+  digits = @digits_for(entries)
   var object = json.from_members([]), kept_keys: Set<Str>? = none
   for position, entry in entries {
     invariant is_right_up_to(position, object, :map(entries), @scrubber)
@@ -147,10 +149,11 @@ fn Copier.copy_map(edit self, entries: [Entry]) -> Tree {
     }
 
     value = @copy_child(:member(position), entry.item) else continue
-    key = @copy_key(entry.key, position) else continue
+    key = @copy_key(entry.key, position, digits) else continue
 
-    // A changed key can still be the same as another. It gives way to any that's kept, even a later
-    // one. Most maps have no changed key, so those are only gathered once there is one.
+    // If the document has the spare digits too, a changed key can still be the same as another. It
+    // gives way to any that's kept, even a later one. Most maps have no changed key, so those are
+    // only gathered once there is one.
     if kept_text(entry.key) != key {
       if kept_keys is none { kept_keys = kept_keys_of(entries) }
       if object.get(key) is not none or (kept_keys is some(kept) and kept.has(key)) {
@@ -163,6 +166,28 @@ fn Copier.copy_map(edit self, entries: [Entry]) -> Tree {
   }
 
   object
+}
+
+// If the usual digits won't do for one key, the whole map gets the spare ones. A key that stood out
+// from the rest would tell that its position is a hidden number.
+fn Copier.digits_for(self, entries: [Entry]) -> Digits {
+  from entries
+
+  // Most maps have no changed key.
+  if entries.all(entry => kept_text(entry.key) is some(name) and @scrubber.is_clean(name)) {
+    return :usual
+  }
+
+  kept = kept_keys_of(entries)
+  var trial = Copier { scrubber: @scrubber }  // Its report is thrown away.
+  for position, entry in entries {
+    if trial.copy_part(entry.key) is some(:text(shown)) and kept_text(entry.key) != shown {
+      numbered = shown + suffix(position, :usual)
+      if kept.has(numbered) or not @scrubber.is_clean(numbered) { return :spare }
+    }
+  }
+
+  :usual
 }
 
 fn kept_text(key: Part) -> Str? {
@@ -192,7 +217,7 @@ fn Copier.copy_case(edit self, case: Entry) -> Tree {
   claim is_right_up_to(1, result, :case(Box.of(case)), @scrubber)
 
   var object = json.from_members([])
-  if @copy_key(case.key, 0) is some(name) {
+  if @copy_key(case.key, 0, :usual) is some(name) {
     _ = object.put(name, @copy_child(:member(0), case.item) else :null)
   }
 
@@ -201,7 +226,7 @@ fn Copier.copy_case(edit self, case: Entry) -> Tree {
 
 // A key that's changed ends with its position, so that two keys don't become the same, unless that
 // would spell hidden text.
-fn Copier.copy_key(edit self, key: Part, position: Size) -> Text? {
+fn Copier.copy_key(edit self, key: Part, position: Size, digits: Digits) -> Text? {
   from key
   claim identical(@scrubber, old @scrubber)
   claim is_right_key(result, key, position, @scrubber)
@@ -209,7 +234,7 @@ fn Copier.copy_key(edit self, key: Part, position: Size) -> Text? {
   :text(shown) = try @copy_child(:key(position), key) else panic("a copy of text is text")
   if kept_text(key) == shown { return shown }
 
-  numbered = "{shown}#{position}"
+  numbered = shown + suffix(position, digits)
   if @scrubber.is_clean(numbered) { numbered } else { shown }
 }
 

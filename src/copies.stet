@@ -1,6 +1,7 @@
 // Defines, for the claims, what the copy of a document has to be. Like places.stet, it speaks only
 // of documents, schemas and audiences, and none of it runs.
 import json { Tree }
+import ./numbering { suffix }
 import ./places { Place }
 import ./secrets { Job }
 import ./treatment { Treatment, split_for_mask }
@@ -113,11 +114,12 @@ pub spec fn is_text(copied: Tree, meant: [u8], job: Job) -> Bool {
 }
 
 // The same for a key, which may end with its position if it was masked or replaced.
-pub spec fn is_key_copy(key: Str, name: Str, at: Int, treatment: Treatment, job: Job) -> Bool {
+pub spec fn is_key_copy(key: Str, name: Str, at: Size, treatment: Treatment, job: Job) -> Bool {
   meant = treated(name, treatment)
   job.allows(key)
     and (key.bytes == meant
-      or (treatment is not :keep and key.bytes == meant + "#".bytes + signed_decimal(at))
+      or (treatment is not :keep and key.bytes == meant + suffix(at, :usual).bytes)
+      or (treatment is not :keep and key.bytes == meant + suffix(at, :spare).bytes)
       or not job.allows(meant))
 }
 

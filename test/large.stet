@@ -18,6 +18,12 @@ fn check(title: Str, source: Str, schema: Schema, expected: Str) {
 
 fn many(item: fn(Int) -> Text) -> Text { List.filled_by(200_000, n => item(n)).join(",") }
 
+fn subscript(n: Int) -> Text {
+  var text = "{n}"
+  for digit, small in "₀₁₂₃₄₅₆₇₈₉".char_list() { text = text.replace("{digit}", "{small}") }
+  text
+}
+
 fn ticket(email: Str, card: Str, note: Str) -> Text {
   json.object().put("email", email).put("card", card).put("note", note).finish()
 }
@@ -41,6 +47,13 @@ fn main() {
     "[\"hunter2\",\{{many(n => "\"hunter2 {n}\":{n}")}}]",
     Schema.tuple([Schema.bool(), Schema.map(Schema.number())]),
     "[null,\{{many(n => "\"[redacted] {n}#{n}\":{n}")}}]",
+  )
+
+  check(
+    "keys that are their own positions",
+    "\{{many(n => "\"{n}\":true")}}",
+    Schema.map(Schema.bool(), key_labels: ["contact"]),
+    "\{{many(n => "\"[email]₍{subscript(n)}₎\":true")}}",
   )
 
   run = "a".repeat(5_000_000)

@@ -97,9 +97,28 @@ fn Model.text(edit self, text: Str, level: Int, path: Str) -> Text {
   @scrub("****{tail}", path)
 }
 
-fn Model.key(edit self, name: Str, level: Int, path: Str, at: Int) -> Text {
+fn Model.key(edit self, name: Str, level: Int, path: Str, at: Int, is_spare: Bool) -> Text {
   key = @text(name, level, "{path}\{key {at}}")
-  if (level == shown and key == name) or @has_echo("{key}#{at}") { key } else { "{key}#{at}" }
+  var position = "{at}"
+  for digit, small in "₀₁₂₃₄₅₆₇₈₉".char_list() { position = position.replace("{digit}", "{small}") }
+  numbered = if is_spare { "{key}₍{position}₎" } else { "{key}#{at}" }
+  if (level == shown and key == name) or @has_echo(numbered) { key } else { numbered }
+}
+
+// Whether the object is a map in which "#" and a position would spoil some changed key.
+fn Model.needs_spare_digits(self, plan: Plan, object: json.Fields, level: Int) -> Bool {
+  :map(key_labels) = plan.kind else return false
+  key_level = strictest(key_labels, level)
+  var trial = copy self
+  for at, name in object.names {
+    if trial.walk(plan.children[0], object.values[at], level, "") is none { continue }
+
+    key = trial.text(name, key_level, "")
+    if key_level == shown and key == name { continue }
+    if @has_echo("{key}#{at}") or @keeps_key(plan, object, "{key}#{at}", level) { return true }
+  }
+
+  false
 }
 
 fn Model.walk(edit self, plan: Plan, value: Tree, outer: Int, path: Str) -> Tree? {
@@ -149,8 +168,10 @@ fn Model.contents(edit self, plan: Plan, value: Tree, level: Int, path: Str) -> 
     :object(object) => {
       var copied = json.from_members([])
       case = case_of(plan, value) else 0
+      is_spare = @needs_spare_digits(plan, object, level)
       for at, name in object.names {
-        if @member(plan, case, name, object.values[at], level, path, at) is some((key, item)) {
+        member = @member(plan, case, name, object.values[at], level, path, at, is_spare)
+        if member is some((key, item)) {
           is_owed = key != name and @keeps_key(plan, object, key, level)
           if copied.get(key) is none and not is_owed {
             _ = copied.put(key, item)
@@ -183,10 +204,11 @@ fn Model.member(
   level: Int,
   path: Str,
   at: Int,
+  is_spare: Bool,
 ) -> (Text, Tree)? {
   by_position = "{path}\{{at}}"
   if plan.kind is :variant {
-    key = @key(name, level, path, at)
+    key = @key(name, level, path, at, is_spare)
     return (key, @walk(plan.children[case], value, level, by_position) else :null)
   }
 
@@ -198,7 +220,7 @@ fn Model.member(
       if key_level == dropped { dropped } else { level },
       by_position,
     )
-    if item is some(kept) { return (@key(name, key_level, path, at), kept) }
+    if item is some(kept) { return (@key(name, key_level, path, at, is_spare), kept) }
 
     @hidden.push(name)
     return none

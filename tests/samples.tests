@@ -98,6 +98,11 @@ fn draw_word(edit rng: Rng) -> Text {
   if rng.below(2) == 0 { token } else { word + token }
 }
 
+// A key that's spelled like one that's been scrubbed, now and then with the spare digits.
+fn draw_scrubbed_key(edit rng: Rng) -> Text {
+  marker + ["#0", "#0", "#1", "#1", "₍₀₎", "₍₁₎"][rng.below(6)]
+}
+
 fn draw_number(edit rng: Rng) -> Tree {
   spellings = ["1", "11", "111", "1121", "21112", "-11", "1.11", "-11.10", "1e11", "1.11E-11"]
   :number(json.Number.of(spellings[rng.below(spellings.size)]) else panic("each is a number"))
@@ -132,8 +137,7 @@ pub fn draw_document(edit rng: Rng, plan: Plan) -> Tree {
       items.push(draw_document(edit rng, plan.children[0]))
     }
     :map(_) => for _ in 0..draw_count(edit rng, plan.children[0]) {
-      // Some keys are spelled like a key that's been scrubbed.
-      key = if rng.below(6) == 0 { "{marker}#{rng.below(2)}" } else { draw_word(edit rng) }
+      key = if rng.below(6) == 0 { draw_scrubbed_key(edit rng) } else { draw_word(edit rng) }
       _ = object.put(key, draw_document(edit rng, plan.children[0]))
     }
     :variant => {

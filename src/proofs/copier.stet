@@ -49,7 +49,7 @@ spec fn is_right_up_to(count: Int, copied: Tree, content: Content, scrubber: Scr
   }
 }
 
-spec fn is_right_key(copied: Text?, key: Part, position: Int, scrubber: Scrubber) -> Bool {
+spec fn is_right_key(copied: Text?, key: Part, position: Size, scrubber: Scrubber) -> Bool {
   every job: Job {
     if key.content is :text(name) and serves(scrubber, job) {
       match copied {
