@@ -57,6 +57,11 @@ test "a mask on a map covers its keys too" {
   expect safe.document.json() == `{"****.com#0":"****","****.com#1":"****"}`
 }
 
+test "a map's key is reported before its value, as it comes in the document" {
+  safe = redacted(scores, Schema.map(Schema.number()).labeled("mask"))
+  expect safe.report.masked == [`${key 0}`, `${0}`, `${key 1}`, `${1}`]
+}
+
 fn flags(count: Size, key: fn(Int) -> Text) -> Text {
   "\{{List.filled_by(count, at => "\"{key(at)}\":true").join(",")}}"
 }
