@@ -97,3 +97,45 @@ test "a map's copy has every entry, and doesn't tell which number is hidden besi
   expect copies[0] == copies[1]
   expect copies[0].document is :list([_, :object(shown)]) and shown.values == flags
 }
+
+// Follows a path through the document, and returns numbers that sort as the places do in its text.
+fn place_of(path: Str, document: Tree) -> List<Int>? {
+  var place = List<Int>(), value: read Tree = document
+  for step in path.replace("[", ".").replace("\{", ".").split('.').list()[1..] {
+    position = step.trim_prefix("key ").trim_suffix("]").trim_suffix("}").to_int()
+    match value {
+      :list(items) => {
+        place.push(try position)
+        value = try items.get(try position)
+      }
+      :object(object) => {
+        at = try (position else object.names.find_where(name => name == step))
+        place.extend([at, if step.starts_with("key ") { 0 } else { 1 }])
+        value = try object.values.get(at)
+      }
+      else => return none
+    }
+  }
+
+  place
+}
+
+test "each of the report's lists has places in the document, once each and in order" (seed: u32) {
+  var rng = random.new(seed)
+  for _ in 0..20 {
+    plan = draw_plan(edit rng, 3)
+    document = draw_document(edit rng, plan)
+    report = redact(document, plan.schema(), audience(1 + rng.below(4))).report
+    for paths in [
+      report.dropped,
+      report.masked,
+      report.replaced,
+      report.undescribed,
+      report.echoes,
+    ] {
+      places = paths.filter_map(path => place_of(path, document))
+      expect places.size == paths.size
+      for at in 1..places.size { expect places[at - 1] < places[at] }
+    }
+  }
+}
