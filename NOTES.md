@@ -30,4 +30,4 @@ The spec leaves these open. Where one answer is safer, the package takes it.
 - A number that holds an echo becomes text, as in `"1[redacted]5"`.
 - Echoes that overlap get one marker.
 - If the marker would spell hidden text, `█` is used in that text. If that would too, the text is emptied.
-- What's inside a value that's dropped, replaced or withheld isn't reported, unless it's in an entry that was dropped only because its key was taken.
+- What's inside a value that's dropped, replaced or withheld isn't reported.

@@ -59,7 +59,7 @@ Every text and number that was dropped, masked, replaced or withheld is searched
 Only exact copies of a whole value are found. If "Ann Lee" is hidden, "Ann" and "ANN LEE" stay, so label free text too if it mustn't be read. The schema's own field names are never changed.
 
 ## The report
-It lists the paths that were `dropped`, `masked`, `replaced` or `undescribed`, and those that held `echoes`. A path is made of the schema's field names and of positions in the original document, which count from 0. A map's key or an unknown field's name may be private, so `$.scores{2}` stands for that object's third member, and `$.scores{key 2}` for the member's key.
+It lists the paths that were `dropped`, `masked`, `replaced` or `undescribed`, and those that held `echoes`, each in the document's order. A path is made of the schema's field names and of positions in the original document, which count from 0. A map's key or an unknown field's name may be private, so `$.scores{2}` stands for that object's third member, and `$.scores{key 2}` for the member's key.
 
 ## What's proved
 These hold for every call of `redact` that returns, whatever the document, the schema and the audience. The claims are in redaction.stet.

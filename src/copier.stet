@@ -148,8 +148,13 @@ fn Copier.copy_map(edit self, entries: [Entry]) -> Tree {
         or every other in entries { kept_text(other.key) != name }
     }
 
-    value = @copy_child(:member(position), entry.item) else continue
-    key = @copy_key(entry.key, position, digits) else continue
+    // An entry that's left out is reported just once, by its value.
+    if entry.key.treatment is :drop {
+      _ = @copy_child(:member(position), entry.item)
+      continue
+    }
+
+    key = @copy_key(entry.key, position, digits) else panic("only a dropped key is left out")
 
     // If the document has the spare digits too, a changed key can still be the same as another. It
     // gives way to any that's kept, even a later one. Most maps have no changed key, so those are
@@ -162,6 +167,7 @@ fn Copier.copy_map(edit self, entries: [Entry]) -> Tree {
       }
     }
 
+    value = @copy_child(:member(position), entry.item) else panic("a value goes with its key")
     _ = object.put(key, value)
   }
 

@@ -105,22 +105,6 @@ fn Model.key(edit self, name: Str, level: Int, path: Str, at: Int, is_spare: Boo
   if (level == shown and key == name) or @has_echo(numbered) { key } else { numbered }
 }
 
-// Whether the object is a map in which "#" and a position would spoil some changed key.
-fn Model.needs_spare_digits(self, plan: Plan, object: json.Fields, level: Int) -> Bool {
-  :map(key_labels) = plan.kind else return false
-  key_level = strictest(key_labels, level)
-  var trial = copy self
-  for at, name in object.names {
-    if trial.walk(plan.children[0], object.values[at], level, "") is none { continue }
-
-    key = trial.text(name, key_level, "")
-    if key_level == shown and key == name { continue }
-    if @has_echo("{key}#{at}") or @keeps_key(plan, object, "{key}#{at}", level) { return true }
-  }
-
-  false
-}
-
 fn Model.walk(edit self, plan: Plan, value: Tree, outer: Int, path: Str) -> Tree? {
   if not fits(plan, value) {
     @hide_all(value)
@@ -166,18 +150,15 @@ fn Model.contents(edit self, plan: Plan, value: Tree, level: Int, path: Str) -> 
       :list(copied)
     }
     :object(object) => {
+      if plan.kind is :map(key_labels) {
+        return @map(plan.children[0], object, strictest(key_labels, level), level, path)
+      }
+
       var copied = json.from_members([])
       case = case_of(plan, value) else 0
-      is_spare = @needs_spare_digits(plan, object, level)
       for at, name in object.names {
-        member = @member(plan, case, name, object.values[at], level, path, at, is_spare)
-        if member is some((key, item)) {
-          is_owed = key != name and @keeps_key(plan, object, key, level)
-          if copied.get(key) is none and not is_owed {
-            _ = copied.put(key, item)
-          } else {
-            @report.dropped.push("{path}\{{at}}")
-          }
+        if @member(plan, case, name, object.values[at], level, path, at) is some((key, item)) {
+          _ = copied.put(key, item)
         }
       }
 
@@ -186,13 +167,49 @@ fn Model.contents(edit self, plan: Plan, value: Tree, level: Int, path: Str) -> 
   }
 }
 
-// Whether the object is a map with an entry that's shown under this key, unchanged.
-fn Model.keeps_key(self, plan: Plan, object: json.Fields, key: Str, level: Int) -> Bool {
-  :map(key_labels) = plan.kind else return false
-  at = object.names.find_where(name => name == key) else return false
-  var trial = copy self
-  strictest(key_labels, level) == shown
-    and trial.walk(plan.children[0], object.values[at], level, "") is not none
+fn Model.map(
+  edit self,
+  values: Plan,
+  object: json.Fields,
+  key_level: Int,
+  outer: Int,
+  path: Str,
+) -> Tree {
+  level = if key_level == dropped { dropped } else { outer }
+
+  // A trial finds the entries that are shown, and which of their keys change.
+  var trial = copy self, staying = List<Int>(), kept = List<Text>(), changed = List<Text>()
+  for at, name in object.names {
+    if trial.walk(values, object.values[at], level, "") is none { continue }
+
+    staying.push(at)
+    key = trial.text(name, key_level, "")
+    if key_level == shown and key == name { kept.push(key) } else { changed.push("{key}#{at}") }
+  }
+
+  is_spare = changed.any(key => @has_echo(key) or kept.has(key))
+  var copied = json.from_members([])
+  for at, name in object.names {
+    by_position = "{path}\{{at}}"
+    if not staying.has(at) {
+      _ = @walk(values, object.values[at], level, by_position)
+      @hidden.push(name)
+      continue
+    }
+
+    key = @key(name, key_level, path, at, is_spare)
+    if copied.get(key) is none and (key == name or not kept.has(key)) {
+      _ = copied.put(key, @walk(values, object.values[at], level, by_position) else :null)
+    } else {
+      // What's inside is still hidden as its labels say, but isn't reported.
+      report = copy @report
+      _ = @walk(values, object.values[at], level, by_position)
+      @report = report
+      @report.dropped.push(by_position)
+    }
+  }
+
+  copied
 }
 
 fn Model.member(
@@ -204,26 +221,11 @@ fn Model.member(
   level: Int,
   path: Str,
   at: Int,
-  is_spare: Bool,
 ) -> (Text, Tree)? {
   by_position = "{path}\{{at}}"
   if plan.kind is :variant {
-    key = @key(name, level, path, at, is_spare)
+    key = @key(name, level, path, at, is_spare: false)
     return (key, @walk(plan.children[case], value, level, by_position) else :null)
-  }
-
-  if plan.kind is :map(key_labels) {
-    key_level = strictest(key_labels, level)
-    item = @walk(
-      plan.children[0],
-      value,
-      if key_level == dropped { dropped } else { level },
-      by_position,
-    )
-    if item is some(kept) { return (@key(name, key_level, path, at, is_spare), kept) }
-
-    @hidden.push(name)
-    return none
   }
 
   if plan.kind is :tagged and name == tag_name {
