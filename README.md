@@ -62,8 +62,9 @@ Only exact copies of a whole value are found. If "Ann Lee" is hidden, "Ann" and 
 It lists the paths that were `dropped`, `masked`, `replaced` or `undescribed`, and those that held `echoes`, each in the document's order. A path is made of the schema's field names and of positions in the original document, which count from 0. A map's key or an unknown field's name may be private, so `$.scores{2}` stands for that object's third member, and `$.scores{key 2}` for the member's key.
 
 ## What's proved
-These hold for every call of `redact` that returns, whatever the document, the schema and the audience. The claims are in redaction.stet.
+These hold for every call of `redact` that returns, whatever the document, the schema and the audience. The claims are in redaction.stet and src/schema.stet.
 
+- **A schema has just the fields, cases and labels that it was given.**
 - **What's undescribed or dropped is left out,** or is null where it has to keep its place.
 - **A label reaches everything inside its value, and the strictest treatment wins.** A label that has no rule is dropped.
 - **No hidden text of the minimum length or more is left** in any text, number or key of the copy, at any depth. That includes masks, replacements and markers. Hidden text is every text and number that's dropped, masked, replaced or withheld, the part that a mask covers, and the keys, unknown names and case names that are hidden.
@@ -75,7 +76,6 @@ The proofs stop here:
 - A key that's one of the schema's field names is exempt from the rule about hidden text.
 - Of a text, number or key that holds an echo, they say only that its copy holds none. Where the markers go, and that the rest of it stays, are only tested.
 - A map's entry may be missing if its key has to change and could become one that's taken. Exactly when that happens, and when a changed key ends with its position, are only tested.
-- They take the schema as it was built. `Schema.record` is proved to keep its fields, and `labeled` its labels. The other constructors are only tested.
 
 **Only tested:** the report, the errors' messages, the default limits, and speed. The report's paths are written by a type that takes only positions and the schema's field names, and an error has only a cause and an offset, so neither has a place for a document's text. The tests compare the copy and the report with a plain redactor's on random documents, and have examples with long texts, wide and deep values, and odd numbers. test/large.stet runs large and hostile documents through a build.
 

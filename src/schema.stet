@@ -24,24 +24,51 @@ internal type Field { internal name: Name, internal schema: Schema }
 // Names can't quote a document.
 internal type Name { internal readonly text: Text }
 
-pub fn Schema.text() -> Schema { Schema { shape: :text } }
-pub fn Schema.number() -> Schema { Schema { shape: :number } }
-pub fn Schema.bool() -> Schema { Schema { shape: :bool } }
+pub fn Schema.text() -> Schema {
+  claim result.shape is :text and result.labels.is_empty()
+
+  Schema { shape: :text }
+}
+
+pub fn Schema.number() -> Schema {
+  claim result.shape is :number and result.labels.is_empty()
+
+  Schema { shape: :number }
+}
+
+pub fn Schema.bool() -> Schema {
+  claim result.shape is :bool and result.labels.is_empty()
+
+  Schema { shape: :bool }
+}
 
 // An object with these fields, any of which may be missing. No name may be given twice.
 pub fn Schema.record(take fields: List<(Text, Schema)>) -> Schema {
-  claim result.shape is :record(found) and are_fields(found, old fields)
+  claim result.shape is :record(found)
+    and are_fields(found, old fields)
+    and result.labels.is_empty()
 
   Schema { shape: :record(by_name(fields)) }
 }
 
-pub fn Schema.list(take items: Schema) -> Schema { Schema { shape: :list(Box.of(items)) } }
+pub fn Schema.list(take items: Schema) -> Schema {
+  claim identical(result.shape, Shape.list(Box.of(old items))) and result.labels.is_empty()
+
+  Schema { shape: :list(Box.of(items)) }
+}
 
 // An array of exactly these items, each with its own schema.
-pub fn Schema.tuple(take items: List<Schema>) -> Schema { Schema { shape: :tuple(items) } }
+pub fn Schema.tuple(take items: List<Schema>) -> Schema {
+  claim identical(result.shape, Shape.tuple(old items)) and result.labels.is_empty()
+
+  Schema { shape: :tuple(items) }
+}
 
 // An object whose names are data. They're treated as text that has the labels in `key_labels`.
 pub fn Schema.map(take values: Schema, take key_labels: List<Text> = []) -> Schema {
+  claim identical(result.shape, Shape.map(old key_labels, Box.of(old values)))
+    and result.labels.is_empty()
+
   Schema { shape: :map(key_labels, Box.of(values)) }
 }
 
@@ -50,6 +77,12 @@ pub fn Schema.map(take values: Schema, take key_labels: List<Text> = []) -> Sche
 // it has none.
 pub fn Schema.variant(take cases: List<(Text, Schema)>) -> Schema {
   require has_distinct_names(cases)
+  claim result.shape is :variant(found)
+    and result.labels.is_empty()
+    and (every (name, _) in old cases { found.has(name) })
+    and every name, schema in found {
+      any case in old cases { case.0 == name and identical(case.1, schema) }
+    }
 
   Schema { shape: :variant(Map.of_pairs(cases)) }
 }
@@ -58,6 +91,15 @@ pub fn Schema.variant(take cases: List<(Text, Schema)>) -> Schema {
 // Each case lists its other fields.
 pub fn Schema.tagged(take tag: Text, take cases: List<(Text, List<(Text, Schema)>)>) -> Schema {
   require has_distinct_names(cases)
+  claim result.shape is :tagged(found_tag, found)
+    and found_tag == old tag
+    and result.labels.is_empty()
+    and (every (name, _) in old cases { found.has(name) })
+    and every name, fields in found {
+      any case in old cases {
+        case.0 == name and are_fields(fields, case.1 + [(old tag, Schema { shape: :text })])
+      }
+    }
 
   var records = Map<Text, Map<Text, Field>>()
   for (name, fields) in take cases { records[name] = by_name(fields + [(tag, Schema.text())]) }
