@@ -1,10 +1,13 @@
 # Notes
 
 ## Open questions
-The spec leaves these open. Where one answer is safer, the package takes it.
+The spec leaves these open. Each says what the package does today.
 
 - **Is text of exactly the minimum length searched for?** The spec says "above". It is searched for, which meets both readings.
 - **Is a piece of a hidden value an echo?** No. Only whole values, spelled exactly, are searched for, along with the part that a mask covers. If "Ann Lee" is hidden, "Ann" and "ANN LEE" stay.
+- **Is an escaped copy an echo?** No, since it isn't verbatim. But a log's text often holds a request's JSON, and there a hidden "Zoë Lee" stays readable as `Zo\u00eb Lee`. Searching for the usual escapes too would catch most of those.
+- **May a marker confirm a guess?** It does. Someone who can write in a kept text and read the copy can list every PIN there, and see which one is taken out. The spec's rule about echoes causes this, and only a label on that text stops it.
+- **Does a label on a case hide which case it is?** Only if the case is written without a value. With a dropped case, `"cancer"` is left out but `{"cancer": {…}}` becomes `{"cancer": null}`. To hide the case, label the variant.
 - **Is the name of an undescribed field hidden text?** Yes, since it may be data, such as an e-mail address that's used as a key. So an undescribed field named `status` also takes the word "status" out of free text, until the schema describes it.
 - **What if a hidden value is spelled like one of the schema's field names?** The name stays, in the copy and in the report. It comes from the schema, and removing it would give the value away.
 - **Is it an echo if JSON's own syntax spells hidden text?** No. Each text, number and key is searched by itself, as it reads once it's decoded. If the text "true" is hidden, a Bool that's true stays, and if "1200" is, a path may still count to item 1200.
@@ -16,16 +19,17 @@ The spec leaves these open. Where one answer is safer, the package takes it.
 4. The report never quotes a hidden value, and nor does an error.
 5. A label that the audience has no rule for is never shown.
 6. What the audience may see, and holds no echo, arrives unchanged.
+7. No key's number is missing or different in a way that tells which number is hidden.
 
 ## Other rules
 - Of two replacements, the one that sorts first wins, so the order of labels never matters.
 - A label that an audience lists twice gets the stricter of its rules.
 - A masked Bool, null or variant is just `****`. A masked number becomes text.
-- A label on a variant's case applies to the case's value, or to its name if it's written without one. To hide which case it is, label the variant.
 - A map's entry is left out along with its key or its value, and then both are hidden text.
 - If a changed key would spell hidden text even with its position in subscripts, it has no position. If it's the same as an unchanged key or an earlier one, its entry is dropped and reported. Only a document that has subscripts of its own can cause either.
 - A case's name that's scrubbed ends with `#0`, unless that would spell hidden text.
 - A hidden case's name is hidden text. True, false, null and empty text never are.
+- `redact_json` reads half of a surrogate pair, such as `\ud83d`, as U+FFFD.
 - Lengths count Unicode code points, and a number counts as it was written.
 - A number that holds an echo becomes text, as in `"1[redacted]5"`.
 - Echoes that overlap get one marker.

@@ -26,7 +26,7 @@ fn main() {
 {"dropped":[],"masked":["$.card"],"replaced":["$.name"],"undescribed":["${3}"],"echoes":["$.note"]}
 ```
 
-`redact_json` takes text, such as `json.encode(value)` for a type of your own. It fails with `Unreadable` if that isn't JSON, repeats a name in one object, or is nested deeper than its `max_depth` argument (100 by default). `redact` takes a `json.Tree`, and can't fail. demo/main.stet shows one order to two audiences.
+`redact_json` takes text, such as `json.encode(value)` for a type of your own. It fails with `Unreadable` if that isn't JSON, repeats a name in one object, has 1 GiB or more, or is nested deeper than its `max_depth` argument (100 by default, and 10,000 at most). `redact` takes a `json.Tree`, and can't fail. demo/main.stet shows one order to two audiences.
 
 ## Schemas
 | Schema | Describes |
@@ -39,7 +39,7 @@ fn main() {
 | `Schema.variant([(case, schema), …])` | `{"case": value}` or `"case"`, as `json.encode` writes a variant |
 | `Schema.tagged(tag, [(case, fields), …])` | An object whose member `tag` names its case |
 
-`schema.labeled("x")` adds a label, which applies to everything inside the value too. Null fits every schema. An unknown field, an unknown case and a value of the wrong kind are all *undescribed*, and are withheld.
+`schema.labeled("x")` adds a label, which applies to everything inside the value too. To hide which case a variant is, label the variant and not the case. Null fits every schema. An unknown field, an unknown case and a value of the wrong kind are all *undescribed*, and are withheld.
 
 ## Treatments
 An `Audience` has a treatment for each label. **A label that it doesn't list is dropped,** and a value with no label is kept. Where several labels apply, the one that's lowest in this table wins.
@@ -56,7 +56,7 @@ A map's key that's changed ends with its position, as in `[email]#2`, so that th
 ## Echoes
 Every text and number that was dropped, masked, replaced or withheld is searched for in the whole copy, if it has at least 4 characters. Each echo becomes `[redacted]`. To choose both, write `Audience(rules, min_length: 6, marker: "…")`.
 
-Only exact copies of a whole value are found. If "Ann Lee" is hidden, "Ann" and "ANN LEE" stay, so label free text too if it mustn't be read. The schema's own field names are never changed.
+Only exact copies of a whole value are found. If "Ann Lee" is hidden, "Ann" and "ANN LEE" stay, and so does a copy that's escaped, as in JSON inside a text. A marker also confirms a guess, to someone who can write the text and read its copy. So label free text too if either matters. The schema's own field names are never changed.
 
 ## The report
 It lists the paths that were `dropped`, `masked`, `replaced` or `undescribed`, and those that held `echoes`, each in the document's order. A path is made of the schema's field names and of positions in the original document, which count from 0. A map's key or an unknown field's name may be private, so `$.scores{2}` stands for that object's third member, and `$.scores{key 2}` for the member's key.
@@ -68,14 +68,14 @@ These hold for every call of `redact` that returns, whatever the document, the s
 - **What's undescribed or dropped is left out,** or is null where it has to keep its place.
 - **A label reaches everything inside its value, and the strictest treatment wins.** A label that has no rule is dropped.
 - **No hidden text of the minimum length or more is left** in any text, number or key of the copy, at any depth. That includes masks, replacements and markers. Hidden text is every text and number that's dropped, masked, replaced or withheld, the part that a mask covers, and the keys, unknown names and case names that are hidden.
-- **Everything else is there, in order.** A kept value is unchanged, and a mask or a replacement is just what the table says, unless it holds an echo. A document that has nothing to hide arrives unchanged.
+- **Everything else is there, in order,** apart from some map entries (see below). A kept value is unchanged, and a mask or a replacement is just what the table says, unless it holds an echo. A document that has nothing to hide arrives unchanged.
 - **`redact_json` gives the same result** for the tree that std's parser reads, and fails on bad JSON, a repeated name or more levels than `max_depth`.
 
 The proofs stop here:
 - They're about the copy's values and keys, one at a time, and not about its JSON text. So a hidden text `"true"` can still be spelled by a Bool, and other text by JSON's quotes and escapes.
 - A key that's one of the schema's field names is exempt from the rule about hidden text.
 - Of a text, number or key that holds an echo, they say only that its copy holds none. Where the markers go, and that the rest of it stays, are only tested.
-- A map's entry may be missing if its key has to change and could become one that's taken. Exactly when that happens, and when a changed key ends with its position, are only tested.
+- A map's entry isn't proved to stay if its key has an echo, or if its masked or replaced key could be the same as another. It's only tested that such entries stay, and how they're numbered. One is dropped, and reported, only if the document's own subscripts leave its key no spelling.
 
 **Only tested:** the report, the errors' messages, the default limits, and speed. The report's paths are written by a type that takes only positions and the schema's field names, and an error has only a cause and an offset, so neither has a place for a document's text. The tests compare the copy and the report with a plain redactor's on random documents, and have examples with long texts, wide and deep values, and odd numbers. test/large.stet runs large and hostile documents through a build.
 

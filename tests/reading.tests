@@ -38,3 +38,9 @@ test "deep nesting is refused unless the caller allows it" {
   safe = redact_json("[{source},\"hunter2\"]", pair, reader(), max_depth: 10_000)
   expect safe.document.json() == `[null,"[redacted]"]`
 }
+
+test "half of a surrogate pair is read as U+FFFD, and its echo is still found" {
+  schema = Schema.tuple([Schema.text().labeled("drop"), Schema.text(), Schema.text()])
+  safe = redact_json(`["ab\ud800cd","is ab\ud800cd","\ud83d"]`, schema, reader())
+  expect safe.document.json() == `[null,"is [redacted]","�"]`
+}
