@@ -3,14 +3,7 @@
 ## Open questions
 The spec leaves these open. Each says what the package does today.
 
-- **Is text of exactly the minimum length searched for?** The spec says "above". It is searched for, which meets both readings.
-- **Is a piece of a hidden value an echo?** No. Only whole values, spelled exactly, are searched for, along with the part that a mask covers. If "Ann Lee" is hidden, "Ann" and "ANN LEE" stay.
 - **Is an escaped copy an echo?** No, since it isn't verbatim. But a log's text often holds a request's JSON, and there a hidden "Zoë Lee" stays readable as `Zo\u00eb Lee`. Searching for the usual escapes too would catch most of those.
-- **May a marker confirm a guess?** It does. Someone who can write in a kept text and read the copy can list every PIN there, and see which one is taken out. The spec's rule about echoes causes this, and only a label on that text stops it.
-- **Does a label on a case hide which case it is?** Only if the case is written without a value. With a dropped case, `"cancer"` is left out but `{"cancer": {…}}` becomes `{"cancer": null}`. To hide the case, label the variant.
-- **Is the name of an undescribed field hidden text?** Yes, since it may be data, such as an e-mail address that's used as a key. So an undescribed field named `status` also takes the word "status" out of free text, until the schema describes it.
-- **What if a hidden value is spelled like one of the schema's field names?** The name stays, in the copy and in the report. It comes from the schema, and removing it would give the value away.
-- **Is it an echo if JSON's own syntax spells hidden text?** No. Each text, number and key is searched by itself, as it reads once it's decoded. If the text "true" is hidden, a Bool that's true stays, and if "1200" is, a path may still count to item 1200.
 
 ## Rules that must always hold
 1. A field that the schema doesn't describe never reaches the copy.
@@ -22,6 +15,13 @@ The spec leaves these open. Each says what the package does today.
 7. No key's number is missing or different in a way that tells which number is hidden.
 
 ## Other rules
+- Text of exactly the minimum length is searched for.
+- A piece of a hidden value, or another letter case, isn't an echo. The part that a mask covers is hidden text of its own.
+- A marker may confirm a guess. README.md has to warn of that.
+- A label on a case that has a value covers that value, so a dropped `{"cancer": {…}}` becomes `{"cancer": null}`. To hide the case, label the variant.
+- An undescribed field's name is hidden text.
+- The schema's field names stay, in the copy and in the report, even if a hidden value is spelled so.
+- The copy's own JSON syntax, and a position in a path, may spell hidden text.
 - Of two replacements, the one that sorts first wins, so the order of labels never matters.
 - A label that an audience lists twice gets the stricter of its rules.
 - A masked Bool, null or variant is just `****`. A masked number becomes text.
