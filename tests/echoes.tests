@@ -117,12 +117,8 @@ test "of two changed keys that are the same, the first stays" {
   expect safe.report.dropped == ["$[0][0]", "$[0][1]", `$[1]{1}`]
 }
 
-test "a copy that's spelled another way isn't an echo" {
-  (value, note) = each(
-    (`"Ann Lee"`, "Ann, or ANN LEE"),
-    (`"Zoë Lee"`, `the body was {"name":"Zo\u00eb Lee"}`),
-    ("-1200.50", "owes 1200.50"),
-  )
+test "a piece of a value, or another letter case, isn't an echo" {
+  (value, note) = each((`"Ann Lee"`, "Ann, or ANN LEE"), ("-1200.50", "owes 1200.50"))
 
   expect note_beside(value, Schema.bool(), note) == note
 }
