@@ -30,8 +30,8 @@ pub fn redact(document: Tree, schema: Schema, audience: Audience) -> Redacted {
   // - The report is only tested.
   claim copies.is_copy_or_null(result.document, document, job.top(), job)
 
-  // No hidden text of the minimum length or more is left in a text, a number or a key, unless
-  // that key is one of the schema's field names.
+  // No hidden text of the minimum length or more can be read in a text, a number or a key: as it's
+  // written, as JSON text, as a URL or as a form. The schema's field names are exempt.
   claim every text: Text {
     if job.forbids(text) { not harms.shows(result.document, text, schema) }
   } by {

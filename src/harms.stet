@@ -9,17 +9,18 @@ import ./copies { are_items, are_members, is_copy_or_null, is_open }
 import ./places { Place }
 import ./schema { Field, Schema }
 import ./secrets { Job, hides, holds }
+import ./spelling { spells }
 
-// Whether the text can be read in a text, a number or a key of the tree, at any depth. The names
-// that the schema gives to fields are exempt.
+// Whether the text can be read in a text, a number or a key of the tree, at any depth and in any
+// reading. The names that the schema gives to fields are exempt.
 pub spec fn shows(tree: Tree, text: Str, schema: Schema) -> Bool {
   match tree {
     :null | :bool(_) => false
-    :number(number) => number.source.contains(text)
-    :text(shown) => shown.contains(text)
+    :number(number) => spells(number.source, text)
+    :text(shown) => spells(shown, text)
     :list(items) => any item in items { shows(item, text, schema) }
     :object(object) => (any value in object.values { shows(value, text, schema) })
-      or any name in object.names { name.contains(text) and not has_field(schema, name) }
+      or any name in object.names { spells(name, text) and not has_field(schema, name) }
   }
 }
 

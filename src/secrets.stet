@@ -4,6 +4,7 @@ import json { Tree }
 import ./audience { Audience }
 import ./places { Place }
 import ./schema { Schema }
+import ./spelling { spells }
 import ./treatment { Treatment, split_for_mask }
 
 // What one call of `redact` is given.
@@ -18,10 +19,10 @@ pub spec fn Job.forbids(self, text: Str) -> Bool {
     and text.char_count() >= @audience.min_length
 }
 
-// The text has no echo.
+// The text has no echo, in any reading.
 pub spec fn Job.allows(self, text: [u8]) -> Bool {
   every hidden: Text {
-    if @forbids(hidden) { not text.contains(hidden) }
+    if @forbids(hidden) { not spells(text, hidden) }
   }
 }
 
