@@ -3,6 +3,7 @@
 import json { Tree }
 import random
 import redaction { Redacted, Report, redact }
+import ./plain_reader { Reading, letters, readings }
 import ./samples { Label, Plan, case_names, field_name, tag_name }
 
 // These are values of a Label's strictness. 1 and 2 are the masks.
@@ -52,24 +53,43 @@ fn Model.hide_all(edit self, value: Tree) {
 
 fn Model.needles(self) -> List<Text> { @hidden.filter(text => text.char_count() >= @min_length) }
 
-fn Model.has_echo(self, text: Str) -> Bool { @needles().any(needle => text.contains(needle)) }
+fn Model.has_echo(self, text: Str) -> Bool {
+  needles = @needles()
+  readings(text).any(read => needles.any(needle => read.contains(needle)))
+}
+
+// For each byte of the text, where the longest echo that starts there ends, or 0.
+fn Model.echo_ends(self, text: Str) -> List<Int> {
+  needles = @needles().map(needle => needle.char_list())
+  var ends = List.filled(text.size, 0)
+  for reading in Reading.all {
+    read = letters(text, reading)
+    chars = read.map(letter => letter.char)
+    for at, first in read {
+      for needle in needles {
+        if chars[at..].first_items(needle.size) == needle {
+          ends[first.start] = max(ends[first.start], read[at + needle.size - 1].end)
+        }
+      }
+    }
+  }
+
+  ends
+}
 
 fn Model.scrub(edit self, text: Str, path: Str) -> Text {
   if not @has_echo(text) { return text }
 
   @report.echoes.push(path)
+  ends = @echo_ends(text)
   for marker in [samples.marker, "█"] {
     var out = List<u8>(), covered_to = 0
     for at, byte in text.bytes {
-      longest = @needles()
-        .filter(needle => text.bytes[at..].starts_with(needle))
-        .map(needle => needle.size)
-        .max()
       if at >= covered_to {
-        out.extend(if longest is none { [byte] } else { marker.bytes })
+        out.extend(if ends[at] == 0 { [byte] } else { marker.bytes })
       }
 
-      covered_to = max(covered_to, at + (longest else 0))
+      covered_to = max(covered_to, ends[at])
     }
 
     if not @has_echo(out.utf8_lossy()) { return out.utf8_lossy() }

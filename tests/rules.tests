@@ -2,16 +2,17 @@
 import json { Tree }
 import random
 import redaction { Audience, Report, Schema, Treatment, redact }
-import ./samples { Label, audience, draw_document, draw_plan }
+import ./plain_reader { Reading, readings }
+import ./samples { Label, audience, draw_document, draw_plan, draw_scraps, draw_spelling }
 
-// Every text, number and name in the tree, apart from the schemas' names, which are in capitals.
+// Every text, number and name in the tree, apart from the schemas' names.
 fn texts_in(tree: Tree) -> List<Text> {
   match tree {
     :null | :bool(_) => []
     :number(number) => [number.source]
     :text(text) => [text]
     :list(items) => items.flat_map(item => texts_in(item))
-    :object(object) => object.names.filter(name => name == name.lower_ascii())
+    :object(object) => object.names.filter(name => name is not "F" | "FF" | "FFF" | "TAG")
       + object.values.flat_map(value => texts_in(value))
   }
 }
@@ -31,7 +32,7 @@ test "nothing that's withheld can be read in the copy or the report" (seed: u32)
     ] {
       schema = Schema.tuple([public_plan.schema(), hiding])
       safe = redact(:list([public, private]), schema, audience(min_length))
-      shown = texts_in(safe.document)
+      shown = texts_in(safe.document).flat_map(text => readings(text))
       for text in texts_in(private) {
         expect text.char_count() < min_length or not shown.any(other => other.contains(text))
       }
@@ -42,6 +43,22 @@ test "nothing that's withheld can be read in the copy or the report" (seed: u32)
         expect path.replace("key ", "").chars.all(c => `$.[]{}0123456789FTAG`.contains("{c}"))
       }
     }
+  }
+}
+
+test "a hidden value is taken out however it's escaped, and what's around it stays" (seed: u32) {
+  var rng = random.new(seed)
+
+  // These have a short escape, start an escape, or are at the edge of a size in UTF-8 or UTF-16.
+  chars = "\"\\/\u{8}\u{c}\n\r\t%+ u0\u{0}\u{7f}\u{80}\u{7ff}\u{800}\u{d7ff}\u{e000}\u{ffff}\u{10000}\u{10ffff}".char_list()
+  schema = Schema.tuple([Schema.text().labeled("secret"), Schema.text()])
+  for reading in Reading.all {
+    secret = "pw" + List.filled_by(2 + rng.below(6), _ => "{chars[rng.below(chars.size)]}").join("")
+    (before, after) = (draw_scraps(edit rng), draw_scraps(edit rng))
+    note = "{before}={draw_spelling(edit rng, secret, reading)}&{after}"
+    safe = redact(:list([:text(secret), :text(note)]), schema, Audience([]))
+    expect safe.document == :list([:null, :text("{before}=[redacted]&{after}")])
+    expect safe.report.echoes == ["$[1]"]
   }
 }
 

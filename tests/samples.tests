@@ -2,6 +2,7 @@
 import json { Tree }
 import random { Rng }
 import redaction { Audience, Schema }
+import ./plain_reader { Reading }
 
 // The labels go from the least strict to the most, and the last has no rule.
 pub table Label | strictness: Int {
@@ -87,7 +88,50 @@ fn draw_labels(edit rng: Rng) -> List<Label> {
   labels
 }
 
+// Writes the text so that it reads as itself in that reading, with a random choice of escapes.
+pub fn draw_spelling(edit rng: Rng, text: Str, reading: Reading) -> Text {
+  var spelling = ""
+  for char in text.chars {
+    is_special = (reading, char) is (:json, '\\') | (:url | :form, '%') | (:form, '+')
+    if reading is :written or (not is_special and rng.below(2) == 0) {
+      spelling.push_char(char)
+    } else if reading is :json and rng.below(2) == 0 {
+      quoted = json.quote("{char}").replace("/", `\/`)
+      spelling.add(quoted[1..quoted.size - 1])
+    } else if reading is :json {
+      for unit in "{char}".to_utf16() { spelling.add(`\u` + draw_hex(edit rng, unit, 4)) }
+    } else if reading is :form and char == ' ' and rng.below(2) == 0 {
+      spelling.add("+")
+    } else {
+      for byte in "{char}".bytes { spelling.add("%" + draw_hex(edit rng, byte, 2)) }
+    }
+  }
+
+  spelling
+}
+
+fn draw_hex(edit rng: Rng, number: Int, width: Size) -> Text {
+  if rng.below(2) == 0 { number.hex(width) } else { number.hex(width).upper_ascii() }
+}
+
+// These are escapes and pieces of them, which may join up with what's beside them.
+const scraps = `\ \\ \u \u00 \ud83d \uDE00 \n % %2 %25 %2B %C3 %a9 %ED%A0 %F0%9F %80 + 78 5c 0 x`
+
+pub fn draw_scraps(edit rng: Rng) -> Text {
+  choices = scraps.words().list()
+  List.filled_by(rng.below(4), _ => choices[rng.below(choices.size)]).join("")
+}
+
 fn draw_word(edit rng: Rng) -> Text {
+  word = draw_plain_word(edit rng)
+  if rng.below(3) > 0 { return word }
+
+  reading = Reading.all[rng.below(4)]
+  odd = word + ["", "", " ", "+", "\\", "😀", "�"][rng.below(7)]
+  draw_scraps(edit rng) + draw_spelling(edit rng, odd, reading) + draw_scraps(edit rng)
+}
+
+fn draw_plain_word(edit rng: Rng) -> Text {
   letters = ["x", "x", "x", "y", "y", "y", "é", "1", "<", "*", "#"]
   var word = ""
   for _ in 0..rng.below(9) { word.add(letters[rng.below(letters.size)]) }
