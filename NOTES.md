@@ -1,17 +1,15 @@
 # Notes
 
 ## Open questions
-The spec leaves these open. Each says what the package does today.
-
-- **Is an escaped copy an echo?** No, since it isn't verbatim. But a log's text often holds a request's JSON, and there a hidden "Zoë Lee" stays readable as `Zo\u00eb Lee`. Searching for the usual escapes too would catch most of those.
+None.
 
 ## Rules that must always hold
 1. A field that the schema doesn't describe never reaches the copy.
-2. No hidden text of the minimum length or more can be read verbatim in the copy.
+2. No hidden text of the minimum length or more can be read in the copy, in any of the four readings: as written, as JSON text, as a URL or as a form. The schema's field names are exempt.
 3. When two labels apply, the stricter treatment wins.
 4. The report never quotes a hidden value, and nor does an error.
 5. A label that the audience has no rule for is never shown.
-6. What the audience may see, and holds no echo, arrives unchanged.
+6. What the audience may see, and holds no echo in any reading, arrives exactly as it was written.
 7. No key's number is missing or different in a way that tells which number is hidden.
 
 ## Other rules
@@ -30,8 +28,10 @@ The spec leaves these open. Each says what the package does today.
 - A case's name that's scrubbed ends with `#0`, unless that would spell hidden text.
 - A hidden case's name is hidden text. True, false, null and empty text never are.
 - `redact_json` reads half of a surrogate pair, such as `\ud83d`, as U+FFFD.
-- Lengths count Unicode code points, and a number counts as it was written.
+- Lengths count Unicode code points, and a number counts as it was written. The minimum length counts the hidden text, and not an escaped copy.
 - A number that holds an echo becomes text, as in `"1[redacted]5"`.
-- Echoes that overlap get one marker.
+- Echoes that overlap in the written text get one marker, whichever readings found them. Those that only touch get one each.
+- An echo as written may start or end inside an escape, and then the marker cuts it. If 2019 is hidden, `it\u2019s` becomes `it\u[redacted]s`.
+- Whether a marker or a key's position would spell hidden text is asked of the whole new text, in every reading.
 - If the marker would spell hidden text, `█` is used in that text. If that would too, the text is emptied.
 - What's inside a value that's dropped, replaced or withheld isn't reported.

@@ -56,7 +56,23 @@ A map's key that's changed ends with its position, as in `[email]#2`, so that th
 ## Echoes
 Every text and number that was dropped, masked, replaced or withheld is searched for in the whole copy, if it has at least 4 characters. Each echo becomes `[redacted]`. To choose both, write `Audience(rules, min_length: 6, marker: "…")`.
 
-Only exact copies of a whole value are found. If "Ann Lee" is hidden, "Ann" and "ANN LEE" stay, and so does a copy that's escaped, as in JSON inside a text. A marker also confirms a guess, to someone who can write the text and read its copy. So label free text too if either matters. The schema's own field names are never changed.
+A log's text often holds a request's body or its URL, so each text, number and key is searched in four readings:
+
+| Reading | What's undone | An echo of "Zoë Lee" |
+|-|-|-|
+| As written | Nothing | `Zoë Lee` |
+| As JSON text | `\"`, `\\`, `\/`, `\b`, `\f`, `\n`, `\r`, `\t` and `\uXXXX`. A surrogate pair is one character, and half of one is U+FFFD | `Zo\u00eb Lee` |
+| As a URL | One to four `%XX` that are one character's valid UTF-8 | `Zo%C3%AB%20Lee` |
+| As a form | The same, and a written `+` is a space | `Zo%c3%ab+Lee` |
+
+Anything else reads as itself, so a broken escape doesn't stop the search. The marker takes the place of the characters that spell the echo, and the rest of the text stays as it was written. Hidden text is taken as it is, and its own escapes aren't undone.
+
+Label free text too if one of these limits matters:
+- Only whole values are found, in their own letter case. If "Ann Lee" is hidden, "Ann" and "ANN LEE" stay.
+- A copy isn't found if it's escaped twice, as in `Ann%2520Lee`, or needs both the JSON and the URL reading at once, as in `\u0041nn%20Lee`.
+- A marker confirms a guess, to someone who can write the text and read its copy.
+
+The schema's own field names are never changed.
 
 ## The report
 It lists the paths that were `dropped`, `masked`, `replaced` or `undescribed`, and those that held `echoes`, each in the document's order. A path is made of the schema's field names and of positions in the original document, which count from 0. A map's key or an unknown field's name may be private, so `$.scores{2}` stands for that object's third member, and `$.scores{key 2}` for the member's key.

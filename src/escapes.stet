@@ -1,7 +1,21 @@
 // Undoes a text's escapes, so that it can be searched. Whatever isn't a whole escape reads as
 // itself, where std's decoders would fail or give bytes that aren't UTF-8.
-import ./search { Span }
+import ./span { Span }
 import ./spelling { Escaping, first_escape, read_as }
+
+const escape_starts = ascii_set("\\%+")
+
+// Without one of these bytes, every reading of a text is the same.
+pub fn may_have_escapes(text: [u8]) -> Bool { text.find_in(escape_starts) is not none }
+
+// If this is false, the text reads as it's written, or for a form, as it does in a URL.
+pub fn is_worth_reading(text: [u8], escaping: Escaping) -> Bool {
+  match escaping {
+    :json => text.has('\\')
+    :url => text.has('%')
+    :form => text.has('+')
+  }
+}
 
 pub fn unescaped(text: [u8], escaping: Escaping) -> List<u8> {
   claim result == read_as(escaping, text)

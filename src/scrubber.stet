@@ -1,5 +1,8 @@
 // Takes the echoes of hidden text out of other text.
-import ./search { Search, Span }
+import ./escapes
+import ./search { Search }
+import ./span { Span, merged }
+import ./spelling { Escaping, spells }
 
 // This stands for an echo where the usual marker would spell some hidden text.
 const spare_marker = "█"
@@ -20,7 +23,7 @@ pub fn Scrubber.new(hidden: [Str], min_length: Size, take marker: Text) -> Scrub
 pub fn Scrubber.is_clean(self, text: Str) -> Bool {
   claim result == @allows(text)
 
-  @search.spans(text).is_empty()
+  @echoes_in(text).is_empty()
 }
 
 // Returns the text with a marker in place of each echo, or none if it has no echo.
@@ -28,7 +31,7 @@ pub fn Scrubber.scrub(self, text: Str) -> Text? {
   claim (result is none) == @allows(text)
   claim if result is some(scrubbed) { @allows(scrubbed) }
 
-  echoes = @search.spans(text)
+  echoes = @echoes_in(text)
   if echoes.is_empty() { return none }
 
   // A marker can spell hidden text, by itself or with what's beside it.
@@ -38,6 +41,23 @@ pub fn Scrubber.scrub(self, text: Str) -> Text? {
   }
 
   ""
+}
+
+// Returns the stretches of the written text that spell an echo in some reading, in order.
+fn Scrubber.echoes_in(self, text: Str) -> List<Span> {
+  claim result.is_empty() == @allows(text)
+
+  var echoes = @search.spans(text)
+  if not escapes.may_have_escapes(text) { return echoes }
+
+  for escaping in Escaping.all {
+    if not escapes.is_worth_reading(text, escaping) { continue }
+
+    found = @search.spans(escapes.unescaped(text, escaping))
+    echoes = merged(echoes, escapes.as_written(found, text, escaping))
+  }
+
+  echoes
 }
 
 fn with_markers(text: Str, echoes: [Span], marker: Str) -> Text {
@@ -53,9 +73,9 @@ fn with_markers(text: Str, echoes: [Span], marker: Str) -> Text {
 
 pub spec fn Scrubber.looks_for(self, hidden: Str) -> Bool { @search.looks_for(hidden) }
 
-// The text holds nothing that the scrubber looks for.
+// The text holds nothing that the scrubber looks for, in any reading.
 pub spec fn Scrubber.allows(self, text: [u8]) -> Bool {
   every hidden: Text {
-    if @looks_for(hidden) { not text.contains(hidden) }
+    if @looks_for(hidden) { not spells(text, hidden) }
   }
 }

@@ -6,7 +6,7 @@
 
 part proofs/search, proofs/search_words
 
-pub data Span { start: Size, end: Size }
+import ./span { Span, add_span }
 
 const root: u32 = 0
 
@@ -217,15 +217,15 @@ fn Search.next(self, start: u32, byte: u8) -> u32 {
 }
 
 // Returns the stretches of the text that needles cover, in order. Copies that overlap make one.
-pub fn Search.spans(self, text: Str) -> List<Span> {
+pub fn Search.spans(self, text: [u8]) -> List<Span> {
   proved require @is_ready()
   claim result.is_empty() == @allows(text)
 
   var spans = List<Span>(), node = root
-  for at, byte in text.bytes {
-    invariant node == @run(text.bytes[..at]) and node < @nodes.size
+  for at, byte in text {
+    invariant node == @run(text[..at]) and node < @nodes.size
     invariant if spans.is_empty() {
-      every end in 1..=at { @longest(@run(text.bytes[..end])) == 0 }
+      every end in 1..=at { @longest(@run(text[..end])) == 0 }
     }
 
     // A span is only ever added for a needle that's there.
@@ -236,13 +236,7 @@ pub fn Search.spans(self, text: Str) -> List<Span> {
     if size == 0 { continue }
 
     proof what_is_seen_is_a_needle(self, text, at + 1)
-    var start: Size = at + 1 - size
-    while spans.last() is some(last) and last.end > start {
-      start = min(start, last.start)
-      _ = spans.pop()
-    }
-
-    spans.push(Span { start, end: at + 1 })
+    add_span(edit spans, Span { start: at + 1 - size, end: at + 1 })
   }
 
   prove every needle: Text {

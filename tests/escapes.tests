@@ -103,7 +103,10 @@ test "a marker doesn't complete an escape that spells hidden text" {
 }
 
 test "a text is emptied if taking out an echo would turn what follows into one" {
-  expect scrubbed([`dir\`, "Ann Lee"], `dir\\u0041nn Lee`) == ""
+  expect scrubbed([`new\`, "Ann Lee"], `\new\\u0041nn Lee`) == ""
+
+  // Here the JSON reading's echo takes both backslashes with it.
+  expect scrubbed([`dir\`, "Ann Lee"], `dir\\u0041nn Lee`) == "[redacted]u0041nn Lee"
 }
 
 test "a key's position spells no hidden text in any reading" {

@@ -1,0 +1,33 @@
+// Keeps a text's stretches in order. Those that overlap make one, but not those that only touch.
+
+pub data Span { start: Size, end: Size }
+
+// The new span mustn't end before the last one does.
+pub fn add_span(edit spans: List<Span>, added: Span) {
+  claim not spans.is_empty()
+
+  var start = added.start
+  while spans.last() is some(last) and last.end > start {
+    start = min(start, last.start)
+    _ = spans.pop()
+  }
+
+  spans.push(Span { start, end: added.end })
+}
+
+pub fn merged(first: [Span], second: [Span]) -> List<Span> {
+  claim result.is_empty() == (first.is_empty() and second.is_empty())
+
+  var spans = List<Span>(), done = 0
+  for next in first {
+    while second.get(done) is some(earlier) and earlier.end < next.end {
+      add_span(edit spans, earlier)
+      done += 1
+    }
+
+    add_span(edit spans, next)
+  }
+
+  for next in second[done..] { add_span(edit spans, next) }
+  spans
+}
