@@ -35,6 +35,8 @@ pub fn unescaped(text: [u8], escaping: Escaping) -> List<u8> {
 // Given spans of the unescaped text, in order, returns where each of them is written. It reads the
 // text again, so that one without echoes doesn't pay for a table of positions.
 pub fn as_written(spans: [Span], text: [u8], escaping: Escaping) -> List<Span> {
+  claim result.size == spans.size
+
   var written = List<Span>(), out = List<u8>(), at = 0
   for span in spans {
     while out.size < span.start { at += read_first(text[at..], escaping, edit out) }

@@ -1,8 +1,11 @@
 // Takes the echoes of hidden text out of other text.
+
+part proofs/scrubber
+
 import ./escapes
 import ./search { Search }
 import ./span { Span, merged }
-import ./spelling { Escaping, spells }
+import ./spelling { Escaping, first_escape, read_as, spells }
 
 // This stands for an echo where the usual marker would spell some hidden text.
 const spare_marker = "█"
@@ -47,10 +50,16 @@ pub fn Scrubber.scrub(self, text: Str) -> Text? {
 fn Scrubber.echoes_in(self, text: Str) -> List<Span> {
   claim result.is_empty() == @allows(text)
 
+  proof readings_need_escapes(text)
+  proof each_reading_is_searched(self, text)
   var echoes = @search.spans(text)
   if not escapes.may_have_escapes(text) { return echoes }
 
-  for escaping in Escaping.all {
+  for at, escaping in Escaping.all {
+    invariant echoes.is_empty()
+      == (@search.allows(text)
+        and every done in Escaping.all[..at] { @search.allows(read_as(done, text)) })
+
     if not escapes.is_worth_reading(text, escaping) { continue }
 
     found = @search.spans(escapes.unescaped(text, escaping))
