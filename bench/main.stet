@@ -51,4 +51,11 @@ fn main() {
 
   nested = List.filled_by(4000, n => json.quote("a".repeat(n))).join(",")
   time("4,000 echoes at every byte", "\{\"extra\":[{nested}],\"note\":\"{run}\"}", schema)
+
+  escaped = `\u0061\u0061 \u0061%61%61+%61`.repeat(350_000)
+  time(
+    "escaped echoes from end to end",
+    json.object().put("email", "aa a").put("note", escaped).finish(),
+    schema,
+  )
 }

@@ -71,4 +71,27 @@ fn main() {
     schema,
     `{"note":"[redacted]"}`,
   )
+
+  escapes = `\u0061`.repeat(1_000_000) + "%61".repeat(1_000_000) + "+".repeat(1_000_000)
+  check(
+    "a near miss at every escape",
+    ticket("a".repeat(1_000_000) + "b", "", escapes),
+    schema,
+    ticket("[email]", "****", escapes),
+  )
+
+  broken = `\ud83d\u12%F0%9F%98%`.repeat(500_000)
+  check(
+    "an echo after millions of broken escapes",
+    ticket("ann@x.org", "", broken + "ann%40x.org"),
+    schema,
+    ticket("[email]", "****", broken + "[redacted]"),
+  )
+
+  check(
+    "echoes that each reading finds in turn",
+    ticket("A Lee", "", `A Lee\u0041 LeeA%20LeeA+Lee`.repeat(500_000)),
+    schema,
+    ticket("[email]", "****", "[redacted]".repeat(2_000_000)),
+  )
 }
