@@ -78,13 +78,13 @@ The schema's own field names are never changed.
 It lists the paths that were `dropped`, `masked`, `replaced` or `undescribed`, and those that held `echoes`, each in the document's order. A path is made of the schema's field names and of positions in the original document, which count from 0. A map's key or an unknown field's name may be private, so `$.scores{2}` stands for that object's third member, and `$.scores{key 2}` for the member's key.
 
 ## What's proved
-These hold for every call of `redact` that returns, whatever the document, the schema and the audience. The claims are in redaction.stet and src/schema.stet.
+These hold for every call of `redact` that returns, whatever the document, the schema and the audience. The claims are in redaction.stet and src/schema.stet, and src/spelling.stet defines the readings for them.
 
 - **A schema has just the fields, cases and labels that it was given.**
 - **What's undescribed or dropped is left out,** or is null where it has to keep its place.
 - **A label reaches everything inside its value, and the strictest treatment wins.** A label that has no rule is dropped.
-- **No hidden text of the minimum length or more is left** in any text, number or key of the copy, at any depth. That includes masks, replacements and markers. Hidden text is every text and number that's dropped, masked, replaced or withheld, the part that a mask covers, and the keys, unknown names and case names that are hidden.
-- **Everything else is there, in order,** apart from some map entries (see below). A kept value is unchanged, and a mask or a replacement is just what the table says, unless it holds an echo. A document that has nothing to hide arrives unchanged.
+- **No hidden text of the minimum length or more can be read** in any text, number or key of the copy, at any depth, in any of the four readings. That includes masks, replacements and markers. Hidden text is every text and number that's dropped, masked, replaced or withheld, the part that a mask covers, and the keys, unknown names and case names that are hidden.
+- **Everything else is there, in order,** apart from some map entries (see below). A kept value is unchanged, and a mask or a replacement is just what the table says, unless it holds an echo in some reading. A document that has nothing to hide arrives unchanged.
 - **`redact_json` gives the same result** for the tree that std's parser reads, and fails on bad JSON, a repeated name or more levels than `max_depth`.
 
 The proofs stop here:
@@ -93,9 +93,9 @@ The proofs stop here:
 - Of a text, number or key that holds an echo, they say only that its copy holds none. Where the markers go, and that the rest of it stays, are only tested.
 - A map's entry isn't proved to stay if its key has an echo, or if its masked or replaced key could be the same as another. It's only tested that such entries stay, and how they're numbered. One is dropped, and reported, only if the document's own subscripts leave its key no spelling.
 
-**Only tested:** the report, the errors' messages, the default limits, and speed. The report's paths are written by a type that takes only positions and the schema's field names, and an error has only a cause and an offset, so neither has a place for a document's text. The tests compare the copy and the report with a plain redactor's on random documents, and have examples with long texts, wide and deep values, and odd numbers. test/large.stet runs large and hostile documents through a build.
+**Only tested:** the report, the errors' messages, the default limits, and speed. The report's paths are written by a type that takes only positions and the schema's field names, and an error has only a cause and an offset, so neither has a place for a document's text. The tests compare the copy and the report with a plain redactor's on random documents, which have whole and broken escapes, and have examples with long texts, wide and deep values, and odd numbers. test/large.stet runs large and hostile documents through a build.
 
 **Checked at run time:** a schema that gives a field or a case twice panics when it's built. It isn't proved that a call never panics. `redact` recurses as deep as the schema does.
 
 ## Size and speed
-Time and memory are linear in the size of the document and its report, even for a hostile one. In bench/main.stet, a small ticket takes about 2 µs, and 36 MB of them take about a second. The search needs 16 bytes for each byte of hidden text, and panics beyond 4 GiB of it.
+Time and memory are linear in the size of the document and its report, even for a hostile one, or text that's all escapes. A text that has no `\`, `%` or `+` is only searched as it's written. In bench/main.stet, a small ticket takes about 2 µs, and 36 MB of them take about a second. The search needs 16 bytes for each byte of hidden text, and panics beyond 4 GiB of it.
