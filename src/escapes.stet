@@ -1,5 +1,6 @@
 // Undoes a text's escapes, so that it can be searched. Whatever isn't a whole escape reads as
 // itself, where std's decoders would fail or give bytes that aren't UTF-8.
+import ./search { Search }
 import ./span { Span }
 import ./spelling { Escaping, first_escape, read_as }
 
@@ -17,7 +18,7 @@ pub fn is_worth_reading(text: [u8], escaping: Escaping) -> Bool {
   }
 }
 
-pub fn unescaped(text: [u8], escaping: Escaping) -> List<u8> {
+fn unescaped(text: [u8], escaping: Escaping) -> List<u8> {
   claim result == read_as(escaping, text)
 
   var out = List<u8>(), at = 0
@@ -32,11 +33,14 @@ pub fn unescaped(text: [u8], escaping: Escaping) -> List<u8> {
   out
 }
 
-// Given spans of the unescaped text, in order, returns where each of them is written. It reads the
-// text again, so that one without echoes doesn't pay for a table of positions.
-pub fn as_written(spans: [Span], text: [u8], escaping: Escaping) -> List<Span> {
-  claim result.size == spans.size
+// Searches the unescaped text, and returns where each span that it finds is written.
+pub fn written_spans(search: Search, text: [u8], escaping: Escaping) -> List<Span> {
+  proved require search.is_ready()
+  claim result.is_empty() == search.allows(read_as(escaping, text))
 
+  spans = search.spans(unescaped(text, escaping))
+
+  // The text is read again, so that one without echoes doesn't pay for a table of positions.
   var written = List<Span>(), out = List<u8>(), at = 0
   for span in spans {
     while out.size < span.start { at += read_first(text[at..], escaping, edit out) }

@@ -31,8 +31,7 @@ test "`%XX` that aren't a character's valid UTF-8 read as themselves" {
 }
 
 test "a span is traced back to the escapes that spell it" {
-  spans = [Span { start: 0, end: 1 }, Span { start: 1, end: 4 }, Span { start: 5, end: 6 }]
   text = "%41%C3%ABb+%43"
-  expect as_written(spans, text, :form).map(span => text[span.start..span.end])
-    == ["%41", "%C3%ABb", "%43"]
+  spans = written_spans(Search(["A", "ëb", "C"]), text, :form)
+  expect spans.map(span => text[span.start..span.end]) == ["%41", "%C3%ABb", "%43"]
 }

@@ -62,8 +62,7 @@ fn Scrubber.echoes_in(self, text: Str) -> List<Span> {
 
     if not escapes.is_worth_reading(text, escaping) { continue }
 
-    found = @search.spans(escapes.unescaped(text, escaping))
-    echoes = merged(echoes, escapes.as_written(found, text, escaping))
+    echoes = merged(echoes, escapes.written_spans(@search, text, escaping))
   }
 
   echoes
