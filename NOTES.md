@@ -1,7 +1,7 @@
 # Notes
 
 ## Open questions
-None.
+- Is it acceptable that subscripts can hint at a number that's searched for loosely? The ticket's case 7 gives `/u/[redacted]/909₍₀₎` because `909#0` would be an echo of 9090, so a map with few changed keys tells a reader roughly which number is hidden. That strains rule 7. The package follows the ticket. Always using subscripts for an audience that lists a label would close the gap.
 
 ## Rules that must always hold
 1. A field that the schema doesn't describe never reaches the copy.
@@ -9,12 +9,21 @@ None.
 3. When two labels apply, the stricter treatment wins.
 4. The report never quotes a hidden value, and nor does an error.
 5. A label that the audience has no rule for is never shown.
-6. What the audience may see, and holds no echo in any reading, arrives exactly as it was written.
+6. What the audience may see, and holds no echo of any kind in any reading, arrives exactly as it was written.
 7. No key's number is missing or different in a way that tells which number is hidden.
+8. Hidden text under a listed label can't be read in the copy in another letter case or with other gaps, in any reading, and nor can its pieces where they're asked for. The schema's field names are exempt.
+9. An audience that lists no label gets the exact search alone.
 
 ## Other rules
 - Text of exactly the minimum length is searched for.
-- A piece of a hidden value, or another letter case, isn't an echo. The part that a mask covers is hidden text of its own.
+- A piece of a hidden value, or another letter case, is an echo only under a label that the audience lists. The part that a mask covers is hidden text of its own, with its own pieces.
+- A word is a whole run of Unicode letters, compared by simple case folding. Each of 0 to 9 stands alone. Anything else is a gap, even a combining accent or another script's digit.
+- A loose echo has all of the hidden text's words and digits, in order, with only gaps between them. The hidden text needs the minimum length in letters and digits, and at least one.
+- A piece is a word of the minimum length, or seven digits with no word between them, or the minimum length in digits if that's more. A search by pieces is a loose one too.
+- A listed label reaches all the hidden text at or inside its value, described or not, whichever label hid it. It hides nothing by itself, and isn't a rule for that label.
+- A map's key and its value don't share listed labels, even when one is dropped along with the other. A case's labels reach its name only if it has no value.
+- Where several searches apply to a text, the widest wins, and the exact search always applies.
+- A reading is made first, and then split into words and digits. The marker for a loose echo or a piece runs from its first letter or digit to its last.
 - A marker may confirm a guess. README.md has to warn of that.
 - A label on a case that has a value covers that value, so a dropped `{"cancer": {…}}` becomes `{"cancer": null}`. To hide the case, label the variant.
 - An undescribed field's name is hidden text.
@@ -30,8 +39,8 @@ None.
 - `redact_json` reads half of a surrogate pair, such as `\ud83d`, as U+FFFD.
 - Lengths count Unicode code points, and a number counts as it was written. The minimum length counts the hidden text, and not an escaped copy.
 - A number that holds an echo becomes text, as in `"1[redacted]5"`.
-- Echoes that overlap in the written text get one marker, whichever readings found them. Those that only touch get one each.
+- Echoes that overlap in the written text get one marker, whichever readings and searches found them. Those that only touch get one each.
 - An echo as written may start or end inside an escape, and then the marker cuts it. If 2019 is hidden, `it\u2019s` becomes `it\u[redacted]s`.
-- Whether a marker or a key's position would spell hidden text is asked of the whole new text, in every reading.
+- Whether a marker or a key's position would spell hidden text is asked of the whole new text, in every reading and by every search.
 - If the marker would spell hidden text, `█` is used in that text. If that would too, the text is emptied.
 - What's inside a value that's dropped, replaced or withheld isn't reported.
