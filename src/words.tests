@@ -1,0 +1,23 @@
+fn outlined(text: Str) -> Text { outline(text) }
+
+test outlined {
+  "Flat 2-B"          => "(flat)2(b)"
+  "SW1A 1AA"          => "(sw)1(a)1(aa)"
+  "+1 (415) 555"      => "1415555"
+  "ZOË\n\t_Lee"       => "(zoë)(lee)"
+  "ΟΔΟΣ οδος"         => "(οδοσ)(οδοσ)"
+  "ẞß SS \u{212a}ſ İ" => "(ßß)(ss)(ks)(İ)"
+  "李明 𐐀"            => "(李明)(𐐨)"
+  "e\u{301}e\u{345}e" => "(e)(e)(e)"
+  "٣３²₀ⅧⒶ😀█"        => ""
+  ""                  => ""
+}
+
+test "a span is traced back from its first letter or digit to its last" {
+  text = "« Ⱥnn — \u{212a}im » 1-2,3"
+  expect outline(text) == "(ⱥnn)(kim)123"
+
+  spans = [Span { start: 0, end: 12 }, Span { start: 12, end: 14 }, Span { start: 14, end: 15 }]
+  expect text_spans(text, spans).map(span => text[span.start..span.end])
+    == ["Ⱥnn — \u{212a}im", "1-2", "3"]
+}
