@@ -54,14 +54,14 @@ pub fn redact(document: Tree, schema: Schema, audience: Audience) -> Redacted {
     harms.open_document_is_unchanged(result.document, job)
   }
 
-  root = parts.match_schema(document, schema, audience, :keep)
+  root = parts.match_schema(document, schema, audience, :keep, :exact)
   prove every text: Text {
     hidden.part_hides(root, text) == secrets.hides(job.top(), document, text)
   } by {
     hidden.parts_hide_the_same(root, document, job.top(), text)
   }
 
-  copier.safe_copy(root, hidden.hidden_texts(root), audience)
+  copier.safe_copy(root, hidden.hidden_texts(root).exact, audience)
 }
 
 // Says why a text couldn't be read. A json.Error isn't passed on, since its path quotes the text.

@@ -1,26 +1,36 @@
 // How one kind of reader may see each label.
+import ./breadth { Breadth }
 import ./treatment { Treatment, is_as_strict, stricter }
 
 pub type Audience {
   rules: List<(Text, Treatment)>,
   pub readonly min_length: Size,
   pub readonly marker: Text,
+  internal readonly loosely: List<Text>,
+  internal readonly by_pieces: List<Text>,
 }
 
 // Each rule is a label and its treatment. A label with several rules gets the strictest.
 //
 // Hidden text of `min_length` characters or more is searched for in the rest of the document, and
 // `marker` takes the place of each echo.
+//
+// Hidden text under a label in `loosely` is also found in another letter case or with other gaps.
+// Under one in `by_pieces`, so are its long words and runs of digits. Neither list hides anything.
 pub fn Audience.new(
   take rules: List<(Text, Treatment)>,
   min_length: Size = 4,
   take marker: Text = "[redacted]",
+  take loosely: List<Text> = [],
+  take by_pieces: List<Text> = [],
 ) -> Audience {
   claim result.rules == old rules
     and result.min_length == min_length
     and result.marker == old marker
+    and result.loosely == old loosely
+    and result.by_pieces == old by_pieces
 
-  Audience { rules, min_length, marker }
+  Audience { rules, min_length, marker, loosely, by_pieces }
 }
 
 // Returns the treatment of a value that has these labels, and is inside one that gets `outer`.
@@ -46,6 +56,12 @@ pub fn Audience.treatment_of(self, labels: [Text], outer: Treatment = :keep) -> 
   }
 
   strictest
+}
+
+// Returns the search for a value that has these labels, and is inside one that gets `outer`.
+internal fn Audience.breadth_of(self, labels: [Text], outer: Breadth = :exact) -> Breadth {
+  if outer is :pieces or labels.any(label => @by_pieces.has(label)) { return :pieces }
+  if labels.any(label => @loosely.has(label)) { :loose } else { outer }
 }
 
 fn Audience.has_rule_for(self, label: Str) -> Bool {

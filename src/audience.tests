@@ -20,3 +20,17 @@ test "a label that has no rule is dropped" {
 test "a label with two rules gets the stricter" {
   expect Audience([("card", :mask(4)), ("card", :keep)]).treatment_of(["card"]) == :mask(4)
 }
+
+test "the widest search that a label is listed for wins" {
+  audience = Audience([], loosely: ["card", "name"], by_pieces: ["name"])
+  expect audience.breadth_of(["pin"]) == :exact
+  expect audience.breadth_of(["pin", "card"]) == :loose
+  expect audience.breadth_of(["card", "name"]) == :pieces
+  expect audience.breadth_of([], outer: :loose) == :loose
+  expect audience.breadth_of(["card"], outer: :pieces) == :pieces
+}
+
+test "listing a label isn't a rule for it" {
+  expect Audience([("name", :keep)], by_pieces: ["name"]).treatment_of(["name"]) == :keep
+  expect Audience([], loosely: ["name"]).treatment_of(["name"]) == :drop
+}

@@ -3,31 +3,43 @@
 part proofs/hidden
 
 import json { Tree }
+import ./breadth { Breadth }
 import ./parts { Entry, Part, is_content_of, member_part, stands_for }
 import ./places { Place }
 import ./secrets { hides, holds, is_hidden_by }
 import ./treatment { Treatment, split_for_mask }
 
+// The texts for each search. One that's in a list is in those before it too.
+pub data Hidden { exact: List<Str> = [], loose: List<Str> = [], pieces: List<Str> = [] }
+
+fn Hidden.add(edit self, text: Str, breadth: Breadth) {
+  from text
+
+  @exact.push(text)
+  if breadth.includes(:loose) { @loose.push(text) }
+  if breadth.includes(:pieces) { @pieces.push(text) }
+}
+
 // A number counts as the text that it was written with. True, false, null and the schema's field
 // names aren't hidden text.
-pub fn hidden_texts(root: Part) -> List<Str> {
-  claim every text: Text { result.has(text) == part_hides(root, text) }
+pub fn hidden_texts(root: Part) -> Hidden {
+  claim every text: Text { result.exact.has(text) == part_hides(root, text) }
 
-  var hidden = List<Str>()
+  var hidden = Hidden {}
   add_part(edit hidden, root)
   hidden
 }
 
-fn add_part(edit hidden: List<Str>, part: Part) {
+fn add_part(edit hidden: Hidden, part: Part) {
   from part
   claim every text: Text {
-    hidden.has(text) == ((old hidden).has(text) or part_hides(part, text))
+    hidden.exact.has(text) == ((old hidden).exact.has(text) or part_hides(part, text))
   }
 
   match part.content {
     :null | :bool(_) => {}
-    :number(number) => add_text(edit hidden, number.source, part.treatment)
-    :text(text) => add_text(edit hidden, text, part.treatment)
+    :number(number) => add_text(edit hidden, number.source, part.treatment, part.breadth)
+    :text(text) => add_text(edit hidden, text, part.treatment, part.breadth)
     :list(items) | :tuple(items) => for item in items { add_part(edit hidden, item) }
     :map(entries) => for entry in entries {
       add_part(edit hidden, entry.key)
@@ -42,51 +54,55 @@ fn add_part(edit hidden: List<Str>, part: Part) {
       match member {
         :field(_, value) => add_part(edit hidden, value)
         :undescribed(name, value) => {
-          hidden.push(name)
-          add_undescribed(edit hidden, value)
+          hidden.add(name, part.breadth)
+          add_undescribed(edit hidden, value, part.breadth)
         }
       }
     }
-    :undescribed(value) => add_undescribed(edit hidden, value)
+    :undescribed(value) => add_undescribed(edit hidden, value, part.breadth)
   }
 }
 
-fn add_text(edit hidden: List<Str>, text: Str, treatment: Treatment) {
+fn add_text(edit hidden: Hidden, text: Str, treatment: Treatment, breadth: Breadth) {
   from text
   claim every other: Text {
-    hidden.has(other) == ((old hidden).has(other) or is_hidden_by(treatment, text, other))
+    hidden.exact.has(other)
+      == ((old hidden).exact.has(other) or is_hidden_by(treatment, text, other))
   }
 
   match treatment {
     :keep => {}
     // A copy of just the covered part would complete what the mask shows.
-    :mask(last) => hidden.extend([text, split_for_mask(text, last).0])
-    :replace(_) | :drop => hidden.push(text)
+    :mask(last) => {
+      hidden.add(text, breadth)
+      hidden.add(split_for_mask(text, last).0, breadth)
+    }
+    :replace(_) | :drop => hidden.add(text, breadth)
   }
 }
 
 // Names count too, since nothing says that they aren't data. No schema limits the depth here, so
 // this doesn't recurse.
-fn add_undescribed(edit hidden: List<Str>, value: Tree) {
+fn add_undescribed(edit hidden: Hidden, value: Tree, breadth: Breadth) {
   from value
   claim every text: Text {
-    hidden.has(text) == ((old hidden).has(text) or holds(value, text))
+    hidden.exact.has(text) == ((old hidden).exact.has(text) or holds(value, text))
   }
 
   var pending: List<read Tree> = [value]
   while pending.pop() is some(next) {
     invariant every text: Text {
-      (hidden.has(text) or any tree in pending { holds(tree, text) })
-        == ((old hidden).has(text) or holds(value, text))
+      (hidden.exact.has(text) or any tree in pending { holds(tree, text) })
+        == ((old hidden).exact.has(text) or holds(value, text))
     }
 
     match next {
       :null | :bool(_) => {}
-      :number(number) => hidden.push(number.source)
-      :text(text) => hidden.push(text)
+      :number(number) => hidden.add(number.source, breadth)
+      :text(text) => hidden.add(text, breadth)
       :list(items) => for item in items { pending.push(item) }
       :object(object) => {
-        for name in object.names { hidden.push(name) }
+        for name in object.names { hidden.add(name, breadth) }
         for item in object.values { pending.push(item) }
       }
     }

@@ -4,12 +4,13 @@ part proofs/parts
 
 import json { Tree }
 import ./audience { Audience }
+import ./breadth { Breadth }
 import ./places { Place }
 import ./schema { Field, Name, Schema, is_filed_by_name }
 import ./treatment { Treatment }
 
-// A part's treatment is never less strict than that of the part around it.
-internal data Part { treatment: Treatment, content: Content }
+// A part's treatment is never less strict than that of the part around it, nor its search narrower.
+internal data Part { treatment: Treatment, breadth: Breadth, content: Content }
 
 internal type Content =
   | null
@@ -32,29 +33,41 @@ internal type Member = field(read Name, Part) | undescribed(Str, read Tree)
 // The key is text. It's dropped if the value is left out, and the value is dropped if the key is.
 internal data Entry { key: Part, item: Part }
 
-pub fn match_schema(value: Tree, schema: Schema, audience: Audience, outer: Treatment) -> Part {
+pub fn match_schema(
+  value: Tree,
+  schema: Schema,
+  audience: Audience,
+  outer: Treatment,
+  outer_breadth: Breadth,
+) -> Part {
   from value, schema
   claim stands_for(result, value, Place { schema, audience, outer })
 
   treatment = audience.treatment_of(schema.labels, outer)
+  breadth = audience.breadth_of(schema.labels, outer_breadth)
   content: Content = match (schema.shape, value) {
     (_, :null) => :null
     (:bool, :bool(flag)) => :bool(flag)
     (:number, :number(number)) => :number(number)
     (:text, :text(text)) => :text(text)
-    (:record(fields), :object(members)) => match_record(members, fields, audience, treatment)
+    (:record(fields), :object(members)) =>
+      match_record(members, fields, audience, treatment, breadth)
     (:list(item_schema), :list(items)) =>
-      :list(items.map(item => match_schema(item, item_schema, audience, treatment)))
+      :list(items.map(item => match_schema(item, item_schema, audience, treatment, breadth)))
     (:tuple(schemas), :list(items)) if items.size == schemas.size => :tuple(
-      List.filled_by(items.size, at => match_schema(items[at], schemas[at], audience, treatment))
+      List.filled_by(
+        items.size,
+        at => match_schema(items[at], schemas[at], audience, treatment, breadth),
+      )
     )
     (:map(key_labels, values), :object(entries)) =>
-      match_map(entries, key_labels, values, audience, treatment)
-    (:variant(_) | :tagged(_, _), _) => return match_variant(value, schema, audience, treatment)
+      match_map(entries, key_labels, values, audience, treatment, breadth)
+    (:variant(_) | :tagged(_, _), _) =>
+      return match_variant(value, schema, audience, treatment, breadth)
     else => :undescribed(value)
   }
 
-  Part { treatment, content }
+  Part { treatment, breadth, content }
 }
 
 fn match_record(
@@ -62,6 +75,7 @@ fn match_record(
   fields: Map<Text, Field>,
   audience: Audience,
   outer: Treatment,
+  breadth: Breadth,
 ) -> Content {
   from object, fields
   proved require is_filed_by_name(fields)
@@ -75,7 +89,7 @@ fn match_record(
   for at, name in object.names {
     members.push(match fields.get(name) {
       some(field) =>
-        :field(field.name, match_schema(object.values[at], field.schema, audience, outer))
+        :field(field.name, match_schema(object.values[at], field.schema, audience, outer, breadth))
       none => :undescribed(name, object.values[at])
     })
   }
@@ -89,6 +103,7 @@ fn match_map(
   values: Schema,
   audience: Audience,
   outer: Treatment,
+  breadth: Breadth,
 ) -> Content {
   from object, values
   claim result is :map(entries)
@@ -105,18 +120,30 @@ fn match_map(
 
   for_keys = audience.treatment_of(key_labels, outer)
   for_values: Treatment = if for_keys is :drop { :drop } else { outer }
+  key_breadth = audience.breadth_of(key_labels, breadth)
   var entries = List<Entry>()
   for at, name in object.names {
-    item = match_schema(object.values[at], values, audience, for_values)
+    item = match_schema(object.values[at], values, audience, for_values, breadth)
     is_left_out = item.treatment is :drop or item.content is :undescribed(_)
-    key = Part { treatment: if is_left_out { :drop } else { for_keys }, content: :text(name) }
+    key = Part {
+      treatment: if is_left_out { :drop } else { for_keys },
+      breadth: key_breadth,
+      content: :text(name),
+    }
+
     entries.push(Entry { key, item })
   }
 
   :map(entries)
 }
 
-fn match_variant(value: Tree, schema: Schema, audience: Audience, outer: Treatment) -> Part {
+fn match_variant(
+  value: Tree,
+  schema: Schema,
+  audience: Audience,
+  outer: Treatment,
+  outer_breadth: Breadth,
+) -> Part {
   from value, schema
   proved require schema.shape is :variant(_) | :tagged(_, _) and value is not :null
 
@@ -128,26 +155,32 @@ fn match_variant(value: Tree, schema: Schema, audience: Audience, outer: Treatme
   }
 
   // A case that has no value has only its name for its labels to hide.
-  treatment = if schema.shape is :variant(cases)
+  (treatment, breadth) = if schema.shape is :variant(cases)
       and value is :text(name)
       and cases.get(name) is some(case) {
-    audience.treatment_of(case.labels, outer)
+    (audience.treatment_of(case.labels, outer), audience.breadth_of(case.labels, outer_breadth))
   } else {
-    outer
+    (outer, outer_breadth)
   }
 
   // A mask shows nothing of a variant, since its fields' names would tell which case it is.
   inner: Treatment = if treatment is :mask(_) { :drop } else { treatment }
-  content: Content = match match_case(value, schema, audience, inner) {
-    some(case) => :variant(Box.of(Part { treatment: inner, content: case }))
+  content: Content = match match_case(value, schema, audience, inner, breadth) {
+    some(case) => :variant(Box.of(Part { treatment: inner, breadth, content: case }))
     none => :undescribed(value)
   }
 
-  Part { treatment, content }
+  Part { treatment, breadth, content }
 }
 
 // Returns none if the value isn't one of the schema's cases.
-fn match_case(value: Tree, schema: Schema, audience: Audience, treatment: Treatment) -> Content? {
+fn match_case(
+  value: Tree,
+  schema: Schema,
+  audience: Audience,
+  treatment: Treatment,
+  breadth: Breadth,
+) -> Content? {
   from value, schema
   proved require schema.shape is :variant(_) | :tagged(_, _) and value is not :null
   claim every around: Treatment {
@@ -163,12 +196,12 @@ fn match_case(value: Tree, schema: Schema, audience: Audience, treatment: Treatm
     (:variant(cases), :text(name)) if cases.has(name) => :text(name)
     (:variant(cases), :object(object)) if object.names.size == 1 => {
       name = object.names[0]
-      inside = match_schema(object.values[0], try cases.get(name), audience, treatment)
-      :case(Box.of(Entry { key: Part { treatment, content: :text(name) }, item: inside }))
+      inside = match_schema(object.values[0], try cases.get(name), audience, treatment, breadth)
+      :case(Box.of(Entry { key: Part { treatment, breadth, content: :text(name) }, item: inside }))
     }
     (:tagged(tag, cases), :object(object)) => {
       fields = try cases.get(try value.get(tag)?.as_text())
-      match_record(object, fields, audience, treatment)
+      match_record(object, fields, audience, treatment, breadth)
     }
     else => none
   }

@@ -1,0 +1,12 @@
+// How widely a hidden text's echoes are searched for.
+
+// Each search comes on top of those before it.
+pub type Breadth = exact | loose | pieces
+
+pub fn Breadth.includes(self, other: Breadth) -> Bool {
+  match other {
+    :exact => true
+    :loose => self is :loose | :pieces
+    :pieces => self is :pieces
+  }
+}
