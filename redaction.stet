@@ -61,7 +61,7 @@ pub fn redact(document: Tree, schema: Schema, audience: Audience) -> Redacted {
     hidden.parts_hide_the_same(root, document, job.top(), text)
   }
 
-  copier.safe_copy(root, hidden.hidden_texts(root).exact, audience)
+  copier.safe_copy(root, hidden.hidden_texts(root), audience)
 }
 
 // Says why a text couldn't be read. A json.Error isn't passed on, since its path quotes the text.

@@ -5,6 +5,8 @@ part proofs/copier
 import json { Tree }
 import ./audience { Audience }
 import ./copies { are_items, are_members, is_copy, is_copy_or_null, is_key_copy, is_text, treated }
+import ./hidden { Hidden }
+import ./loose { Needles }
 import ./numbering { Digits, suffix }
 import ./parts { Content, Entry, Member, Part, is_content_of, stands_for }
 import ./places { Place }
@@ -15,18 +17,19 @@ import ./treatment { Treatment, split_for_mask, stars }
 
 pub data Redacted { document: Tree, report: Report }
 
-pub fn safe_copy(root: Part, hidden: [Str], audience: Audience) -> Redacted {
+pub fn safe_copy(root: Part, hidden: Hidden, audience: Audience) -> Redacted {
   claim every job: Job {
     if stands_for(root, job.document, job.top())
         and job.audience.min_length == audience.min_length
         and every text: Text {
-          hidden.has(text) == secrets.hides(job.top(), job.document, text)
+          hidden.exact.has(text) == secrets.hides(job.top(), job.document, text)
         } {
       is_copy_or_null(result.document, job.document, job.top(), job)
     }
   }
 
-  scrubber = Scrubber(hidden, audience.min_length, audience.marker)
+  needles = Needles(hidden.loose, audience.min_length)
+  scrubber = Scrubber(hidden.exact, needles, audience.min_length, audience.marker)
   var copier = Copier { scrubber }
   document = copier.copy_part(root) else :null
   Redacted { document, report: copier.reporter.finish() }

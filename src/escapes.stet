@@ -1,6 +1,6 @@
 // Undoes a text's escapes, so that it can be searched. Whatever isn't a whole escape reads as
 // itself, where std's decoders would fail or give bytes that aren't UTF-8.
-import ./search { Search }
+import ./finder { Finder }
 import ./span { Span }
 import ./spelling { Escaping, first_escape, read_as }
 
@@ -34,11 +34,11 @@ fn unescaped(text: [u8], escaping: Escaping) -> List<u8> {
 }
 
 // Searches the unescaped text, and returns where each span that it finds is written.
-pub fn written_spans(search: Search, text: [u8], escaping: Escaping) -> List<Span> {
-  proved require search.is_ready()
-  claim result.is_empty() == search.allows(read_as(escaping, text))
+pub fn written_spans(finder: Finder, text: [u8], escaping: Escaping) -> List<Span> {
+  proved require finder.is_ready()
+  claim result.is_empty() == finder.allows(read_as(escaping, text))
 
-  spans = search.spans(unescaped(text, escaping))
+  spans = finder.spans(unescaped(text, escaping))
 
   // The text is read again, so that one without echoes doesn't pay for a table of positions.
   var written = List<Span>(), out = List<u8>(), at = 0

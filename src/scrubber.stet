@@ -3,24 +3,31 @@
 part proofs/scrubber
 
 import ./escapes
-import ./search { Search }
+import ./finder { Finder }
+import ./loose { Needles }
 import ./span { Span, merged }
 import ./spelling { Escaping, first_escape, read_as, spells }
 
 // This stands for an echo where the usual marker would spell some hidden text.
 const spare_marker = "█"
 
-pub type Scrubber { search: Search, marker: Text }
-  claim @search.is_ready()
+pub type Scrubber { finder: Finder, marker: Text }
+  claim @finder.is_ready()
 
-// It looks for each hidden text that has at least `min_length` characters.
-pub fn Scrubber.new(hidden: [Str], min_length: Size, take marker: Text) -> Scrubber {
+// It looks for each hidden text that has at least `min_length` characters, and for the needles.
+pub fn Scrubber.new(
+  hidden: [Str],
+  loose: Needles,
+  min_length: Size,
+  take marker: Text,
+) -> Scrubber {
   claim every text: Text {
     result.looks_for(text)
       == (hidden.has(text) and text.char_count() >= min_length and not text.is_empty())
   }
 
-  Scrubber { search: Search(hidden.filter(text => text.char_count() >= min_length)), marker }
+  exact = hidden.filter(text => text.char_count() >= min_length)
+  Scrubber { finder: Finder(exact, loose), marker }
 }
 
 pub fn Scrubber.is_clean(self, text: Str) -> Bool {
@@ -52,17 +59,17 @@ fn Scrubber.echoes_in(self, text: Str) -> List<Span> {
 
   proof readings_need_escapes(text)
   proof each_reading_is_searched(self, text)
-  var echoes = @search.spans(text)
+  var echoes = @finder.spans(text)
   if not escapes.may_have_escapes(text) { return echoes }
 
   for at, escaping in Escaping.all {
     invariant echoes.is_empty()
-      == (@search.allows(text)
-        and every done in Escaping.all[..at] { @search.allows(read_as(done, text)) })
+      == (@finder.allows(text)
+        and every done in Escaping.all[..at] { @finder.allows(read_as(done, text)) })
 
     if not escapes.is_worth_reading(text, escaping) { continue }
 
-    echoes = merged(echoes, escapes.written_spans(@search, text, escaping))
+    echoes = merged(echoes, escapes.written_spans(@finder, text, escaping))
   }
 
   echoes
@@ -79,7 +86,7 @@ fn with_markers(text: Str, echoes: [Span], marker: Str) -> Text {
   out + text[done..]
 }
 
-pub spec fn Scrubber.looks_for(self, hidden: Str) -> Bool { @search.looks_for(hidden) }
+pub spec fn Scrubber.looks_for(self, hidden: Str) -> Bool { @finder.looks_for(hidden) }
 
 // The text holds nothing that the scrubber looks for, in any reading.
 pub spec fn Scrubber.allows(self, text: [u8]) -> Bool {

@@ -1,4 +1,6 @@
-fn scrubbed(hidden: [Str], text: Str) -> Text? { Scrubber(hidden, 4, "[redacted]").scrub(text) }
+fn scrubbed(hidden: [Str], text: Str, min_length: Size = 4, marker: Str = "[redacted]") -> Text? {
+  Scrubber(hidden, Needles([], min_length), min_length, marker).scrub(text)
+}
 
 test scrubbed {
   ["Ann Lee"], "Ann Lee rang. Ask Ann Lee"   => "[redacted] rang. Ask [redacted]"
@@ -11,7 +13,7 @@ test "the minimum length counts characters, and includes itself" {
   expect scrubbed(["Anna"], "Anna") == "[redacted]"
 }
 
-test "empty text is never an echo" { expect Scrubber([""], 0, "?").scrub("abc") is none }
+test "empty text is never an echo" { expect scrubbed([""], "abc", 0, "?") is none }
 
 test "a marker never spells hidden text" {
   expect scrubbed(["hunter2", "acted"], "it's hunter2") == "it's █"
@@ -20,5 +22,5 @@ test "a marker never spells hidden text" {
 }
 
 test "an empty marker doesn't join two halves of a hidden text" {
-  expect Scrubber(["abcd"], 4, "").scrub("ababcdcd") == "ab█cd"
+  expect scrubbed(["abcd"], "ababcdcd", 4, "") == "ab█cd"
 }

@@ -5,8 +5,11 @@
 import unicode
 import ./span { Span }
 
-pub fn outline(text: [u8]) -> Text {
-  var out = "", at = 0
+// The length counts letters and digits.
+pub data Outline { text: Text = "", length: Size = 0 }
+
+pub fn outline(text: [u8]) -> Outline {
+  var out = Outline {}, at = 0
   while at < text.size { at += read_first(text[at..], edit out) }
   out
 }
@@ -14,15 +17,15 @@ pub fn outline(text: [u8]) -> Text {
 // Takes spans of the text's outline, and returns where each is in the text, from its first letter
 // or digit to its last.
 pub fn text_spans(text: [u8], spans: [Span]) -> List<Span> {
-  var found = List<Span>(), out = "", at = 0
+  var found = List<Span>(), out = Outline {}, at = 0
   for span in spans {
     var start = at
-    while out.size <= span.start {
+    while out.text.size <= span.start {
       start = at
       at += read_first(text[at..], edit out)
     }
 
-    while out.size < span.end { at += read_first(text[at..], edit out) }
+    while out.text.size < span.end { at += read_first(text[at..], edit out) }
     found.push(Span { start, end: at })
   }
 
@@ -30,22 +33,27 @@ pub fn text_spans(text: [u8], spans: [Span]) -> List<Span> {
 }
 
 // Reads a word, a digit or one byte of a gap into the outline, and returns its size in the text.
-fn read_first(text: [u8], edit out: Text) -> Size {
+fn read_first(text: [u8], edit out: Outline) -> Size {
   require not text.is_empty()
 
   if first_letter(text) is none {
-    if text[0] is '0'..='9' { out.push(text[0]) }
+    if text[0] is '0'..='9' {
+      out.text.push(text[0])
+      out.length += 1
+    }
+
     return 1
   }
 
   var at = 0
-  out.push('(')
+  out.text.push('(')
   while first_letter(text[at..]) is some((letter, size)) {
-    out.push_char(unicode.fold_char(letter))
+    out.text.push_char(unicode.fold_char(letter))
+    out.length += 1
     at += size
   }
 
-  out.push(')')
+  out.text.push(')')
   at
 }
 

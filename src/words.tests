@@ -1,4 +1,4 @@
-fn outlined(text: Str) -> Text { outline(text) }
+fn outlined(text: Str) -> Text { outline(text).text }
 
 test outlined {
   "Flat 2-B"          => "(flat)2(b)"
@@ -15,7 +15,7 @@ test outlined {
 
 test "a span is traced back from its first letter or digit to its last" {
   text = "« Ⱥnn — \u{212a}im » 1-2,3"
-  expect outline(text) == "(ⱥnn)(kim)123"
+  expect outline(text) == Outline { text: "(ⱥnn)(kim)123", length: 9 }
 
   spans = [Span { start: 0, end: 12 }, Span { start: 12, end: 14 }, Span { start: 14, end: 15 }]
   expect text_spans(text, spans).map(span => text[span.start..span.end])

@@ -1,0 +1,110 @@
+import json { Tree }
+import redaction { Audience, Report, Schema, redact }
+import ./helpers { redacted, text }
+
+// Returns the note after it's been redacted beside these values. It has to be reported just if it
+// changed.
+fn note_beside(hidden: [Str], note: Str, min_length: Size = 4, marker: Str = "[redacted]") -> Text {
+  schema = Schema.tuple([Schema.list(text("listed")), Schema.text()])
+  document: Tree = :list([:list(hidden.map(value => Tree.text(value))), :text(note)])
+  safe = redact(document, schema, Audience([], min_length, marker, loosely: ["listed"]))
+  copied = safe.document.root().item(1).text()
+  expect safe.report.echoes.join(" ") == if copied == note { "" } else { "$[1]" }
+  copied
+}
+
+fn beside_a_name(note: Str) -> Text { note_beside(["Zoë Lee", "Ann.Lee@example.com"], note) }
+
+test beside_a_name {
+  "ZOË  LEE called"       => "[redacted] called"
+  "zoë_lee.pdf"           => "[redacted].pdf"
+  "<ann.lee@EXAMPLE.com>" => "<[redacted]>"
+  "Zoë\nLee"              => "[redacted]"
+  "zoë leeds"             => "zoë leeds"
+  "ZoëLee"                => "ZoëLee"
+  "Zoe Lee"               => "Zoe Lee"
+  "Lee, Zoë"              => "Lee, Zoë"
+  "Zoë Leeds"             => "[redacted]ds"
+  "ézoë lee"              => "ézoë lee"
+  "zoë 1 lee"             => "zoë 1 lee"
+  "1zoë 😀 lee2"          => "1[redacted]2"
+}
+
+fn beside_digits(note: Str) -> Text { note_beside(["4111222233334444", "SW1A 1AA", "1-2-3"], note) }
+
+test beside_digits {
+  "card 4111 2222-3333 4444 12/27" => "card [redacted] 12/27"
+  "to sw1a1aa."                    => "to [redacted]."
+  "1 2 3"                          => "1 2 3"
+  "x1-2-3"                         => "x[redacted]"
+  "94111 2222 3333 44449"          => "9[redacted]9"
+  "4111 2222 x 3333 4444"          => "4111 2222 x 3333 4444"
+  "4111 2222 3333"                 => "4111 2222 3333"
+}
+
+fn with_escapes(note: Str) -> Text { note_beside(["Zoë Lee", "4111222233334444"], note) }
+
+test with_escapes {
+  `{"who":"ZO\u00cb\nLEE"}`                     => `{"who":"[redacted]"}`
+  "?n=zo%C3%AB+lee&c=4111%202222%203333%204444" => "?n=[redacted]&c=[redacted]"
+  `\t\u005aOË\tle\u0045\t`                      => `\t[redacted]\t`
+  `zoë lee\u0064s`                              => `[redacted]\u0064s`
+  `zo\u00eb lee\u0064s`                         => `zo\u00eb lee\u0064s`
+}
+
+test "the minimum length counts letters and digits, and one is needed" {
+  expect note_beside(["Zoë."], "ZOË") == "ZOË"
+  expect note_beside(["Zoë 1"], "ZOË1") == "[redacted]"
+  expect note_beside(["--", ""], "a - b", min_length: 0) == "a - b"
+  expect note_beside(["-a-"], "A b", min_length: 0) == "[redacted] b"
+}
+
+test "a gap may be of any length" {
+  expect note_beside(["Ann Lee"], "(ann{" —".repeat(50_000)}lee)") == "([redacted])"
+}
+
+test "echoes that overlap get one marker, and those that touch get one each" {
+  expect note_beside(["Ann Lee", "Lee Road"], "ann lee road") == "[redacted]"
+  expect note_beside(["Ann Lee", "ee!?"], "ann lee!?") == "[redacted]"
+  expect note_beside(["Ann Lee", "9090"], "ann lee9-090") == "[redacted][redacted]"
+  expect note_beside(["Ann Lee"], "ann lee, ann lee") == "[redacted], [redacted]"
+
+  // The exact search finds the gaps around the hidden text too.
+  expect note_beside(["<Ann Lee>"], "<Ann Lee> <ANN LEE>") == "[redacted] <[redacted]>"
+}
+
+test "a marker never makes a loose echo" {
+  expect note_beside(["Ann Lee", "REDACTED"], "ann lee") == "█"
+  expect note_beside(["Ann Lee", "9090"], "ann 9090 lee") == "ann [redacted] lee"
+  expect note_beside(["Ann Lee", "9090"], "ann 9090 lee", marker: "***") == ""
+}
+
+test "only the text under a listed label is searched for loosely" {
+  schema = Schema.tuple([text("secret"), text("name"), text("kept"), Schema.text()])
+  audience = Audience([("kept", :keep)], loosely: ["name", "kept"])
+  safe = redacted(
+    `["Hunter Two","Ann Lee","New York","hunter two, ann lee, new york"]`,
+    schema,
+    audience,
+  )
+  expect safe.document.json() == `[null,null,"New York","hunter two, [redacted], new york"]`
+  expect safe.report == Report { dropped: ["$[0]", "$[1]"], echoes: ["$[3]"] }
+}
+
+test "a loose echo is found in a number, a key, a case, a mask and a replacement" {
+  schema = Schema.tuple([
+    Schema.list(text("listed")),
+    Schema.number(),
+    Schema.map(Schema.bool()),
+    Schema.variant([("asthma", Schema.bool())]),
+    text("mask"),
+    text("replace"),
+  ])
+
+  audience = Audience([("mask", :mask(4)), ("replace", :replace("[gone]"))], loosely: ["listed"])
+  source = `[["44-44","Asthma","GONE"],-144.445,{"a":true,"has asthma":true},{"asthma":true},"4111222233334444","x"]`
+  safe = redacted(source, schema, audience)
+  expect safe.document.json()
+    == `[[],"-1[redacted]5",{"a":true,"has [redacted]#1":true},{"[redacted]#0":true},"****[redacted]","[[redacted]]"]`
+  expect safe.report.echoes == ["$[1]", `$[2]{key 1}`, `$[3]{key 0}`, "$[4]", "$[5]"]
+}
