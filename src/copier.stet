@@ -28,7 +28,7 @@ pub fn safe_copy(root: Part, hidden: Hidden, audience: Audience) -> Redacted {
     }
   }
 
-  needles = Needles(hidden.loose, audience.min_length)
+  needles = Needles(hidden.loose, hidden.pieces, audience.min_length)
   scrubber = Scrubber(hidden.exact, needles, audience.min_length, audience.marker)
   var copier = Copier { scrubber }
   document = copier.copy_part(root) else :null

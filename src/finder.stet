@@ -6,6 +6,8 @@ import ./span { Span, merged }
 pub type Finder { exact: Search, loose: LooseSearch? }
 
 pub fn Finder.new(exact: [Str], loose: Needles) -> Finder {
+  from loose
+
   Finder { exact: Search(exact), loose: LooseSearch.of(loose) }
 }
 

@@ -21,6 +21,7 @@ pub fn Scrubber.new(
   min_length: Size,
   take marker: Text,
 ) -> Scrubber {
+  from loose
   claim every text: Text {
     result.looks_for(text)
       == (hidden.has(text) and text.char_count() >= min_length and not text.is_empty())

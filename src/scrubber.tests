@@ -1,5 +1,5 @@
 fn scrubbed(hidden: [Str], text: Str, min_length: Size = 4, marker: Str = "[redacted]") -> Text? {
-  Scrubber(hidden, Needles([], min_length), min_length, marker).scrub(text)
+  Scrubber(hidden, Needles([], [], min_length), min_length, marker).scrub(text)
 }
 
 test scrubbed {

@@ -14,6 +14,16 @@ pub fn outline(text: [u8]) -> Outline {
   out
 }
 
+// Adds the outline of each of the text's words that has at least `min_length` letters.
+pub fn add_long_words(edit outlines: List<Text>, text: [u8], min_length: Size) {
+  var at = 0
+  while at < text.size {
+    var first = Outline {}
+    at += read_first(text[at..], edit first)
+    if first.text.starts_with("(") and first.length >= min_length { outlines.push(first.text) }
+  }
+}
+
 // Takes spans of the text's outline, and returns where each is in the text, from its first letter
 // or digit to its last.
 pub fn text_spans(text: [u8], spans: [Span]) -> List<Span> {

@@ -1,16 +1,8 @@
-import json { Tree }
-import redaction { Audience, Report, Schema, redact }
-import ./helpers { redacted, text }
+import redaction { Audience, Report, Schema }
+import ./helpers { redacted, scrubbed_note, text }
 
-// Returns the note after it's been redacted beside these values. It has to be reported just if it
-// changed.
 fn note_beside(hidden: [Str], note: Str, min_length: Size = 4, marker: Str = "[redacted]") -> Text {
-  schema = Schema.tuple([Schema.list(text("listed")), Schema.text()])
-  document: Tree = :list([:list(hidden.map(value => Tree.text(value))), :text(note)])
-  safe = redact(document, schema, Audience([], min_length, marker, loosely: ["listed"]))
-  copied = safe.document.root().item(1).text()
-  expect safe.report.echoes.join(" ") == if copied == note { "" } else { "$[1]" }
-  copied
+  scrubbed_note(hidden, note, Audience([], min_length, marker, loosely: ["listed"]))
 }
 
 fn beside_a_name(note: Str) -> Text { note_beside(["Zoë Lee", "Ann.Lee@example.com"], note) }

@@ -1,0 +1,96 @@
+import redaction { Audience, Report, Schema }
+import ./helpers { redacted, scrubbed_note, text }
+
+fn note_beside(hidden: [Str], note: Str, min_length: Size = 4, marker: Str = "[redacted]") -> Text {
+  scrubbed_note(hidden, note, Audience([], min_length, marker, by_pieces: ["listed"]))
+}
+
+fn beside_a_customer(min_length: Size, note: Str) -> Text {
+  note_beside(["Ann Leeson", "+1 (415) 555-0134"], note, min_length)
+}
+
+test beside_a_customer {
+  4, "Dear Ms LEESON,"             => "Dear Ms [redacted],"
+  4, "Leeson, Ann"                 => "[redacted], Ann"
+  4, "ann leeson"                  => "[redacted]"
+  4, "call 415.555.0134 now"       => "call [redacted] now"
+  4, "call +14155550134"           => "call +[redacted]"
+  4, "Leesons"                     => "Leesons"
+  4, "ext 55-0134"                 => "ext 55-0134"
+  4, "555 x 0134"                  => "555 x 0134"
+  4, "55501345550134"              => "[redacted][redacted]"
+  4, "?to=%4Ceeson&tel=555%2D0134" => "?to=[redacted]&tel=[redacted]"
+  6, "leeson"                      => "[redacted]"
+  7, "leeson 555-0134"             => "leeson [redacted]"
+  8, "leeson"                      => "leeson"
+  8, "555-0134"                    => "555-0134"
+  8, "ann-leeson"                  => "[redacted]"
+  8, "5 555-0134"                  => "[redacted]"
+  0, "ANN, 1, 55-0134"             => "[redacted], 1, 55-0134"
+}
+
+test "a piece's digits have no word between them" {
+  expect note_beside(["1234 ab 5678901"], "1234567, 2345678") == "1234567, 2345678"
+  expect note_beside(["1234 ab 5678901"], "1234 567-8901") == "1234 [redacted]"
+}
+
+test "a hidden text that has no pieces is still searched for loosely" {
+  expect note_beside(["Bo Li", "90-90"], "BO LI, li, 9 090") == "[redacted], li, [redacted]"
+}
+
+test "a marker never holds a piece" {
+  expect note_beside(["Gone Fishing"], "out fishing", marker: "[gone]") == "out █"
+}
+
+test "the widest search wins if the same text is hidden in several places" {
+  schema = Schema.tuple([text("a"), text("b"), text("c"), Schema.text()])
+  audience = Audience([], loosely: [each("a", "b", "c")], by_pieces: [each("a", "b", "c")])
+  safe = redacted(`["Ann Leeson","Ann Leeson","Ann Leeson","leeson"]`, schema, audience)
+  expect safe.document.json() == `[null,null,null,"[redacted]"]`
+}
+
+test "a listed label that's kept reaches what's hidden inside it" {
+  person =
+    Schema.record([("name", Schema.text()), ("city", text("place")), ("phone", Schema.text())])
+  schema = Schema.record([
+    ("p", person.labeled("person")),
+    ("pw", text("secret")),
+    ("note", Schema.text()),
+  ])
+  audience = Audience(
+    [("person", :keep), ("place", :drop), ("secret", :drop)],
+    loosely: ["place"],
+    by_pieces: ["person"],
+  )
+
+  source = `{"p":{"name":"Ann Leeson","city":"New York","phone":4155550134},"pw":"Hunter Two","note":"ANN LEESON, york, 555-0134, hunter two"}`
+  safe = redacted(source, schema, audience)
+  expect safe.document.json()
+    == `{"p":{"name":"Ann Leeson"},"note":"ANN LEESON, [redacted], [redacted], hunter two"}`
+  expect safe.report
+    == Report { dropped: ["$.p.city", "$.pw"], undescribed: ["$.p.phone"], echoes: ["$.note"] }
+}
+
+test "a piece is taken out of a mask and a number" {
+  schema = Schema.record([
+    ("name", text("name")),
+    ("card", text("card")),
+    ("ref", Schema.number()),
+    ("note", Schema.text()),
+  ])
+
+  audience = Audience([("name", :mask(4)), ("card", :mask(4))], by_pieces: ["name", "card"])
+  source = `{"name":"Mary Hill","card":"4111 2222 3333 4444","ref":922223333,"note":"ends in 4444"}`
+  safe = redacted(source, schema, audience)
+  expect safe.document.json()
+    == `{"name":"****[redacted]","card":"****4444","ref":"9[redacted]","note":"ends in 4444"}`
+  expect safe.report == Report { masked: ["$.name", "$.card"], echoes: ["$.name", "$.ref"] }
+}
+
+test "a map gets the spare digits if a position would complete a loose echo" {
+  schema = Schema.tuple([text("name"), text("pin"), Schema.map(Schema.number())])
+  audience = Audience([], loosely: ["pin"], by_pieces: ["name"])
+  safe = redacted(`["Ann Leeson","9090",{"/u/leeson/909":1,"/home":2}]`, schema, audience)
+  expect safe.document.json() == `[null,null,{"/u/[redacted]/909₍₀₎":1,"/home":2}]`
+  expect safe.report.echoes == [`$[2]{key 0}`]
+}
