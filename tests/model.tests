@@ -4,14 +4,24 @@ import json { Tree }
 import random
 import redaction { Redacted, Report, redact }
 import ./plain_reader { Reading, letters, readings }
-import ./samples { Label, Plan, case_names, field_name, tag_name }
+import ./plain_words { loose_echoes, phrases }
+import ./samples { Label, Listed, Plan, case_names, field_name, tag_name }
 
 // These are values of a Label's strictness. 1 and 2 are the masks.
 const shown = 0
 const replaced = 3
 const dropped = 4
 
-type Model { min_length: Size, hidden: List<Text> = [], report: Report = Report {} }
+type Model {
+  min_length: Size,
+  listed: Listed,
+  // Each hidden text, with all the labels that reach it.
+  hidden: List<(Text, List<Label>)> = [],
+  // What the first walk found to search for, exactly and loosely.
+  needles: List<Text> = [],
+  sought: List<List<Text>> = [],
+  report: Report = Report {},
+}
 
 fn strictest(labels: [Label], outer: Int) -> Int {
   max(outer, labels.map(label => label.strictness).max() else shown)
@@ -38,32 +48,47 @@ fn fits(plan: Plan, value: Tree) -> Bool {
   }
 }
 
-fn Model.hide_all(edit self, value: Tree) {
+fn Model.hide_all(edit self, value: Tree, labels: [Label]) {
   match value {
     :null | :bool(_) => {}
-    :number(number) => @hidden.push(number.source)
-    :text(text) => @hidden.push(text)
-    :list(items) => for item in items { @hide_all(item) }
+    :number(number) => @hidden.push((number.source, labels))
+    :text(text) => @hidden.push((text, labels))
+    :list(items) => for item in items { @hide_all(item, labels) }
     :object(object) => for at, name in object.names {
-      @hidden.push(name)
-      @hide_all(object.values[at])
+      @hidden.push((name, labels))
+      @hide_all(object.values[at], labels)
     }
   }
 }
 
-fn Model.needles(self) -> List<Text> { @hidden.filter(text => text.char_count() >= @min_length) }
+// Returns the model for the second walk.
+fn Model.searching(self) -> Model {
+  var next = Model { min_length: @min_length, listed: @listed }
+  for (text, labels) in @hidden {
+    if text.char_count() >= @min_length { next.needles.push(text) }
+
+    with_pieces = labels.any(label => @listed.by_pieces.has(label))
+    if with_pieces or labels.any(label => @listed.loosely.has(label)) {
+      next.sought.append(phrases(text, with_pieces, @min_length))
+    }
+  }
+
+  next
+}
 
 fn Model.has_echo(self, text: Str) -> Bool {
-  needles = @needles()
-  readings(text).any(read => needles.any(needle => read.contains(needle)))
+  readings(text).any(read => @needles.any(needle => read.contains(needle)))
+    or Reading.all.any(reading => not loose_echoes(letters(text, reading), @sought).is_empty())
 }
 
 // For each byte of the text, where the longest echo that starts there ends, or 0.
 fn Model.echo_ends(self, text: Str) -> List<Int> {
-  needles = @needles().map(needle => needle.char_list())
+  needles = @needles.map(needle => needle.char_list())
   var ends = List.filled(text.size, 0)
   for reading in Reading.all {
     read = letters(text, reading)
+    for (start, end) in loose_echoes(read, @sought) { ends[start] = max(ends[start], end) }
+
     chars = read.map(letter => letter.char)
     for at, first in read {
       for needle in needles {
@@ -98,10 +123,10 @@ fn Model.scrub(edit self, text: Str, path: Str) -> Text {
   ""
 }
 
-fn Model.text(edit self, text: Str, level: Int, path: Str) -> Text {
+fn Model.text(edit self, text: Str, level: Int, labels: [Label], path: Str) -> Text {
   if level == shown { return @scrub(text, path) }
 
-  @hidden.push(text)
+  @hidden.push((text, labels))
   if level >= replaced {
     @report.replaced.push(path)
     return @scrub(samples.replacement, path)
@@ -112,22 +137,31 @@ fn Model.text(edit self, text: Str, level: Int, path: Str) -> Text {
     tail = "{covered.pop() else panic("it has two characters")}{tail}"
   }
 
-  @hidden.push(covered)
+  @hidden.push((covered, labels))
   @report.masked.push(path)
   @scrub("****{tail}", path)
 }
 
-fn Model.key(edit self, name: Str, level: Int, path: Str, at: Int, is_spare: Bool) -> Text {
-  key = @text(name, level, "{path}\{key {at}}")
+fn Model.key(
+  edit self,
+  name: Str,
+  level: Int,
+  labels: [Label],
+  path: Str,
+  at: Int,
+  is_spare: Bool,
+) -> Text {
+  key = @text(name, level, labels, "{path}\{key {at}}")
   var position = "{at}"
   for digit, small in "₀₁₂₃₄₅₆₇₈₉".char_list() { position = position.replace("{digit}", "{small}") }
   numbered = if is_spare { "{key}₍{position}₎" } else { "{key}#{at}" }
   if (level == shown and key == name) or @has_echo(numbered) { key } else { numbered }
 }
 
-fn Model.walk(edit self, plan: Plan, value: Tree, outer: Int, path: Str) -> Tree? {
+fn Model.walk(edit self, plan: Plan, value: Tree, outer: Int, around: [Label], path: Str) -> Tree? {
+  var labels = around + plan.labels
   if not fits(plan, value) {
-    @hide_all(value)
+    @hide_all(value, labels)
     @report.undescribed.push(path)
     return none
   }
@@ -135,35 +169,43 @@ fn Model.walk(edit self, plan: Plan, value: Tree, outer: Int, path: Str) -> Tree
   var level = strictest(plan.labels, outer)
   if value is :text(_) and case_of(plan, value) is some(case) {
     level = strictest(plan.children[case].labels, level)
+    labels.extend(plan.children[case].labels)
   }
 
   if level == shown or (level < replaced and plan.kind is not :variant | :tagged) {
-    return @contents(plan, value, level, path)
+    return @contents(plan, value, level, labels, path)
   }
 
   // All that's inside is hidden, and none of it is reported.
   report = copy @report
-  _ = @contents(plan, value, dropped, path)
+  _ = @contents(plan, value, dropped, labels, path)
   @report = report
-  if level < dropped { return :text(@text("", level, path)) }
+  if level < dropped { return :text(@text("", level, labels, path)) }
 
   @report.dropped.push(path)
   none
 }
 
-fn Model.contents(edit self, plan: Plan, value: Tree, level: Int, path: Str) -> Tree {
+fn Model.contents(
+  edit self,
+  plan: Plan,
+  value: Tree,
+  level: Int,
+  labels: [Label],
+  path: Str,
+) -> Tree {
   match value {
-    :null | :bool(_) => if level == shown { value } else { :text(@text("", level, path)) }
-    :text(text) => :text(@text(text, level, path))
+    :null | :bool(_) => if level == shown { value } else { :text(@text("", level, labels, path)) }
+    :text(text) => :text(@text(text, level, labels, path))
     :number(number) => {
-      text = @text(number.source, level, path)
+      text = @text(number.source, level, labels, path)
       if text == number.source { value } else { :text(text) }
     }
     :list(items) => {
       var copied = List<Tree>()
       for at, item in items {
         child = plan.children[if plan.kind is :tuple { at } else { 0 }]
-        found = @walk(child, item, level, "{path}[{at}]")
+        found = @walk(child, item, level, labels, "{path}[{at}]")
         if found is not none or plan.kind is :tuple { copied.push(found else :null) }
       }
 
@@ -171,13 +213,14 @@ fn Model.contents(edit self, plan: Plan, value: Tree, level: Int, path: Str) -> 
     }
     :object(object) => {
       if plan.kind is :map(key_labels) {
-        return @map(plan.children[0], object, strictest(key_labels, level), level, path)
+        return @map(plan.children[0], object, key_labels, level, labels, path)
       }
 
       var copied = json.from_members([])
       case = case_of(plan, value) else 0
       for at, name in object.names {
-        if @member(plan, case, name, object.values[at], level, path, at) is some((key, item)) {
+        if @member(plan, case, name, object.values[at], level, labels, path, at)
+            is some((key, item)) {
           _ = copied.put(key, item)
         }
       }
@@ -191,19 +234,21 @@ fn Model.map(
   edit self,
   values: Plan,
   object: json.Fields,
-  key_level: Int,
+  key_labels: [Label],
   outer: Int,
+  labels: [Label],
   path: Str,
 ) -> Tree {
+  (key_level, of_keys) = (strictest(key_labels, outer), labels + key_labels)
   level = if key_level == dropped { dropped } else { outer }
 
   // A trial finds the entries that are shown, and which of their keys change.
   var trial = copy self, staying = List<Int>(), kept = List<Text>(), changed = List<Text>()
   for at, name in object.names {
-    if trial.walk(values, object.values[at], level, "") is none { continue }
+    if trial.walk(values, object.values[at], level, labels, "") is none { continue }
 
     staying.push(at)
-    key = trial.text(name, key_level, "")
+    key = trial.text(name, key_level, of_keys, "")
     if key_level == shown and key == name { kept.push(key) } else { changed.push("{key}#{at}") }
   }
 
@@ -212,18 +257,18 @@ fn Model.map(
   for at, name in object.names {
     by_position = "{path}\{{at}}"
     if not staying.has(at) {
-      _ = @walk(values, object.values[at], level, by_position)
-      @hidden.push(name)
+      _ = @walk(values, object.values[at], level, labels, by_position)
+      @hidden.push((name, of_keys))
       continue
     }
 
-    key = @key(name, key_level, path, at, is_spare)
+    key = @key(name, key_level, of_keys, path, at, is_spare)
     if copied.get(key) is none and (key == name or not kept.has(key)) {
-      _ = copied.put(key, @walk(values, object.values[at], level, by_position) else :null)
+      _ = copied.put(key, @walk(values, object.values[at], level, labels, by_position) else :null)
     } else {
       // What's inside is still hidden as its labels say, but isn't reported.
       report = copy @report
-      _ = @walk(values, object.values[at], level, by_position)
+      _ = @walk(values, object.values[at], level, labels, by_position)
       @report = report
       @report.dropped.push(by_position)
     }
@@ -239,37 +284,43 @@ fn Model.member(
   name: Str,
   value: Tree,
   level: Int,
+  labels: [Label],
   path: Str,
   at: Int,
 ) -> (Text, Tree)? {
   by_position = "{path}\{{at}}"
   if plan.kind is :variant {
-    key = @key(name, level, path, at, is_spare: false)
-    return (key, @walk(plan.children[case], value, level, by_position) else :null)
+    key = @key(name, level, labels, path, at, is_spare: false)
+    return (key, @walk(plan.children[case], value, level, labels, by_position) else :null)
   }
 
   if plan.kind is :tagged and name == tag_name {
-    return (name, :text(@text(case_names[case], level, "{path}.{name}")))
+    return (name, :text(@text(case_names[case], level, labels, "{path}.{name}")))
   }
 
   for position, child in plan.children[case..] {
     if name == field_name(position) {
-      return (name, try @walk(child, value, level, "{path}.{name}"))
+      return (name, try @walk(child, value, level, labels, "{path}.{name}"))
     }
   }
 
-  @hidden.push(name)
-  @hide_all(value)
+  @hidden.push((name, labels))
+  @hide_all(value, labels)
   @report.undescribed.push(by_position)
   none
 }
 
-fn plain_redact(document: Tree, plan: Plan, min_length: Size) -> Redacted {
-  var first = Model { min_length }
-  _ = first.walk(plan, document, shown, "$")
+fn plain_redact(
+  document: Tree,
+  plan: Plan,
+  min_length: Size,
+  listed: Listed = Listed {},
+) -> Redacted {
+  var first = Model { min_length, listed }
+  _ = first.walk(plan, document, shown, [], "$")
 
-  var second = Model { min_length, hidden: first.hidden }
-  copied = second.walk(plan, document, shown, "$") else :null
+  var second = first.searching()
+  copied = second.walk(plan, document, shown, [], "$") else :null
   Redacted { document: copied, report: second.report }
 }
 
@@ -281,5 +332,40 @@ test "the copy and the report are the same as a plain redactor's" (seed: u32) {
     min_length = 1 + rng.below(4)
     expect redact(document, plan.schema(), samples.audience(min_length))
       == plain_redact(document, plan, min_length)
+  }
+}
+
+test "they're the same for an audience that lists labels too" (seed: u32) {
+  var rng = random.new(seed)
+  for _ in 0..30 {
+    plan = samples.draw_plan(edit rng, 4)
+    document = samples.draw_document(edit rng, plan)
+    min_length = [1, 2, 3, 4, 4, 7, 8, 9][rng.below(8)]
+    listed = samples.draw_listed(edit rng)
+    expect redact(document, plan.schema(), samples.audience(min_length, listed))
+      == plain_redact(document, plan, min_length, listed)
+  }
+}
+
+test "they're the same for a long note of words and digits, beside some that are hidden" (
+  seed: u32,
+) {
+  var rng = random.new(seed)
+  note = Plan { labels: [], kind: :text, children: [] }
+  plan = Plan {
+    labels: [],
+    kind: :tuple,
+    children: [Plan { ..note, labels: [:secret] }, Plan { ..note, labels: [:last_three] }, note],
+  }
+
+  for _ in 0..30 {
+    (first, second) = (samples.draw_phrase(edit rng), samples.draw_phrase(edit rng))
+    reading = Reading.all[rng.below(4)]
+    text = List.filled_by(8, _ => samples.draw_phrase(edit rng)).join("")
+    written = samples.draw_spelling(edit rng, text, reading)
+    document: Tree = :list([:text(first), :text(second), :text(written)])
+    (min_length, listed) = (1 + rng.below(9), samples.draw_listed(edit rng))
+    expect redact(document, plan.schema(), samples.audience(min_length, listed))
+      == plain_redact(document, plan, min_length, listed)
   }
 }

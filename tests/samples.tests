@@ -18,7 +18,19 @@ pub table Label | strictness: Int {
 pub const marker = "<x"
 pub const replacement = "yxé"
 
-pub fn audience(min_length: Size) -> Audience {
+// The labels that an audience lists.
+pub data Listed { loosely: List<Label> = [], by_pieces: List<Label> = [] }
+
+pub fn draw_listed(edit rng: Rng) -> Listed {
+  Listed {
+    loosely: Label.all.filter(_ => rng.below(2) == 0),
+    by_pieces: Label.all.filter(_ => rng.below(3) == 0),
+  }
+}
+
+fn names(labels: [Label]) -> List<Text> { labels.map(label => "{label.name}") }
+
+pub fn audience(min_length: Size, listed: Listed = Listed {}) -> Audience {
   rules: List<(Text, redaction.Treatment)> = [
     ("open", :keep),
     ("last_three", :mask(3)),
@@ -27,7 +39,7 @@ pub fn audience(min_length: Size) -> Audience {
     ("secret", :drop),
   ]
 
-  Audience(rules, min_length, marker)
+  Audience(rules, min_length, marker, names(listed.loosely), names(listed.by_pieces))
 }
 
 // A schema that a test can look inside. A record's fields are named by `field_name`, and a variant
@@ -54,7 +66,7 @@ pub fn Plan.schema(self) -> Schema {
     :record => Schema.record(named(children))
     :tuple => Schema.tuple(children)
     :list => Schema.list(children[0])
-    :map(key_labels) => Schema.map(children[0], key_labels.map(label => "{label.name}"))
+    :map(key_labels) => Schema.map(children[0], names(key_labels))
     :variant => Schema.variant(List.filled_by(3, case => (case_names[case], children[case])))
     :tagged => Schema.tagged(
       tag_name,
@@ -123,7 +135,7 @@ pub fn draw_scraps(edit rng: Rng) -> Text {
 }
 
 fn draw_word(edit rng: Rng) -> Text {
-  word = draw_plain_word(edit rng)
+  word = if rng.below(3) == 0 { draw_phrase(edit rng) } else { draw_plain_word(edit rng) }
   if rng.below(3) > 0 { return word }
 
   reading = Reading.all[rng.below(4)]
@@ -140,6 +152,19 @@ fn draw_plain_word(edit rng: Rng) -> Text {
   if rng.below(12) > 0 { return word }
   token = ["k" + "e".repeat(64), "t" + "ö".repeat(130)][rng.below(2)]
   if rng.below(2) == 0 { token } else { word + token }
+}
+
+// A few words in either letter case, and some digits, with all sorts of gaps.
+pub fn draw_phrase(edit rng: Rng) -> Text {
+  choices = "x X xyx XYX yxé YXÉ Yé k \u{212a} 0 1 21 11211 11211 1112111".words().list()
+  gaps = ["", "", " ", " ", "-", ")(", "\n", "—", "\u{301}", "₁"]
+  var phrase = ""
+  for _ in 0..=rng.below(4) {
+    phrase.add(gaps[rng.below(gaps.size)])
+    phrase.add(choices[rng.below(choices.size)])
+  }
+
+  phrase
 }
 
 // A key that's spelled like one that's been scrubbed, now and then with the spare digits.
