@@ -2,6 +2,7 @@
 import json { Tree }
 import random
 import redaction { Audience, Report, Schema, Treatment, redact }
+import unicode
 import ./plain_reader { Reading, readings }
 import ./samples { Label, audience, draw_document, draw_plan, draw_scraps, draw_spelling }
 
@@ -62,9 +63,67 @@ test "a hidden value is taken out however it's escaped, and what's around it sta
   }
 }
 
-test "an audience that may see everything gets all that's described, unchanged" (seed: u32) {
+test "a listed value is taken out in any letter case, with any gaps and escapes" (seed: u32) {
   var rng = random.new(seed)
-  everything = Audience(Label.all.map(label => ("{label.name}", Treatment.keep)))
+
+  // Each row is one letter, and in some of them its cases have different sizes in UTF-8.
+  letters =
+    ["aA", "kK\u{212a}", "sSſ", "ëË", "σςΣ", "ßẞ", "ⱥȺ", "𐐨𐐀", "李"].map(row => row.char_list())
+  gaps = [" ", "\n", "_", ")(", "\\", "%", "+", "\u{0}", "\u{301}", "٣", "😀"]
+  schema = Schema.tuple([Schema.text().labeled("secret"), Schema.text()])
+  for reading in Reading.all {
+    var secret = "pass", echo = "PASS"
+    for _ in 0..rng.below(5) {
+      if rng.below(2) == 0 {
+        digit = rng.below(10)
+        secret.add("{["", "-"][rng.below(2)]}{digit}")
+        echo.add("{["", " "][rng.below(2)]}{digit}")
+      } else {
+        cases = letters[rng.below(letters.size)]
+        secret.add("{gaps[rng.below(gaps.size)]}{cases[rng.below(cases.size)]}")
+        echo.add("{gaps[rng.below(gaps.size)]}{cases[rng.below(cases.size)]}")
+      }
+    }
+
+    note = "to={draw_spelling(edit rng, echo, reading)}&x"
+    listing = Audience([], loosely: ["secret"])
+    safe = redact(:list([:text(secret), :text(note)]), schema, listing)
+    expect safe.document == :list([:null, :text("to=[redacted]&x")])
+  }
+}
+
+test "no word of what's withheld by pieces can be read in the copy" (seed: u32) {
+  var rng = random.new(seed)
+  for _ in 0..20 {
+    (private_plan, public_plan) = (draw_plan(edit rng, 2), draw_plan(edit rng, 3))
+    private = draw_document(edit rng, private_plan)
+    public = draw_document(edit rng, public_plan)
+    listing = audience(1 + rng.below(4), samples.Listed { by_pieces: [:open] })
+    for hiding in [private_plan.schema().labeled("last_three"), Schema.bool()] {
+      schema = Schema.tuple([public_plan.schema(), hiding.labeled("open")])
+      safe = redact(:list([public, private]), schema, listing)
+      shown = words_in(texts_in(safe.document).flat_map(text => readings(text)))
+      for word in words_in(texts_in(private)) {
+        expect word.char_count() < listing.min_length or not shown.has(word)
+      }
+    }
+  }
+}
+
+fn words_in(texts: [Text]) -> Set<Text> {
+  var spaced = ""
+  for char in texts.join(" ").chars {
+    spaced.push_char(if unicode.is_letter(char) { char } else { ' ' })
+  }
+
+  Set.of(spaced.words().map(word => unicode.fold_simple(word)))
+}
+
+test "an audience that may see everything gets all that's described, unchanged" (seed: u32) {
+  listed = each(List<Text>(), Label.all.map(label => "{label.name}"))
+  var rng = random.new(seed)
+  rules = Label.all.map(label => ("{label.name}", Treatment.keep))
+  everything = Audience(rules, by_pieces: listed)
   for _ in 0..20 {
     plan = draw_plan(edit rng, 2)
     document = draw_document(edit rng, plan)
@@ -76,6 +135,7 @@ test "an audience that may see everything gets all that's described, unchanged" 
 }
 
 test "an audience that drops no label loses nothing that's described" (seed: u32) {
+  listed = each(List<Text>(), Label.all.map(label => "{label.name}"))
   var rng = random.new(seed)
   treatments: List<Treatment> = [:keep, :mask(3), :mask(0), :replace(samples.replacement)]
   for _ in 0..20 {
@@ -83,7 +143,7 @@ test "an audience that drops no label loses nothing that's described" (seed: u32
     document = draw_document(edit rng, plan)
     rules: List<(Text, Treatment)> =
       Label.all.map(label => ("{label.name}", treatments[rng.below(treatments.size)]))
-    lenient = Audience(rules, 1 + rng.below(4), samples.marker)
+    lenient = Audience(rules, 1 + rng.below(4), samples.marker, by_pieces: listed)
     dropped = redact(document, plan.schema(), lenient).report.dropped
 
     // Only a document that has the spare digits itself can leave a changed key no spelling.
@@ -138,11 +198,12 @@ fn place_of(path: Str, document: Tree) -> List<Int>? {
 }
 
 test "each of the report's lists has places in the document, once each and in order" (seed: u32) {
+  listed = each(samples.Listed {}, samples.Listed { by_pieces: copy Label.all })
   var rng = random.new(seed)
   for _ in 0..20 {
     plan = draw_plan(edit rng, 3)
     document = draw_document(edit rng, plan)
-    report = redact(document, plan.schema(), audience(1 + rng.below(4))).report
+    report = redact(document, plan.schema(), audience(1 + rng.below(4), listed)).report
     for paths in [
       report.dropped,
       report.masked,
