@@ -1,5 +1,6 @@
 // Times the package on many small documents, and on large and hostile ones.
 import json
+import random
 import redaction { Audience, Schema }
 
 fn ticket(n: Int) -> Text {
@@ -14,8 +15,9 @@ fn ticket(n: Int) -> Text {
     .finish()
 }
 
-fn time(title: Str, source: Str, schema: Schema, repeats: Int = 1) {
-  audience = Audience([("contact", :replace("[email]")), ("financial", :mask(4))])
+fn time(title: Str, source: Str, schema: Schema, repeats: Int = 1, by_pieces: [Text] = []) {
+  audience =
+    Audience([("contact", :replace("[email]")), ("financial", :mask(4))], by_pieces: by_pieces)
   start = Clock.monotonic()
   var echoes = 0
   for _ in 0..repeats {
@@ -33,11 +35,8 @@ fn main() {
   ])
 
   time("one ticket, 100,000 times", ticket(1), schema, repeats: 100_000)
-  time(
-    "200,000 tickets",
-    "[{List.filled_by(200_000, n => ticket(n)).join(",")}]",
-    Schema.list(schema),
-  )
+  tickets = "[{List.filled_by(200_000, n => ticket(n)).join(",")}]"
+  time("200,000 tickets", tickets, Schema.list(schema))
 
   entries = List.filled_by(500_000, n => "\"customer{n}@example.com\":{n}").join(",")
   time("500,000 hidden keys", "\{{entries}}", Schema.map(Schema.number(), key_labels: ["contact"]))
@@ -57,5 +56,18 @@ fn main() {
     "escaped echoes from end to end",
     json.object().put("email", "aa a").put("note", escaped).finish(),
     schema,
+  )
+
+  by_pieces: List<Text> = ["contact", "financial"]
+  time("one ticket by pieces, 100,000 times", ticket(1), schema, 100_000, by_pieces)
+  time("200,000 tickets by pieces", tickets, Schema.list(schema), by_pieces: by_pieces)
+
+  var rng = random.new(1)
+  digits = List.filled_by(5_000_000, _ => "{rng.below(10)}")
+  time(
+    "a piece at every digit",
+    json.object().put("email", digits.join("")).put("note", digits.join(" ")).finish(),
+    schema,
+    by_pieces: by_pieces,
   )
 }

@@ -1,13 +1,21 @@
 // Runs large and hostile documents through a build of the package. Each takes a second or so if the
 // work is linear, and hours if it's quadratic, so the limit on CPU time is loose.
 import json
+import random
 import redaction { Audience, Schema }
 import tasks
 
 data WrongCopy { title: Text }
 
-fn check(title: Str, source: Str, schema: Schema, expected: Str) {
-  audience = Audience([("contact", :replace("[email]")), ("financial", :mask(4))])
+fn support(by_pieces: [Text] = [], min_length: Size = 4) -> Audience {
+  Audience(
+    [("contact", :replace("[email]")), ("financial", :mask(4))],
+    min_length,
+    by_pieces: by_pieces,
+  )
+}
+
+fn check(title: Str, source: Str, schema: Schema, expected: Str, audience: Audience = support()) {
   is_right = tasks.isolated(
     limits: tasks.Limits { cpu: :total(60s) },
     () => redaction.redact_json(source, schema, audience).document.json() == expected,
@@ -94,4 +102,46 @@ fn main() {
     schema,
     ticket("[email]", "****", "[redacted]".repeat(2_000_000)),
   )
+
+  check_loose_echoes(schema)
+}
+
+fn check_loose_echoes(schema: Schema) {
+  listing = support(by_pieces: ["contact", "financial"])
+  check(
+    "tickets that each quote the one before in capitals",
+    "[{many(n => ticket("c{n}@x.org", "{4_111_000_000 + n}0042", "see C {max(n - 1, 0)} X ORG"))}]",
+    Schema.list(schema),
+    "[{many(_ => ticket("[email]", "****0042", "see [redacted]"))}]",
+    listing,
+  )
+
+  (words, gap) = ("a ".repeat(2_000_000), "-".repeat(2_000_000))
+  check(
+    "a near miss at every word",
+    ticket(words + "b", "", words.upper_ascii()),
+    schema,
+    ticket("[email]", "****", words.upper_ascii()),
+    listing,
+  )
+
+  check(
+    "overlapping echoes on both sides of a long gap",
+    ticket("a ".repeat(500_000), "", "({words}{gap}{"%41+".repeat(1_000_000)})"),
+    schema,
+    ticket("[email]", "****", "([redacted]+)"),
+    listing,
+  )
+
+  var rng = random.new(1)
+  digits = List.filled_by(1_000_000, _ => "{rng.below(10)}")
+  for min_length in [4, 40, 400] {
+    check(
+      "a million pieces of one number, with a minimum length of {min_length}",
+      ticket(digits.join(""), "", "({digits[1..].join(" ")})"),
+      schema,
+      ticket("[email]", "****", "([redacted])"),
+      support(by_pieces: ["contact"], min_length: min_length),
+    )
+  }
 }
