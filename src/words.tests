@@ -21,3 +21,12 @@ test "a span is traced back from its first letter or digit to its last" {
   expect text_spans(text, spans).map(span => text[span.start..span.end])
     == ["Ⱥnn — \u{212a}im", "1-2", "3"]
 }
+
+test "every letter folds to a letter" {
+  for code in 0..0x11_0000 {
+    if Char.of(u32(code)) is some(char) and unicode.is_letter(char) {
+      folded = unicode.fold_char(char)
+      expect unicode.is_letter(folded) and Folded.of(folded) is not none
+    }
+  }
+}
