@@ -4,6 +4,7 @@ pub module
 
 import json { Tree }
 import ./src/audience
+import ./src/breadth { Breadth }
 import ./src/copier
 import ./src/copies
 import ./src/harms
@@ -12,7 +13,9 @@ import ./src/parts
 import ./src/report
 import ./src/schema
 import ./src/secrets { Job }
+import ./src/spelling { Secret }
 import ./src/treatment
+import ./src/wording
 
 pub type Audience = audience.Audience
 pub type Redacted = copier.Redacted
@@ -31,11 +34,12 @@ pub fn redact(document: Tree, schema: Schema, audience: Audience) -> Redacted {
   claim copies.is_copy_or_null(result.document, document, job.top(), job)
 
   // No hidden text of the minimum length or more can be read in a text, a number or a key: as it's
-  // written, as JSON text, as a URL or as a form. The schema's field names are exempt.
-  claim every text: Text {
-    if job.forbids(text) { not harms.shows(result.document, text, schema) }
+  // written, as JSON text, as a URL or as a form. Under a listed label, nor can its words and
+  // digits, or its pieces where they're asked for. The schema's field names are exempt.
+  claim every secret: Secret {
+    if job.forbids(secret) { not harms.shows(result.document, secret, schema) }
   } by {
-    harms.copy_shows_nothing_hidden(result.document, document, job.top(), job, text)
+    harms.copy_shows_nothing_hidden(result.document, document, job.top(), job, secret)
   }
 
   // That covers each text and number that's under a label which isn't kept, or in a field that the
@@ -43,10 +47,40 @@ pub fn redact(document: Tree, schema: Schema, audience: Audience) -> Redacted {
   claim every text: Text {
     if harms.is_private(text, document, schema, audience)
         and text.char_count() >= max(audience.min_length, 1) {
-      not harms.shows(result.document, text, schema)
+      not harms.shows(result.document, :exact(text), schema)
     }
   } by {
-    harms.private_text_is_hidden(text, document, job.top())
+    harms.private_text_is_hidden(text, document, job.top(), :exact)
+  }
+
+  // Such a text that's under a listed label can't be read in another letter case or with other
+  // gaps.
+  claim every text: Text {
+    if harms.is_listed(text, document, schema, audience, audience.loosely + audience.by_pieces)
+        and wording.length(wording.tokens(text)) >= max(audience.min_length, 1) {
+      not harms.shows(result.document, :loose(wording.tokens(text)), schema)
+    }
+  } by {
+    harms.listed_text_is_hidden(
+      text,
+      document,
+      job.top(),
+      audience.loosely + audience.by_pieces,
+      :loose,
+    )
+  }
+
+  // Nor can its pieces, if the label is listed for them.
+  claim every text: Text {
+    every secret: Secret {
+      if harms.is_listed(text, document, schema, audience, audience.by_pieces)
+          and secret is :loose(phrase)
+          and wording.is_piece(phrase, text, audience.min_length) {
+        not harms.shows(result.document, secret, schema)
+      }
+    }
+  } by {
+    harms.listed_text_is_hidden(text, document, job.top(), audience.by_pieces, :pieces)
   }
 
   // A document that has nothing to hide arrives unchanged.
@@ -56,9 +90,11 @@ pub fn redact(document: Tree, schema: Schema, audience: Audience) -> Redacted {
 
   root = parts.match_schema(document, schema, audience, :keep, :exact)
   prove every text: Text {
-    hidden.part_hides(root, text) == secrets.hides(job.top(), document, text)
+    every search: Breadth {
+      hidden.part_hides(root, text, search) == job.hides(text, search)
+    }
   } by {
-    hidden.parts_hide_the_same(root, document, job.top(), text)
+    hidden.parts_hide_the_same(root, document, job.top(), text, search)
   }
 
   copier.safe_copy(root, hidden.hidden_texts(root), audience)

@@ -6,8 +6,8 @@ pub type Audience {
   rules: List<(Text, Treatment)>,
   pub readonly min_length: Size,
   pub readonly marker: Text,
-  internal readonly loosely: List<Text>,
-  internal readonly by_pieces: List<Text>,
+  pub readonly loosely: List<Text>,
+  pub readonly by_pieces: List<Text>,
 }
 
 // Each rule is a label and its treatment. A label with several rules gets the strictest.
@@ -60,6 +60,11 @@ pub fn Audience.treatment_of(self, labels: [Text], outer: Treatment = :keep) -> 
 
 // Returns the search for a value that has these labels, and is inside one that gets `outer`.
 internal fn Audience.breadth_of(self, labels: [Text], outer: Breadth = :exact) -> Breadth {
+  claim (result is :pieces) == (outer is :pieces or any label in labels { @by_pieces.has(label) })
+  claim (result is :exact)
+    == (outer is :exact
+      and every label in labels { not @loosely.has(label) and not @by_pieces.has(label) })
+
   if outer is :pieces or labels.any(label => @by_pieces.has(label)) { return :pieces }
   if labels.any(label => @loosely.has(label)) { :loose } else { outer }
 }

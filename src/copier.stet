@@ -6,14 +6,16 @@ import json { Tree }
 import ./audience { Audience }
 import ./copies { are_items, are_members, is_copy, is_copy_or_null, is_key_copy, is_text, treated }
 import ./hidden { Hidden }
-import ./loose { Needles }
+import ./loose { Needles, is_sought }
 import ./numbering { Digits, suffix }
 import ./parts { Content, Entry, Member, Part, is_content_of, stands_for }
 import ./places { Place }
 import ./report { Report, Reporter, Step }
 import ./scrubber { Scrubber }
 import ./secrets { Job }
+import ./spelling { Secret }
 import ./treatment { Treatment, split_for_mask, stars }
+import ./wording { Token }
 
 pub data Redacted { document: Tree, report: Report }
 
@@ -21,15 +23,26 @@ pub fn safe_copy(root: Part, hidden: Hidden, audience: Audience) -> Redacted {
   claim every job: Job {
     if stands_for(root, job.document, job.top())
         and job.audience.min_length == audience.min_length
-        and every text: Text {
-          hidden.exact.has(text) == secrets.hides(job.top(), job.document, text)
-        } {
+        and hidden.is_all_for(job) {
       is_copy_or_null(result.document, job.document, job.top(), job)
     }
   }
 
   needles = Needles(hidden.loose, hidden.pieces, audience.min_length)
   scrubber = Scrubber(hidden.exact, needles, audience.min_length, audience.marker)
+  prove every job: Job {
+    if job.audience.min_length == audience.min_length and hidden.is_all_for(job) {
+      serves(scrubber, job)
+    }
+  } by {
+    prove every text: Text { hidden.exact.has(text) == hidden.has(text, :exact) }
+    prove every secret: Secret {
+      needles.looks_for(secret) == (secret is :loose(_) and job.forbids(secret))
+    } by {
+      if secret is :loose(phrase) { sought_is_forbidden(hidden, job, phrase) }
+    }
+  }
+
   var copier = Copier { scrubber }
   document = copier.copy_part(root) else :null
   Redacted { document, report: copier.reporter.finish() }

@@ -35,7 +35,6 @@ fn unescaped(text: [u8], escaping: Escaping) -> List<u8> {
 
 // Searches the unescaped text, and returns where each span that it finds is written.
 pub fn written_spans(finder: Finder, text: [u8], escaping: Escaping) -> List<Span> {
-  proved require finder.is_ready()
   claim result.is_empty() == finder.allows(read_as(escaping, text))
 
   spans = finder.spans(unescaped(text, escaping))

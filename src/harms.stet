@@ -5,22 +5,23 @@ part proofs/harms
 
 import json { Tree }
 import ./audience { Audience }
+import ./breadth { Breadth }
 import ./copies { are_items, are_members, is_copy_or_null, is_open }
 import ./places { Place }
 import ./schema { Field, Schema }
 import ./secrets { Job, hides, holds }
-import ./spelling { spells }
+import ./spelling { Secret, spells }
 
-// Whether the text can be read in a text, a number or a key of the tree, at any depth and in any
+// Whether the secret can be read in a text, a number or a key of the tree, at any depth and in any
 // reading. The names that the schema gives to fields are exempt.
-pub spec fn shows(tree: Tree, text: Str, schema: Schema) -> Bool {
+pub spec fn shows(tree: Tree, secret: Secret, schema: Schema) -> Bool {
   match tree {
     :null | :bool(_) => false
-    :number(number) => spells(number.source, text)
-    :text(shown) => spells(shown, text)
-    :list(items) => any item in items { shows(item, text, schema) }
-    :object(object) => (any value in object.values { shows(value, text, schema) })
-      or any name in object.names { spells(name, text) and not has_field(schema, name) }
+    :number(number) => spells(number.source, secret)
+    :text(shown) => spells(shown, secret)
+    :list(items) => any item in items { shows(item, secret, schema) }
+    :object(object) => (any value in object.values { shows(value, secret, schema) })
+      or any name in object.names { spells(name, secret) and not has_field(schema, name) }
   }
 }
 
@@ -60,6 +61,36 @@ pub spec fn is_private(text: Str, value: Tree, schema: Schema, audience: Audienc
     (:tagged(tag, cases), _) => value.member_named(tag) is some(:text(name))
       and cases.get(name) is some(fields)
       and is_in_private_field(text, value, fields, audience)
+    else => false
+  }
+}
+
+// Whether the text is private, and is inside a value that has one of the listed labels. This only
+// looks for that label through lists, tuples, maps and records.
+pub spec fn is_listed(
+  text: Str,
+  value: Tree,
+  schema: Schema,
+  audience: Audience,
+  listed: [Text],
+) -> Bool {
+  if any label in schema.labels { listed.has(label) } {
+    return is_private(text, value, schema, audience)
+  }
+
+  match (schema.shape, value) {
+    (:list(inner), :list(items)) => any item in items {
+      is_listed(text, item, inner, audience, listed)
+    }
+    (:tuple(schemas), :list(items)) => items.size == schemas.size
+      and any at in 0..items.size { is_listed(text, items[at], schemas[at], audience, listed) }
+    (:map(_, inner), :object(object)) => any item in object.values {
+      is_listed(text, item, inner, audience, listed)
+    }
+    (:record(fields), :object(object)) => any at, name in object.names {
+      fields.get(name) is some(field)
+        and is_listed(text, object.values[at], field.schema, audience, listed)
+    }
     else => false
   }
 }

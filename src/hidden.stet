@@ -4,9 +4,9 @@ part proofs/hidden
 
 import json { Tree }
 import ./breadth { Breadth }
-import ./parts { Entry, Part, is_content_of, member_part, stands_for }
+import ./parts { Entry, Member, Part, is_content_of, member_part, stands_for }
 import ./places { Place }
-import ./secrets { hides, holds, is_hidden_by }
+import ./secrets { Job, hides, holds, is_hidden_by }
 import ./treatment { Treatment, split_for_mask }
 
 // The texts for each search. One that's in a list is in those before it too.
@@ -14,6 +14,12 @@ pub data Hidden { exact: List<Str> = [], loose: List<Str> = [], pieces: List<Str
 
 fn Hidden.add(edit self, text: Str, breadth: Breadth) {
   from text
+  claim every other: Text {
+    every search: Breadth {
+      @has(other, search)
+        == ((old self).has(other, search) or (breadth.includes(search) and other == text))
+    }
+  }
 
   @exact.push(text)
   if breadth.includes(:loose) { @loose.push(text) }
@@ -23,7 +29,9 @@ fn Hidden.add(edit self, text: Str, breadth: Breadth) {
 // A number counts as the text that it was written with. True, false, null and the schema's field
 // names aren't hidden text.
 pub fn hidden_texts(root: Part) -> Hidden {
-  claim every text: Text { result.exact.has(text) == part_hides(root, text) }
+  claim every text: Text {
+    every search: Breadth { result.has(text, search) == part_hides(root, text, search) }
+  }
 
   var hidden = Hidden {}
   add_part(edit hidden, root)
@@ -33,15 +41,36 @@ pub fn hidden_texts(root: Part) -> Hidden {
 fn add_part(edit hidden: Hidden, part: Part) {
   from part
   claim every text: Text {
-    hidden.exact.has(text) == ((old hidden).exact.has(text) or part_hides(part, text))
+    every search: Breadth {
+      hidden.has(text, search) == ((old hidden).has(text, search) or part_hides(part, text, search))
+    }
   }
 
   match part.content {
     :null | :bool(_) => {}
     :number(number) => add_text(edit hidden, number.source, part.treatment, part.breadth)
     :text(text) => add_text(edit hidden, text, part.treatment, part.breadth)
-    :list(items) | :tuple(items) => for item in items { add_part(edit hidden, item) }
-    :map(entries) => for entry in entries {
+    :list(items) | :tuple(items) => for at, item in items {
+      invariant every text: Text {
+        every search: Breadth {
+          hidden.has(text, search)
+            == ((old hidden).has(text, search)
+              or any done in items[..at] { part_hides(done, text, search) })
+        }
+      }
+
+      add_part(edit hidden, item)
+    }
+    :map(entries) => for at, entry in entries {
+      invariant every text: Text {
+        every search: Breadth {
+          hidden.has(text, search)
+            == ((old hidden).has(text, search) or any done in entries[..at] {
+              part_hides(done.key, text, search) or part_hides(done.item, text, search)
+            })
+        }
+      }
+
       add_part(edit hidden, entry.key)
       add_part(edit hidden, entry.item)
     }
@@ -50,7 +79,15 @@ fn add_part(edit hidden: Hidden, part: Part) {
       add_part(edit hidden, entry.item)
     }
     :variant(case) => add_part(edit hidden, case)
-    :record(members) => for member in members {
+    :record(members) => for at, member in members {
+      invariant every text: Text {
+        every search: Breadth {
+          hidden.has(text, search)
+            == ((old hidden).has(text, search)
+              or any done in members[..at] { member_hides(done, part.breadth, text, search) })
+        }
+      }
+
       match member {
         :field(_, value) => add_part(edit hidden, value)
         :undescribed(name, value) => {
@@ -66,8 +103,11 @@ fn add_part(edit hidden: Hidden, part: Part) {
 fn add_text(edit hidden: Hidden, text: Str, treatment: Treatment, breadth: Breadth) {
   from text
   claim every other: Text {
-    hidden.exact.has(other)
-      == ((old hidden).exact.has(other) or is_hidden_by(treatment, text, other))
+    every search: Breadth {
+      hidden.has(other, search)
+        == ((old hidden).has(other, search)
+          or (breadth.includes(search) and is_hidden_by(treatment, text, other)))
+    }
   }
 
   match treatment {
@@ -86,14 +126,20 @@ fn add_text(edit hidden: Hidden, text: Str, treatment: Treatment, breadth: Bread
 fn add_undescribed(edit hidden: Hidden, value: Tree, breadth: Breadth) {
   from value
   claim every text: Text {
-    hidden.exact.has(text) == ((old hidden).exact.has(text) or holds(value, text))
+    every search: Breadth {
+      hidden.has(text, search)
+        == ((old hidden).has(text, search) or (breadth.includes(search) and holds(value, text)))
+    }
   }
 
   var pending: List<read Tree> = [value]
   while pending.pop() is some(next) {
     invariant every text: Text {
-      (hidden.exact.has(text) or any tree in pending { holds(tree, text) })
-        == ((old hidden).exact.has(text) or holds(value, text))
+      every search: Breadth {
+        (hidden.has(text, search)
+            or (breadth.includes(search) and any tree in pending { holds(tree, text) }))
+          == ((old hidden).has(text, search) or (breadth.includes(search) and holds(value, text)))
+      }
     }
 
     match next {
@@ -102,7 +148,19 @@ fn add_undescribed(edit hidden: Hidden, value: Tree, breadth: Breadth) {
       :text(text) => hidden.add(text, breadth)
       :list(items) => for item in items { pending.push(item) }
       :object(object) => {
-        for name in object.names { hidden.add(name, breadth) }
+        spec before = hidden
+        for at, name in object.names {
+          invariant every text: Text {
+            every search: Breadth {
+              hidden.has(text, search)
+                == (before.has(text, search)
+                  or (breadth.includes(search) and object.names[..at].has(text)))
+            }
+          }
+
+          hidden.add(name, breadth)
+        }
+
         for item in object.values { pending.push(item) }
       }
     }

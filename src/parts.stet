@@ -41,7 +41,7 @@ pub fn match_schema(
   outer_breadth: Breadth,
 ) -> Part {
   from value, schema
-  claim stands_for(result, value, Place { schema, audience, outer })
+  claim stands_for(result, value, Place { schema, audience, outer, outer_breadth })
 
   treatment = audience.treatment_of(schema.labels, outer)
   breadth = audience.breadth_of(schema.labels, outer_breadth)
@@ -82,7 +82,7 @@ fn match_record(
   claim result is :record(members)
     and members.size == object.names.size
     and every at in 0..members.size {
-      is_member(members[at], object.names[at], object.values[at], fields, audience, outer)
+      is_member(members[at], object.names[at], object.values[at], fields, audience, outer, breadth)
     }
 
   var members = List<Member>()
@@ -113,8 +113,9 @@ fn match_map(
         entries[at],
         object.names[at],
         object.values[at],
-        Place { schema: values, audience, outer },
+        Place { schema: values, audience, outer, outer_breadth: breadth },
         audience.treatment_of(key_labels, outer),
+        audience.breadth_of(key_labels, breadth),
       )
     }
 
@@ -147,10 +148,14 @@ fn match_variant(
   from value, schema
   proved require schema.shape is :variant(_) | :tagged(_, _) and value is not :null
 
-  // `outer` already has the variant's own labels, on top of whatever is around it.
+  // `outer` and `outer_breadth` already have the variant's own labels, on top of whatever is around
+  // it.
   claim every around: Treatment {
-    if audience.treatment_of(schema.labels, around) == outer {
-      stands_for(result, value, Place { schema, audience, outer: around })
+    every wide: Breadth {
+      if audience.treatment_of(schema.labels, around) == outer
+          and audience.breadth_of(schema.labels, wide) == outer_breadth {
+        stands_for(result, value, Place { schema, audience, outer: around, outer_breadth: wide })
+      }
     }
   }
 
@@ -184,11 +189,15 @@ fn match_case(
   from value, schema
   proved require schema.shape is :variant(_) | :tagged(_, _) and value is not :null
   claim every around: Treatment {
-    place = Place { schema, audience, outer: around }
-    match result {
-      some(content) => place.fits(value)
-        and if place.inner(value) == treatment { is_content_of(content, value, place) }
-      none => not place.fits(value)
+    every wide: Breadth {
+      place = Place { schema, audience, outer: around, outer_breadth: wide }
+      match result {
+        some(content) => place.fits(value)
+          and if place.inner(value) == treatment and place.breadth(value) == breadth {
+            is_content_of(content, value, place)
+          }
+        none => not place.fits(value)
+      }
     }
   }
 

@@ -2,11 +2,13 @@
 // this runs, and it's written apart from the code that it judges.
 import json { Tree }
 import ./audience { Audience }
+import ./breadth { Breadth }
 import ./schema { Field, Schema }
 import ./treatment { Treatment }
 
-// Where a value stands: what describes it, who reads it, and how what's around it is treated.
-pub spec data Place { schema: Schema, audience: Audience, outer: Treatment }
+// Where a value stands: what describes it, who reads it, and how what's around it is treated
+// and searched for.
+pub spec data Place { schema: Schema, audience: Audience, outer: Treatment, outer_breadth: Breadth }
 
 // A value that doesn't fit is undescribed. One that fits may still have undescribed parts.
 pub spec fn Place.fits(self, value: Tree) -> Bool {
@@ -48,6 +50,17 @@ pub spec fn Place.treatment(self, value: Tree) -> Treatment {
   }
 }
 
+// The widest search that those same labels are listed for. It's passed down to all that's in the
+// value, described or not.
+pub spec fn Place.breadth(self, value: Tree) -> Breadth {
+  own = @audience.breadth_of(@schema.labels, @outer_breadth)
+  if @schema.shape is :variant(cases) and value is :text(name) and cases.get(name) is some(case) {
+    @audience.breadth_of(case.labels, own)
+  } else {
+    own
+  }
+}
+
 // What the value passes down to all that's in it. A mask shows nothing of a variant.
 pub spec fn Place.inner(self, value: Tree) -> Treatment {
   if @holds_variant(value) and @treatment(value) is :mask(_) { :drop } else { @treatment(value) }
@@ -65,7 +78,7 @@ pub spec fn Place.item(self, list: Tree, at: Int) -> Place {
     else => @schema
   }
 
-  Place { schema, audience: @audience, outer: @inner(list) }
+  Place { schema, audience: @audience, outer: @inner(list), outer_breadth: @breadth(list) }
 }
 
 // The place of an object's member, or none if the schema doesn't describe that name.
@@ -78,7 +91,7 @@ pub spec fn Place.member(self, object: Tree, name: Str) -> Place? {
 
   // A value is dropped along with its key.
   outer: Treatment = if @for_keys(object) is :drop { :drop } else { @inner(object) }
-  Place { schema, audience: @audience, outer }
+  Place { schema, audience: @audience, outer, outer_breadth: @breadth(object) }
 }
 
 // The treatment of a map's keys, or of the name of a case that has a value.
@@ -98,5 +111,14 @@ pub spec fn Place.for_key(self, object: Tree, name: Str, value: Tree) -> Treatme
     :drop
   } else {
     @for_keys(object)
+  }
+}
+
+// The search for a map's keys, or for the name of a case that has a value.
+pub spec fn Place.key_breadth(self, object: Tree) -> Breadth {
+  if @schema.shape is :map(key_labels, _) {
+    @audience.breadth_of(key_labels, @breadth(object))
+  } else {
+    @breadth(object)
   }
 }

@@ -6,13 +6,12 @@ import ./escapes
 import ./finder { Finder }
 import ./loose { Needles }
 import ./span { Span, merged }
-import ./spelling { Escaping, first_escape, read_as, spells }
+import ./spelling { Escaping, Secret, first_escape, read_as, spells }
 
 // This stands for an echo where the usual marker would spell some hidden text.
 const spare_marker = "█"
 
 pub type Scrubber { finder: Finder, marker: Text }
-  claim @finder.is_ready()
 
 // It looks for each hidden text that has at least `min_length` characters, and for the needles.
 pub fn Scrubber.new(
@@ -22,9 +21,11 @@ pub fn Scrubber.new(
   take marker: Text,
 ) -> Scrubber {
   from loose
-  claim every text: Text {
-    result.looks_for(text)
-      == (hidden.has(text) and text.char_count() >= min_length and not text.is_empty())
+  claim every secret: Secret {
+    result.looks_for(secret) == match secret {
+      :exact(text) => hidden.has(text) and text.char_count() >= min_length and not text.is_empty()
+      :loose(_) => loose.looks_for(secret)
+    }
   }
 
   exact = hidden.filter(text => text.char_count() >= min_length)
@@ -87,11 +88,11 @@ fn with_markers(text: Str, echoes: [Span], marker: Str) -> Text {
   out + text[done..]
 }
 
-pub spec fn Scrubber.looks_for(self, hidden: Str) -> Bool { @finder.looks_for(hidden) }
+pub spec fn Scrubber.looks_for(self, secret: Secret) -> Bool { @finder.looks_for(secret) }
 
 // The text holds nothing that the scrubber looks for, in any reading.
 pub spec fn Scrubber.allows(self, text: [u8]) -> Bool {
-  every hidden: Text {
-    if @looks_for(hidden) { not spells(text, hidden) }
+  every secret: Secret {
+    if @looks_for(secret) { not spells(text, secret) }
   }
 }

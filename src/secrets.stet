@@ -2,45 +2,67 @@
 // schemas and audiences, and none of it runs.
 import json { Tree }
 import ./audience { Audience }
+import ./breadth { Breadth }
 import ./places { Place }
 import ./schema { Schema }
-import ./spelling { spells }
+import ./spelling { Secret, spells }
 import ./treatment { Treatment, split_for_mask }
+import ./wording { is_piece, is_whole }
 
 // What one call of `redact` is given.
 pub spec data Job { document: Tree, schema: Schema, audience: Audience }
 
-pub spec fn Job.top(self) -> Place { Place { schema: @schema, audience: @audience, outer: :keep } }
+pub spec fn Job.top(self) -> Place {
+  Place { schema: @schema, audience: @audience, outer: :keep, outer_breadth: :exact }
+}
 
-// Whether the text is hidden, and is long enough that no copy of it may be left.
-pub spec fn Job.forbids(self, text: Str) -> Bool {
-  hides(@top(), @document, text)
-    and not text.is_empty()
-    and text.char_count() >= @audience.min_length
+// Whether no copy of the secret may be left. It's a hidden text that's long enough, or the words
+// and digits of one that's under a listed label, or one of the pieces that were asked for.
+pub spec fn Job.forbids(self, secret: Secret) -> Bool {
+  min_length = @audience.min_length
+  any text: Text {
+    match secret {
+      :exact(exact) => exact == text
+        and @hides(text, :exact)
+        and not text.is_empty()
+        and text.char_count() >= min_length
+      :loose(phrase) => (@hides(text, :loose) and is_whole(phrase, text, min_length))
+        or (@hides(text, :pieces) and is_piece(phrase, text, min_length))
+    }
+  }
+}
+
+pub spec fn Job.hides(self, text: Str, breadth: Breadth) -> Bool {
+  hides(@top(), @document, text, breadth)
 }
 
 // The text has no echo, in any reading.
 pub spec fn Job.allows(self, text: [u8]) -> Bool {
-  every hidden: Text {
-    if @forbids(hidden) { not spells(text, hidden) }
+  every secret: Secret {
+    if @forbids(secret) { not spells(text, secret) }
   }
 }
 
-// Whether the text is hidden somewhere in the value, whatever its length.
-pub spec fn hides(place: Place, value: Tree, text: Str) -> Bool {
-  if not place.fits(value) { return holds(value, text) }
+// Whether the text is hidden somewhere in the value, whatever its length, at a place whose search
+// is at least this wide.
+pub spec fn hides(place: Place, value: Tree, text: Str, breadth: Breadth) -> Bool {
+  is_reached = place.breadth(value).includes(breadth)
+  if not place.fits(value) { return is_reached and holds(value, text) }
 
   match value {
     :null | :bool(_) => false
-    :number(number) => is_hidden_by(place.inner(value), number.source, text)
-    :text(own) => is_hidden_by(place.inner(value), own, text)
-    :list(items) => any at in 0..items.size { hides(place.item(value, at), items[at], text) }
+    :number(number) => is_reached and is_hidden_by(place.inner(value), number.source, text)
+    :text(own) => is_reached and is_hidden_by(place.inner(value), own, text)
+    :list(items) => any at in 0..items.size {
+      hides(place.item(value, at), items[at], text, breadth)
+    }
     :object(object) => any at in 0..object.names.size {
       (name, member) = (object.names[at], object.values[at])
       match place.member(value, name) {
-        none => text == name or holds(member, text)
-        some(inner) => hides(inner, member, text)
+        none => is_reached and (text == name or holds(member, text))
+        some(inner) => hides(inner, member, text, breadth)
           or (place.fields(value) is none
+            and place.key_breadth(value).includes(breadth)
             and is_hidden_by(place.for_key(value, name, member), name, text))
       }
     }

@@ -34,18 +34,21 @@ pub fn outline(text: [u8]) -> Outline {
 
 // Adds the outline of each of the text's words that has at least `min_length` letters.
 pub fn add_long_words(edit outlines: List<Text>, text: [u8], min_length: Size) {
-  claim every added: Text {
-    outlines.has(added)
-      == ((old outlines).has(added) or is_long_word(added, tokens(text), min_length))
+  claim (old outlines).is_prefix_of(outlines) and is_listed(outlines, tokens(text), min_length)
+  claim every added in outlines[(old outlines).size..] {
+    is_long_word(added, tokens(text), min_length)
   }
 
+  spec var done: [Token] = []
   var at = 0
   while at < text.size {
-    invariant 0 <= at <= text.size and every added: Text {
-      (outlines.has(added) or is_long_word(added, tokens(text[at..]), min_length))
-        == ((old outlines).has(added) or is_long_word(added, tokens(text), min_length))
+    invariant 0 <= at <= text.size and done + tokens(text[at..]) == tokens(text)
+    invariant (old outlines).is_prefix_of(outlines) and is_listed(outlines, done, min_length)
+    invariant every added in outlines[(old outlines).size..] {
+      is_long_word(added, done, min_length)
     }
 
+    spec done += first_token(text[at..])
     var first = Outline {}
     at += read_first(text[at..], edit first)
     if first.text.starts_with("(") and first.length >= min_length { outlines.push(first.text) }

@@ -12,19 +12,19 @@ pub proof fn copy_shows_nothing_hidden(
   value: Tree,
   place: Place,
   job: Job,
-  text: Str,
+  secret: Secret,
 ) {
-  require is_copy_or_null(copied, value, place, job), is_within(place, job), job.forbids(text)
-  claim not shows(copied, text, job.schema)
+  require is_copy_or_null(copied, value, place, job), is_within(place, job), job.forbids(secret)
+  claim not shows(copied, secret, job.schema)
   decreases (value.weight(), 1, 0)
 
   if copied is :list(copies) and value is :list(items) {
-    items_show_nothing_hidden(copies, value, items.size, place, job, text)
+    items_show_nothing_hidden(copies, value, items.size, place, job, secret)
   }
 
   if copied is :object(copies) and value is :object(members) {
     members_show_nothing_hidden(
-      copies.names, copies.values, value, members.names.size, place, job, text,
+      copies.names, copies.values, value, members.names.size, place, job, secret,
     )
   }
 }
@@ -35,19 +35,19 @@ proof fn items_show_nothing_hidden(
   count: Int,
   place: Place,
   job: Job,
-  text: Str,
+  secret: Secret,
 ) {
-  require are_items(copies, list, count, place, job), is_within(place, job), job.forbids(text)
-  claim every copied in copies { not shows(copied, text, job.schema) }
+  require are_items(copies, list, count, place, job), is_within(place, job), job.forbids(secret)
+  claim every copied in copies { not shows(copied, secret, job.schema) }
   decreases (list.weight(), 0, max(count, 0))
 
   (at, last) = (count - 1, copies.size - 1)
   if list is :list(items) and 0 <= at < items.size {
     if are_items(copies, list, at, place, job) {
-      items_show_nothing_hidden(copies, list, at, place, job, text)
+      items_show_nothing_hidden(copies, list, at, place, job, secret)
     } else {
-      copy_shows_nothing_hidden(copies[last], items[at], place.item(list, at), job, text)
-      items_show_nothing_hidden(copies[..last], list, at, place, job, text)
+      copy_shows_nothing_hidden(copies[last], items[at], place.item(list, at), job, secret)
+      items_show_nothing_hidden(copies[..last], list, at, place, job, secret)
     }
   }
 }
@@ -59,30 +59,31 @@ proof fn members_show_nothing_hidden(
   count: Int,
   place: Place,
   job: Job,
-  text: Str,
+  secret: Secret,
 ) {
   require are_members(names, copies, object, count, place, job),
     is_within(place, job),
-    job.forbids(text)
-  claim every copied in copies { not shows(copied, text, job.schema) }
+    job.forbids(secret)
+  claim every copied in copies { not shows(copied, secret, job.schema) }
   claim every name in names { job.allows(name) or has_field(job.schema, name) }
   decreases (object.weight(), 0, max(count, 0))
 
   (at, last) = (count - 1, names.size - 1)
   if object is :object(members) and 0 <= at < members.names.size {
     if are_members(names, copies, object, at, place, job) {
-      members_show_nothing_hidden(names, copies, object, at, place, job, text)
+      members_show_nothing_hidden(names, copies, object, at, place, job, secret)
     } else if place.member(object, members.names[at]) is some(inner) {
-      copy_shows_nothing_hidden(copies[last], members.values[at], inner, job, text)
-      members_show_nothing_hidden(names[..last], copies[..last], object, at, place, job, text)
+      copy_shows_nothing_hidden(copies[last], members.values[at], inner, job, secret)
+      members_show_nothing_hidden(names[..last], copies[..last], object, at, place, job, secret)
     }
   }
 }
 
-pub proof fn private_text_is_hidden(text: Str, value: Tree, place: Place) {
+pub proof fn private_text_is_hidden(text: Str, value: Tree, place: Place, search: Breadth) {
   require is_private(text, value, place.schema, place.audience)
     or (place.outer is not :keep and has_value(value, text))
-  claim hides(place, value, text)
+  require place.audience.breadth_of(place.schema.labels, place.outer_breadth).includes(search)
+  claim hides(place, value, text, search)
   decreases value.weight()
 
   private_text_is_a_value(text, value, place.schema, place.audience)
@@ -91,10 +92,10 @@ pub proof fn private_text_is_hidden(text: Str, value: Tree, place: Place) {
     prove every at in 0..items.size {
       if is_private(text, items[at], place.item(value, at).schema, place.audience)
           or (place.inner(value) is not :keep and has_value(items[at], text)) {
-        hides(place.item(value, at), items[at], text)
+        hides(place.item(value, at), items[at], text, search)
       }
     } by {
-      private_text_is_hidden(text, items[at], place.item(value, at))
+      private_text_is_hidden(text, items[at], place.item(value, at), search)
     }
   }
 
@@ -103,16 +104,80 @@ pub proof fn private_text_is_hidden(text: Str, value: Tree, place: Place) {
       match place.member(value, object.names[at]) {
         some(inner) => if is_private(text, object.values[at], inner.schema, place.audience)
             or (place.inner(value) is not :keep and has_value(object.values[at], text)) {
-          hides(inner, object.values[at], text)
+          hides(inner, object.values[at], text, search)
         }
         none => if has_value(object.values[at], text) { holds(object.values[at], text) }
       }
     } by {
       if place.member(value, object.names[at]) is some(inner) {
-        private_text_is_hidden(text, object.values[at], inner)
+        private_text_is_hidden(text, object.values[at], inner, search)
       }
     }
   }
+}
+
+pub proof fn listed_text_is_hidden(
+  text: Str,
+  value: Tree,
+  place: Place,
+  listed: [Text],
+  search: Breadth,
+) {
+  require every label in listed {
+    place.audience.by_pieces.has(label) or (search is :loose and place.audience.loosely.has(label))
+  }
+
+  claim if is_listed(text, value, place.schema, place.audience, listed) {
+    hides(place, value, text, search)
+  }
+
+  decreases value.weight()
+
+  if any label in place.schema.labels { listed.has(label) } {
+    if is_private(text, value, place.schema, place.audience) {
+      private_text_is_hidden(text, value, place, search)
+    }
+  } else {
+    if place.fits(value) and value is :list(items) {
+      prove every at in 0..items.size {
+        if is_listed(text, items[at], place.item(value, at).schema, place.audience, listed) {
+          hides(place.item(value, at), items[at], text, search)
+        }
+      } by {
+        listed_text_is_hidden(text, items[at], place.item(value, at), listed, search)
+      }
+    }
+
+    if place.fits(value) and value is :object(object) {
+      prove every at in 0..object.names.size {
+        if place.member(value, object.names[at]) is some(inner)
+            and is_listed(text, object.values[at], inner.schema, place.audience, listed) {
+          hides(inner, object.values[at], text, search)
+        }
+      } by {
+        if place.member(value, object.names[at]) is some(inner) {
+          listed_text_is_hidden(text, object.values[at], inner, listed, search)
+        }
+      }
+    }
+  }
+}
+
+// If the audience lists no label, only an exact copy is an echo.
+pub proof fn unlisted_audience_is_exact(job: Job, secret: Secret) {
+  require job.audience.loosely.is_empty(), job.audience.by_pieces.is_empty()
+  claim if job.forbids(secret) { secret is :exact(_) }
+
+  prove every text: Text { not job.hides(text, :loose) and not job.hides(text, :pieces) } by {
+    unlisted_text_is_exact(text, job.document, job.top(), :loose)
+    unlisted_text_is_exact(text, job.document, job.top(), :pieces)
+  }
+}
+
+proof fn unlisted_text_is_exact(text: Str, value: Tree, place: Place, search: Breadth) {
+  require place.audience.loosely.is_empty(), place.audience.by_pieces.is_empty()
+  require place.outer_breadth is :exact, search is not :exact
+  claim not hides(place, value, text, search)
 }
 
 proof fn value_is_held(tree: Tree, text: Str) {
@@ -127,21 +192,28 @@ pub proof fn open_document_is_unchanged(copied: Tree, job: Job) {
   require is_copy_or_null(copied, job.document, job.top(), job), is_open(job.document, job.top())
   claim is_same(copied, job.document)
 
-  prove every text: Text { not job.forbids(text) } by {
-    open_value_hides_nothing(job.document, job.top(), text)
+  prove every text: Text {
+    every search: Breadth { not job.hides(text, search) }
+  } by {
+    open_value_hides_nothing(job.document, job.top(), text, search)
+  }
+
+  prove every secret: Secret { not job.forbids(secret) } by {
+    prove every text: Text { not job.hides(text, :loose) and not job.hides(text, :pieces) }
+    prove every text: Text { not job.hides(text, :exact) }
   }
 
   open_value_is_unchanged(copied, job.document, job.top(), job)
 }
 
-proof fn open_value_hides_nothing(value: Tree, place: Place, text: Str) {
-  claim if is_open(value, place) { not hides(place, value, text) }
+proof fn open_value_hides_nothing(value: Tree, place: Place, text: Str, search: Breadth) {
+  claim if is_open(value, place) { not hides(place, value, text, search) }
 }
 
 proof fn open_value_is_unchanged(copied: Tree, value: Tree, place: Place, job: Job) {
   require is_copy_or_null(copied, value, place, job),
     is_open(value, place),
-    every text: Text { not job.forbids(text) }
+    every secret: Secret { not job.forbids(secret) }
   claim is_same(copied, value)
   decreases (value.weight(), 1, 0)
 
@@ -157,7 +229,7 @@ proof fn open_value_is_unchanged(copied: Tree, value: Tree, place: Place, job: J
 proof fn open_items_are_unchanged(copies: [Tree], list: Tree, count: Int, place: Place, job: Job) {
   require are_items(copies, list, count, place, job),
     is_open(list, place),
-    every text: Text { not job.forbids(text) }
+    every secret: Secret { not job.forbids(secret) }
   claim if list is :list(items) and 0 <= count <= items.size {
     copies.size == count and every at in 0..count { is_same(copies[at], items[at]) }
   }
@@ -181,7 +253,7 @@ proof fn open_members_are_unchanged(
 ) {
   require are_members(names, copies, object, count, place, job),
     is_open(object, place),
-    every text: Text { not job.forbids(text) }
+    every secret: Secret { not job.forbids(secret) }
   claim if object is :object(members) and 0 <= count <= members.names.size {
     names == members.names[..count]
       and copies.size == count

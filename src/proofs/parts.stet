@@ -5,11 +5,13 @@ internal spec fn stands_for(part: Part, value: Tree, place: Place) -> Bool {
   decreases (value.weight(), 2)
 
   part.treatment == place.treatment(value)
+    and part.breadth == place.breadth(value)
     and if not place.fits(value) {
       part.content is :undescribed(whole) and identical(whole, value)
     } else if place.holds_variant(value) {
       part.content is :variant(case)
         and case.treatment == place.inner(value)
+        and case.breadth == part.breadth
         and is_content_of(case.content, value, place)
     } else {
       is_content_of(part.content, value, place)
@@ -46,21 +48,25 @@ internal spec fn is_content_of(content: Content, value: Tree, place: Place) -> B
           entries[at].key,
           object.names[at],
           place.for_key(value, object.names[at], object.values[at]),
+          place.key_breadth(value),
         )
           and place.member(value, object.names[at]) is some(inner)
           and stands_for(entries[at].item, object.values[at], inner)
       }
     (:case(entry), :object(object)) => place.schema.shape is :variant(_)
       and object.names.size == 1
-      and is_key(entry.key, object.names[0], place.inner(value))
+      and is_key(entry.key, object.names[0], place.inner(value), place.key_breadth(value))
       and place.member(value, object.names[0]) is some(inner)
       and stands_for(entry.item, object.values[0], inner)
     else => false
   }
 }
 
-internal spec fn is_key(key: Part, name: Str, treatment: Treatment) -> Bool {
-  key.treatment == treatment and key.content is :text(text) and text == name
+internal spec fn is_key(key: Part, name: Str, treatment: Treatment, breadth: Breadth) -> Bool {
+  key.treatment == treatment
+    and key.breadth == breadth
+    and key.content is :text(text)
+    and text == name
 }
 
 spec fn is_member(
@@ -70,19 +76,27 @@ spec fn is_member(
   fields: Map<Text, Field>,
   audience: Audience,
   outer: Treatment,
+  outer_breadth: Breadth,
 ) -> Bool {
   match (member, fields.get(name)) {
     (:field(known, part), some(field)) => known.text == name
-      and stands_for(part, value, Place { schema: field.schema, audience, outer })
+      and stands_for(part, value, Place { schema: field.schema, audience, outer, outer_breadth })
     (:undescribed(unknown, whole), none) => unknown == name and identical(whole, value)
     else => false
   }
 }
 
-spec fn is_entry(entry: Entry, name: Str, value: Tree, values: Place, for_keys: Treatment) -> Bool {
+spec fn is_entry(
+  entry: Entry,
+  name: Str,
+  value: Tree,
+  values: Place,
+  for_keys: Treatment,
+  key_breadth: Breadth,
+) -> Bool {
   place = if for_keys is :drop { Place { ..values, outer: :drop } } else { values }
   stands_for(entry.item, value, place)
-    and is_key(entry.key, name, if place.leaves_out(value) { :drop } else { for_keys })
+    and is_key(entry.key, name, if place.leaves_out(value) { :drop } else { for_keys }, key_breadth)
 }
 
 // The part for the value of an object's member, unless its name is undescribed.

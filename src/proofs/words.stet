@@ -28,6 +28,15 @@ spec fn first_token(text: [u8]) -> [Token] {
   if text.first() is some(byte) and '0' <= byte <= '9' { [Token.digit(byte)] } else { [] }
 }
 
+// Each of the long words has its outline in the list.
+pub spec fn is_listed(outlines: [Text], all: [Token], min_length: Int) -> Bool {
+  every token in all {
+    if token is :word(letters) and letters.size >= min_length {
+      any outline in outlines { outline.bytes == token_bytes(token) }
+    }
+  }
+}
+
 pub spec fn is_long_word(outline: [u8], all: [Token], min_length: Int) -> Bool {
   any token in all {
     token is :word(letters) and letters.size >= min_length and outline == token_bytes(token)
