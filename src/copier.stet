@@ -15,7 +15,6 @@ import ./scrubber { Scrubber }
 import ./secrets { Job }
 import ./spelling { Secret }
 import ./treatment { Treatment, split_for_mask, stars }
-import ./wording { Token }
 
 pub data Redacted { document: Tree, report: Report }
 
@@ -35,11 +34,8 @@ pub fn safe_copy(root: Part, hidden: Hidden, audience: Audience) -> Redacted {
       serves(scrubber, job)
     }
   } by {
-    prove every text: Text { hidden.exact.has(text) == hidden.has(text, :exact) }
     prove every secret: Secret {
       needles.looks_for(secret) == (secret is :loose(_) and job.forbids(secret))
-    } by {
-      if secret is :loose(phrase) { sought_is_forbidden(hidden, job, phrase) }
     }
   }
 

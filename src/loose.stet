@@ -33,17 +33,13 @@ pub fn Needles.new(whole: [Str], by_pieces: [Str], min_length: Size) -> Needles 
   var outlines = List<Text>(), with_runs = List<Text>()
   for at, text in whole {
     invariant has_wholes(outlines, whole[..at], min_length)
-    invariant has_no_others(outlines, whole, by_pieces, min_length)
 
     outline = words.outline(text)
     if outline.length >= max(min_length, 1) { outlines.push(outline.text) }
   }
 
   for at, text in by_pieces {
-    invariant has_wholes(outlines, whole, min_length)
     invariant has_words(outlines, by_pieces[..at], min_length)
-    invariant has_no_others(outlines, whole, by_pieces, min_length)
-    invariant are_outlines(with_runs, by_pieces[..at])
 
     words.add_long_words(edit outlines, text, min_length)
     with_runs.push(words.outline(text).text)
@@ -135,10 +131,6 @@ fn run_starts(outline: [u8], size: Size) -> List<Size> {
   for at, byte in outline {
     invariant is_run(outline, at - digits, digits)
       and (digits == at or outline[at - digits - 1] is not '0'..='9')
-    invariant every start in starts { is_run(outline, start, size) }
-    invariant every start in 0..=at - size {
-      if is_run(outline, start, size) { starts.has(start) }
-    }
 
     digits = if byte is '0'..='9' { digits + 1 } else { 0 }
     if digits >= size { starts.push(at + 1 - size) }

@@ -44,9 +44,6 @@ pub fn add_long_words(edit outlines: List<Text>, text: [u8], min_length: Size) {
   while at < text.size {
     invariant 0 <= at <= text.size and done + tokens(text[at..]) == tokens(text)
     invariant (old outlines).is_prefix_of(outlines) and is_listed(outlines, done, min_length)
-    invariant every added in outlines[(old outlines).size..] {
-      is_long_word(added, done, min_length)
-    }
 
     spec done += first_token(text[at..])
     var first = Outline {}

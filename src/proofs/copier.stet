@@ -5,17 +5,6 @@ spec fn serves(scrubber: Scrubber, job: Job) -> Bool {
   every secret: Secret { scrubber.looks_for(secret) == job.forbids(secret) }
 }
 
-proof fn sought_is_forbidden(hidden: Hidden, job: Job, phrase: [Token]) {
-  require hidden.is_all_for(job)
-  claim is_sought(phrase, hidden.loose, hidden.pieces, job.audience.min_length)
-    == job.forbids(:loose(phrase))
-
-  prove every text: Text { hidden.loose.has(text) == job.hides(text, :loose) }
-  prove every text: Text { hidden.pieces.has(text) == job.hides(text, :pieces) }
-  prove every text in hidden.loose { job.hides(text, :loose) }
-  prove every text in hidden.pieces { job.hides(text, :pieces) }
-}
-
 // The part stands for the value, or is the case inside a variant that's kept.
 spec fn comes_from(part: Part, value: Tree, place: Place) -> Bool {
   stands_for(part, value, place)

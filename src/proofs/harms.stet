@@ -198,11 +198,6 @@ pub proof fn open_document_is_unchanged(copied: Tree, job: Job) {
     open_value_hides_nothing(job.document, job.top(), text, search)
   }
 
-  prove every secret: Secret { not job.forbids(secret) } by {
-    prove every text: Text { not job.hides(text, :loose) and not job.hides(text, :pieces) }
-    prove every text: Text { not job.hides(text, :exact) }
-  }
-
   open_value_is_unchanged(copied, job.document, job.top(), job)
 }
 

@@ -78,8 +78,6 @@ proof fn what_is_found_is_a_phrase(loose: LooseSearch, text: [u8], outline: [u8]
         not outline.contains(outline_of(tokens(hidden)))
       }
     } by {
-      prove is_whole(tokens(hidden), hidden, needles.min_length)
-      prove not tokens(hidden).is_empty()
       phrase_is_ruled_out(needles, text, tokens(hidden))
       outline_holds_phrase(tokens(text), tokens(hidden))
     }
@@ -106,10 +104,8 @@ proof fn what_is_found_is_a_phrase(loose: LooseSearch, text: [u8], outline: [u8]
       run = outline[start..start + needles.run_size]
       phrase = run.map(digit => Token.digit(digit))
       digits_are_their_own_outline(phrase)
-      prove outline_of(phrase) == run
       run_is_a_phrase(tokens(text), phrase)
       run_is_a_phrase(tokens(needles.by_pieces[at]), phrase)
-      prove has_run(outline, run, needles.run_size)
       phrase_is_ruled_out(needles, text, phrase)
     }
   }
@@ -169,8 +165,6 @@ proof fn phrase_is_sound(all: [Token], phrase: [Token]) {
 proof fn one_token_is_a_phrase(all: [Token], token: Token) {
   claim has_phrase(all, [token]) == all.has(token)
   claim outline_of([token]) == token_bytes(token)
-
-  prove every at in 0..all.size { (all[at..at + 1] == [token]) == (all[at] == token) }
 }
 
 proof fn digits_are_their_own_outline(phrase: [Token]) {
@@ -185,7 +179,6 @@ proof fn run_is_a_phrase(all: [Token], phrase: [Token]) {
   claim has_run(outline_of(all), outline_of(phrase), phrase.size) == has_phrase(all, phrase)
 
   outline_holds_phrase(all, phrase)
-  digits_are_their_own_outline(phrase)
   prove every start in 0..=outline_of(all).size {
     appears_at(outline_of(all), outline_of(phrase), start)
       == (is_run(outline_of(all), start, phrase.size)

@@ -47,23 +47,11 @@ pub proof fn outline_holds_phrase(all: [Token], phrase: [Token]) {
   require is_sound(all), is_sound(phrase), not phrase.is_empty()
   claim outline_of(all).contains(outline_of(phrase)) == has_phrase(all, phrase)
 
-  prove every at in 0..=all.size - phrase.size {
-    if all[at..at + phrase.size] == phrase { outline_of(all).contains(outline_of(phrase)) }
-  } by {
-    outlines_join(all[..at], all[at..])
-    outlines_join(phrase, all[at + phrase.size..])
-    prove appears_at(outline_of(all), outline_of(phrase), outline_of(all[..at]).size)
-  }
-
   prove every at in 0..=outline_of(all).size {
     if appears_at(outline_of(all), outline_of(phrase), at) { has_phrase(all, phrase) }
   } by {
     match_is_a_phrase(all, phrase, at)
   }
-}
-
-proof fn outlines_join(first: [Token], second: [Token]) {
-  claim outline_of(first + second) == outline_of(first) + outline_of(second)
 }
 
 // A match can't start inside a word, since it starts with a bracket or a digit.
@@ -92,12 +80,6 @@ proof fn match_is_a_phrase(all: [Token], phrase: [Token], at: Int) {
 proof fn phrase_is_in_longer(all: [Token], phrase: [Token]) {
   require not all.is_empty(), has_phrase(all[1..], phrase)
   claim has_phrase(all, phrase)
-
-  prove every at in 0..all.size - phrase.size {
-    if all[1..][at..at + phrase.size] == phrase { has_phrase(all, phrase) }
-  } by {
-    prove all[at + 1..at + 1 + phrase.size] == phrase
-  }
 }
 
 proof fn letters_are_not_marks(letters: [Char]) {
