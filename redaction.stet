@@ -53,8 +53,7 @@ pub fn redact(document: Tree, schema: Schema, audience: Audience) -> Redacted {
     harms.private_text_is_hidden(text, document, job.top(), :exact)
   }
 
-  // Such a text that's under a listed label can't be read in another letter case or with other
-  // gaps.
+  // Under a listed label, such a text can't be read in another letter case or with other gaps.
   claim every text: Text {
     if harms.is_listed(text, document, schema, audience, audience.loosely + audience.by_pieces)
         and wording.length(wording.tokens(text)) >= max(audience.min_length, 1) {

@@ -6,7 +6,7 @@ import json { Tree }
 import ./audience { Audience }
 import ./copies { are_items, are_members, is_copy, is_copy_or_null, is_key_copy, is_text, treated }
 import ./hidden { Hidden }
-import ./loose { Needles, is_sought }
+import ./loose { Needles }
 import ./numbering { Digits, suffix }
 import ./parts { Content, Entry, Member, Part, is_content_of, stands_for }
 import ./places { Place }

@@ -6,7 +6,9 @@ import ./search { Search }
 import ./span { Span, add_span, merged }
 import ./spelling { Secret }
 import ./wording { Token, has_phrase, is_piece, is_whole, length, tokens }
-import ./words { is_long_word, is_listed, is_sound, outline_holds_phrase, outline_of, token_bytes }
+import ./words {
+  has_long_words, is_long_word, is_sound, outline_holds_phrase, outline_of, token_bytes,
+}
 
 const min_run_size = 7
 

@@ -148,8 +148,7 @@ fn match_variant(
   from value, schema
   proved require schema.shape is :variant(_) | :tagged(_, _) and value is not :null
 
-  // `outer` and `outer_breadth` already have the variant's own labels, on top of whatever is around
-  // it.
+  // Both outer values already have the variant's own labels, on top of whatever is around it.
   claim every around: Treatment {
     every wide: Breadth {
       if audience.treatment_of(schema.labels, around) == outer

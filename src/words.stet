@@ -34,7 +34,7 @@ pub fn outline(text: [u8]) -> Outline {
 
 // Adds the outline of each of the text's words that has at least `min_length` letters.
 pub fn add_long_words(edit outlines: List<Text>, text: [u8], min_length: Size) {
-  claim (old outlines).is_prefix_of(outlines) and is_listed(outlines, tokens(text), min_length)
+  claim (old outlines).is_prefix_of(outlines) and has_long_words(outlines, tokens(text), min_length)
   claim every added in outlines[(old outlines).size..] {
     is_long_word(added, tokens(text), min_length)
   }
@@ -43,7 +43,7 @@ pub fn add_long_words(edit outlines: List<Text>, text: [u8], min_length: Size) {
   var at = 0
   while at < text.size {
     invariant 0 <= at <= text.size and done + tokens(text[at..]) == tokens(text)
-    invariant (old outlines).is_prefix_of(outlines) and is_listed(outlines, done, min_length)
+    invariant (old outlines).is_prefix_of(outlines) and has_long_words(outlines, done, min_length)
 
     spec done += first_token(text[at..])
     var first = Outline {}

@@ -29,7 +29,7 @@ spec fn has_wholes(outlines: [Text], whole: [Text], min_length: Int) -> Bool {
 }
 
 spec fn has_words(outlines: [Text], by_pieces: [Text], min_length: Int) -> Bool {
-  every hidden in by_pieces { is_listed(outlines, tokens(hidden), min_length) }
+  every hidden in by_pieces { has_long_words(outlines, tokens(hidden), min_length) }
 }
 
 spec fn has_no_others(outlines: [Text], whole: [Text], by_pieces: [Text], min_length: Int) -> Bool {

@@ -29,7 +29,7 @@ spec fn first_token(text: [u8]) -> [Token] {
 }
 
 // Each of the long words has its outline in the list.
-pub spec fn is_listed(outlines: [Text], all: [Token], min_length: Int) -> Bool {
+pub spec fn has_long_words(outlines: [Text], all: [Token], min_length: Int) -> Bool {
   every token in all {
     if token is :word(letters) and letters.size >= min_length {
       any outline in outlines { outline.bytes == token_bytes(token) }
