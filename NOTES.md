@@ -42,5 +42,5 @@
 - Echoes that overlap in the written text get one marker, whichever readings and searches found them. Those that only touch get one each.
 - An echo as written may start or end inside an escape, and then the marker cuts it. If 2019 is hidden, `it\u2019s` becomes `it\u[redacted]s`.
 - Whether a marker or a key's position would spell hidden text is asked of the whole new text, in every reading and by every search.
-- If the marker would spell hidden text, `█` is used in that text. If that would too, the text is emptied.
+- If the marker would spell hidden text, `█` is used in that text. If that would too, the text is emptied. `█` is a gap, so it doesn't keep the words around it from joining into a loose echo.
 - What's inside a value that's dropped, replaced or withheld isn't reported.

@@ -67,8 +67,38 @@ A log's text often holds a request's body or its URL, so each text, number and k
 
 Anything else reads as itself, so a broken escape doesn't stop the search. The marker takes the place of the characters that spell the echo, and the rest of the text stays as it was written. Hidden text is taken as it is, and its own escapes aren't undone.
 
-Label free text too if one of these limits matters:
-- Only whole values are found, in their own letter case. If "Ann Lee" is hidden, "Ann" and "ANN LEE" stay.
+### Echoes as people write them
+That search is exact, so if "Ann Leeson" is hidden, `ANN LEESON` and `Ms Leeson` stay. To find those too, list the label under `loosely` or `by_pieces`:
+
+```stet
+support = Audience(
+  [("name", :replace("[name]")), ("card", :mask(4)), ("password", :drop)],
+  loosely: ["card"],
+  by_pieces: ["name"],
+)
+```
+
+| Search | Suits | If this is hidden | It also takes out |
+|-|-|-|-|
+| Exact, for a label that isn't listed | A password, whose case and punctuation matter, and whose words may be ordinary ones | `Hunter Two` | Nothing, so `hunter two` stays |
+| `loosely` | A card or an email address, which people write whole, in their own way | `4111222233334444` | `4111 2222-3333 4444` |
+| `by_pieces` | A name or a phone number, which people shorten | `Ann Leeson`, `+1 (415) 555-0134` | `ann-leeson`, `LEESON`, `555.0134` |
+
+For these searches, each reading is a series of words and digits. A word is a whole run of Unicode letters, compared by simple case folding. Each digit, 0 to 9, stands alone. Anything else is a gap, which ends a word and is otherwise ignored.
+
+- **Loosely,** an echo has all of the hidden text's words and digits, in order. The hidden text needs the minimum length in letters and digits, and at least one.
+- **By pieces,** the hidden text is searched for loosely, and so is each of its words that has the minimum length, and each seven of its digits with no word between them. If the minimum length is over seven, it takes that many digits.
+
+The marker runs from the echo's first letter or digit to its last, and the exact search still applies.
+
+A listed label reaches all the hidden text at or inside its value, even what's undescribed there, whichever label hid it. A map's key doesn't share labels with its value. The widest search wins. Listing a label hides nothing, so a value that's kept isn't searched for. Nor is it a rule, so a label that's only listed is still dropped.
+
+### Limits
+Label free text too if one of these matters:
+- Unless its label is listed, only a whole value is found, in its own letter case.
+- Accents count, so `Zoe Lee` isn't an echo of "Zoë Lee". Nor is a `Zoë` whose accent is a separate character.
+- Words that are run together aren't found, as in `annleeson`. That includes a name inside text that has no spaces, such as Chinese, unless it's an exact copy.
+- A piece that's an ordinary word is taken out wherever it stands. "Mary Hill" by pieces takes `hill` out of `up the hill`, and out of its own mask, which becomes `****[redacted]`.
 - A copy isn't found if it's escaped twice, as in `Ann%2520Lee`, or needs both the JSON and the URL reading at once, as in `\u0041nn%20Lee`.
 - A marker confirms a guess, to someone who can write the text and read its copy.
 
@@ -78,24 +108,29 @@ The schema's own field names are never changed.
 It lists the paths that were `dropped`, `masked`, `replaced` or `undescribed`, and those that held `echoes`, each in the document's order. A path is made of the schema's field names and of positions in the original document, which count from 0. A map's key or an unknown field's name may be private, so `$.scores{2}` stands for that object's third member, and `$.scores{key 2}` for the member's key.
 
 ## What's proved
-These hold for every call of `redact` that returns, whatever the document, the schema and the audience. The claims are in redaction.stet and src/schema.stet, and src/spelling.stet defines the readings for them.
+These hold for every call of `redact` that returns, whatever the document, the schema and the audience. The claims are in redaction.stet and src/schema.stet, and src/spelling.stet and src/wording.stet define the readings, words and pieces for them.
 
 - **A schema has just the fields, cases and labels that it was given.**
 - **What's undescribed or dropped is left out,** or is null where it has to keep its place.
 - **A label reaches everything inside its value, and the strictest treatment wins.** A label that has no rule is dropped.
 - **No hidden text of the minimum length or more can be read** in any text, number or key of the copy, at any depth, in any of the four readings. That includes masks, replacements and markers. Hidden text is every text and number that's dropped, masked, replaced or withheld, the part that a mask covers, and the keys, unknown names and case names that are hidden.
-- **Everything else is there, in order,** apart from some map entries (see below). A kept value is unchanged, and a mask or a replacement is just what the table says, unless it holds an echo in some reading. A document that has nothing to hide arrives unchanged.
+- **Hidden text under a listed label can't be read in another letter case or with other gaps,** if it has the minimum length in letters and digits. Nor can its pieces, where they're asked for. That holds in all the same places and readings.
+- **An audience that lists no label gets only the exact search.**
+- **Everything else is there, in order,** apart from some map entries (see below). A kept value is unchanged, and a mask or a replacement is just what the table says, unless it holds an echo of some kind in some reading. A document that has nothing to hide arrives unchanged.
 - **`redact_json` gives the same result** for the tree that std's parser reads, and fails on bad JSON, a repeated name or more levels than `max_depth`.
 
 The proofs stop here:
 - They're about the copy's values and keys, one at a time, and not about its JSON text. So a hidden text `"true"` can still be spelled by a Bool, and other text by JSON's quotes and escapes.
-- A key that's one of the schema's field names is exempt from the rule about hidden text.
+- A key that's one of the schema's field names is exempt from the rules about hidden text.
+- They take std's word for what's a letter, and how it's folded.
 - Of a text, number or key that holds an echo, they say only that its copy holds none. Where the markers go, and that the rest of it stays, are only tested.
 - A map's entry isn't proved to stay if its key has an echo, or if its masked or replaced key could be the same as another. It's only tested that such entries stay, and how they're numbered. One is dropped, and reported, only if the document's own subscripts leave its key no spelling.
 
-**Only tested:** the report, the errors' messages, the default limits, and speed. The report's paths are written by a type that takes only positions and the schema's field names, and an error has only a cause and an offset, so neither has a place for a document's text. The tests compare the copy and the report with a plain redactor's on random documents, which have whole and broken escapes, and have examples with long texts, wide and deep values, and odd numbers. test/large.stet runs large and hostile documents through a build.
+**Only tested:** the report, the errors' messages, the default limits, and speed. The report's paths are written by a type that takes only positions and the schema's field names, and an error has only a cause and an offset, so neither has a place for a document's text. The tests compare the copy and the report with a plain redactor's on random documents, which have whole and broken escapes, listed labels, and words in either case. They also have examples with long texts, wide and deep values, and odd numbers. test/large.stet runs large and hostile documents through a build.
 
-**Checked at run time:** a schema that gives a field or a case twice panics when it's built. It isn't proved that a call never panics. `redact` recurses as deep as the schema does.
+**Checked at run time:** a schema that gives a field or a case twice panics when it's built. The loose search panics if a letter folds to a character below `A`, and a test shows that none does. It isn't proved that a call never panics. `redact` recurses as deep as the schema does.
 
 ## Size and speed
 Time and memory are linear in the size of the document and its report, even for a hostile one, or text that's all escapes. A text that has no `\`, `%` or `+` is only searched as it's written. In bench/main.stet, a small ticket takes about 2 µs, and 36 MB of them take about a second. The search needs 16 bytes for each byte of hidden text, and panics beyond 4 GiB of it.
+
+An audience that lists no label pays almost nothing for the loose search. With those tickets' labels listed by pieces, they take about three times as long. Hostile documents have taken up to 200 ns and 70 bytes of memory for each byte. Each run of digits is hashed whole, so a minimum length in the hundreds slows the search for them: 400 takes twice as long as 4, in the same memory.

@@ -94,3 +94,23 @@ test "a map gets the spare digits if a position would complete a loose echo" {
   expect safe.document.json() == `[null,null,{"/u/[redacted]/909₍₀₎":1,"/home":2}]`
   expect safe.report.echoes == [`$[2]{key 0}`]
 }
+
+fn for_support(note: Str) -> Text {
+  support = Audience(
+    [("name", :replace("[name]")), ("card", :mask(4)), ("password", :drop)],
+    loosely: ["card"],
+    by_pieces: ["name"],
+  )
+
+  schema = Schema.tuple([Schema.text(), text("name"), text("card"), text("password")])
+  source = "[\"{note}\",\"Ann Leeson\",\"4111222233334444\",\"Hunter Two\"]"
+  redacted(source, schema, support).document.root().item(0).text()
+}
+
+// These are README.md's audience and its limits.
+test for_support {
+  "Hunter Two, hunter two"         => "[redacted], hunter two"
+  "4111 2222-3333 4444, 2222 3333" => "[redacted], 2222 3333"
+  "ann-leeson, Ms LEESON"          => "[redacted], Ms [redacted]"
+  "annleeson, Léeson, 我是leeson"  => "annleeson, Léeson, 我是leeson"
+}
