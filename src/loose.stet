@@ -3,7 +3,7 @@
 part proofs/loose
 
 import ./search { Search }
-import ./span { Span, add_span, merged }
+import ./span { Span, add_span, are_within, merged }
 import ./spelling { Secret }
 import ./wording { Token, has_phrase, is_piece, is_whole, length, tokens }
 import ./words {
@@ -104,6 +104,7 @@ pub fn LooseSearch.spans(self, text: [u8]) -> List<Span> {
 
 fn LooseSearch.run_spans(self, outline: [u8]) -> List<Span> {
   claim result.is_empty() == not @finds_run(outline)
+  claim are_within(result, outline.size)
 
   var spans = List<Span>()
   if @runs.is_empty() { return spans }

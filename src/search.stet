@@ -6,7 +6,7 @@
 
 part proofs/search, proofs/search_words
 
-import ./span { Span, add_span }
+import ./span { Span, add_span, are_within }
 
 const root: u32 = 0
 
@@ -220,6 +220,7 @@ fn Search.next(self, start: u32, byte: u8) -> u32 {
 pub fn Search.spans(self, text: [u8]) -> List<Span> {
   proved require @is_ready()
   claim result.is_empty() == @allows(text)
+  claim are_within(result, text.size)
 
   var spans = List<Span>(), node = root
   for at, byte in text {

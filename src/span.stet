@@ -5,6 +5,9 @@ pub data Span { start: Size, end: Size }
 // The new span mustn't end before the last one does.
 pub fn add_span(edit spans: List<Span>, added: Span) {
   claim not spans.is_empty()
+  claim every size: Size {
+    if are_within(old spans, size) and added.start < added.end <= size { are_within(spans, size) }
+  }
 
   var start = added.start
   while spans.last() is some(last) and last.end > start {
@@ -17,6 +20,9 @@ pub fn add_span(edit spans: List<Span>, added: Span) {
 
 pub fn merged(first: [Span], second: [Span]) -> List<Span> {
   claim result.is_empty() == (first.is_empty() and second.is_empty())
+  claim every size: Size {
+    if are_within(first, size) and are_within(second, size) { are_within(result, size) }
+  }
 
   var spans = List<Span>(), done = 0
   for next in first {
@@ -30,4 +36,9 @@ pub fn merged(first: [Span], second: [Span]) -> List<Span> {
 
   for next in second[done..] { add_span(edit spans, next) }
   spans
+}
+
+// Each span covers some bytes of a text of this size.
+pub spec fn are_within(spans: [Span], size: Int) -> Bool {
+  every span in spans { span.start < span.end <= size }
 }

@@ -6,7 +6,7 @@
 part proofs/words
 
 import unicode
-import ./span { Span }
+import ./span { Span, are_within }
 import ./wording { Token, first_word, has_phrase, length, tokens }
 
 // An outline relies on no letter folding to a bracket or a digit.
@@ -55,6 +55,7 @@ pub fn add_long_words(edit outlines: List<Text>, text: [u8], min_length: Size) {
 // Takes spans of the text's outline, and returns where each is in the text, from its first letter
 // or digit to its last.
 pub fn text_spans(text: [u8], spans: [Span]) -> List<Span> {
+  proved require are_within(spans, outline_of(tokens(text)).size)
   claim result.size == spans.size
 
   var found = List<Span>(), out = Outline {}, at = 0

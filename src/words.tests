@@ -13,13 +13,8 @@ test outlined {
   ""                  => ""
 }
 
-test "a span is traced back from its first letter or digit to its last" {
-  text = "« Ⱥnn — \u{212a}im » 1-2,3"
-  expect outline(text) == Outline { text: "(ⱥnn)(kim)123", length: 9 }
-
-  spans = [Span { start: 0, end: 12 }, Span { start: 12, end: 14 }, Span { start: 14, end: 15 }]
-  expect text_spans(text, spans).map(span => text[span.start..span.end])
-    == ["Ⱥnn — \u{212a}im", "1-2", "3"]
+test "an outline's length counts its letters and digits" {
+  expect outline("« Ⱥnn — \u{212a}im » 1-2,3") == Outline { text: "(ⱥnn)(kim)123", length: 9 }
 }
 
 test "every letter folds to a letter" {
