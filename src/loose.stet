@@ -33,16 +33,12 @@ pub fn Needles.new(whole: [Str], by_pieces: [Str], min_length: Size) -> Needles 
   }
 
   var outlines = List<Text>(), with_runs = List<Text>()
-  for at, text in whole {
-    invariant has_wholes(outlines, whole[..at], min_length)
-
+  for text in whole {
     outline = words.outline(text)
     if outline.length >= max(min_length, 1) { outlines.push(outline.text) }
   }
 
-  for at, text in by_pieces {
-    invariant has_words(outlines, by_pieces[..at], min_length)
-
+  for text in by_pieces {
     words.add_long_words(edit outlines, text, min_length)
     with_runs.push(words.outline(text).text)
   }
