@@ -1,20 +1,23 @@
 # Notes
 
 ## Open questions
-- Is it acceptable that subscripts can hint at a number that's searched for loosely? The ticket's case 7 gives `/u/[redacted]/909₍₀₎` because `909#0` would be an echo of 9090, so a map with few changed keys tells a reader roughly which number is hidden. That strains rule 7. The package follows the ticket. Always using subscripts for an audience that lists a label would close the gap.
+- What should a value show if both a mask and a front mask apply to it? The ticket doesn't say, and neither is the stricter, since each shows what the other covers. To keep rule 3, the package shows just `****`, as a mask of 0 does.
 
 ## Rules that must always hold
 1. A field that the schema doesn't describe never reaches the copy.
 2. No hidden text of the minimum length or more can be read in the copy, in any of the four readings: as written, as JSON text, as a URL or as a form. The schema's field names are exempt.
-3. When two labels apply, the stricter treatment wins.
+3. When two labels apply, the stricter treatment wins, so no character is shown that either one covers.
 4. The report never quotes a hidden value, and nor does an error.
 5. A label that the audience has no rule for is never shown.
 6. What the audience may see, and holds no echo of any kind in any reading, arrives exactly as it was written.
 7. No key's number is missing or different in a way that tells which number is hidden.
 8. Hidden text under a listed label can't be read in the copy in another letter case or with other gaps, in any reading, and nor can its pieces where they're asked for. The schema's field names are exempt.
 9. An audience that lists no label gets the exact search alone.
+10. A front mask of n never shows more than n characters of a value, or more than half of it.
 
 ## Other rules
+- A front mask shows a value's start and then `****`, so the part that it covers is the end. What these notes say of a mask holds for it too.
+- Of two front masks, the smaller wins. A mask and a front mask together are a mask of 0, so the part that they cover is the whole value.
 - Text of exactly the minimum length is searched for.
 - A piece of a hidden value, or another letter case, is an echo only under a label that the audience lists. The part that a mask covers is hidden text of its own, with its own pieces.
 - A word is a whole run of Unicode letters, compared by simple case folding. Each of 0 to 9 stands alone. Anything else is a gap, even a combining accent or another script's digit.
@@ -33,8 +36,9 @@
 - A label that an audience lists twice gets the stricter of its rules.
 - A masked Bool, null or variant is just `****`. A masked number becomes text.
 - A map's entry is left out along with its key or its value, and then both are hidden text.
-- If a changed key would spell hidden text even with its position in subscripts, it has no position. If it's the same as an unchanged key or an earlier one, its entry is dropped and reported. Only a document that has subscripts of its own can cause either.
-- A case's name that's scrubbed ends with `#0`, unless that would spell hidden text.
+- If an audience lists any label, even one that no field has, every changed key has its position in subscripts. That includes a case's name.
+- If a changed key would spell hidden text even with its position in subscripts, it has no position, whatever the audience lists, since rule 2 comes first. If it's the same as an unchanged key or an earlier one, its entry is dropped and reported. Only a document that has subscripts of its own can cause either.
+- A case's name that's scrubbed ends with `#0`, or with `₍₀₎` if the audience lists a label, unless that would spell hidden text. A case that has no value isn't a key, and gets no position.
 - A hidden case's name is hidden text. True, false, null and empty text never are.
 - `redact_json` reads half of a surrogate pair, such as `\ud83d`, as U+FFFD.
 - Lengths count Unicode code points, and a number counts as it was written. The minimum length counts the hidden text, and not an escaped copy.
