@@ -51,7 +51,7 @@ An `Audience` has a treatment for each label. **A label that it doesn't list is 
 | `:replace(text)` | That text, in place of the whole value |
 | `:drop` | Nothing. A tuple's item, a case's value or the whole document becomes null |
 
-A map's key that's changed ends with its position, as in `[email]#2`, so that the keys stay distinct. If that would spell hidden text or another key anywhere in the map, the whole map uses subscripts, as in `[email]₍₂₎`.
+A map's key that's changed ends with its position, as in `[email]#2`, so that the keys stay distinct. If that would spell hidden text or another key anywhere in the map, the whole map uses subscripts, as in `[email]₍₂₎`. If the audience lists any label under `loosely` or `by_pieces` (see below), every changed key has subscripts, in every map and in a case's name, so that the choice says nothing about a hidden number.
 
 ## Echoes
 Every text and number that was dropped, masked, replaced or withheld is searched for in the whole copy, if it has at least 4 characters. Each echo becomes `[redacted]`. To choose both, write `Audience(rules, min_length: 6, marker: "…")`.

@@ -17,6 +17,7 @@ pub type Audience {
 //
 // Hidden text under a label in `loosely` is also found in another letter case or with other gaps.
 // Under one in `by_pieces`, so are its long words and runs of digits. Neither list hides anything.
+// If either has a label, the positions of changed keys are written in subscripts.
 pub fn Audience.new(
   take rules: List<(Text, Treatment)>,
   min_length: Size = 4,
@@ -67,6 +68,12 @@ internal fn Audience.breadth_of(self, labels: [Text], outer: Breadth = :exact) -
 
   if outer is :pieces or labels.any(label => @by_pieces.has(label)) { return :pieces }
   if labels.any(label => @loosely.has(label)) { :loose } else { outer }
+}
+
+internal fn Audience.lists_a_label(self) -> Bool {
+  claim result == (@loosely.size + @by_pieces.size > 0)
+
+  not @loosely.is_empty() or not @by_pieces.is_empty()
 }
 
 fn Audience.has_rule_for(self, label: Str) -> Bool {

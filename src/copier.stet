@@ -39,12 +39,14 @@ pub fn safe_copy(root: Part, hidden: Hidden, audience: Audience) -> Redacted {
     }
   }
 
-  var copier = Copier { scrubber }
+  // The usual digits can complete a loose echo, so a choice by map would hint at a hidden number.
+  var copier = Copier { scrubber, digits: if audience.lists_a_label() { :spare } else { :usual } }
   document = copier.copy_part(root) else :null
   Redacted { document, report: copier.reporter.finish() }
 }
 
-type Copier { scrubber: read Scrubber, reporter: Reporter = Reporter() }
+// Changed keys are numbered with `digits`, except in a map that needs the spare ones.
+type Copier { scrubber: read Scrubber, digits: Digits, reporter: Reporter = Reporter() }
 
 // Returns none if the part is left out.
 fn Copier.copy_part(edit self, part: Part) -> Tree? {
@@ -191,13 +193,15 @@ fn Copier.copy_map(edit self, entries: [Entry]) -> Tree {
 fn Copier.digits_for(self, entries: [Entry]) -> Digits {
   from entries
 
+  if @digits is :spare { return :spare }
+
   // Most maps have no changed key.
   if entries.all(entry => kept_text(entry.key) is some(name) and @scrubber.is_clean(name)) {
     return :usual
   }
 
   kept = kept_keys_of(entries)
-  var trial = Copier { scrubber: @scrubber }  // Its report is thrown away.
+  var trial = Copier { scrubber: @scrubber, digits: :usual }  // Its report is thrown away.
   for position, entry in entries {
     if trial.copy_part(entry.key) is some(:text(shown)) and kept_text(entry.key) != shown {
       numbered = shown + suffix(position, :usual)
@@ -235,7 +239,7 @@ fn Copier.copy_case(edit self, case: Entry) -> Tree {
   claim is_right_up_to(1, result, :case(Box.of(case)), @scrubber)
 
   var object = json.from_members([])
-  if @copy_key(case.key, 0, :usual) is some(name) {
+  if @copy_key(case.key, 0, @digits) is some(name) {
     _ = object.put(name, @copy_child(:member(0), case.item) else :null)
   }
 

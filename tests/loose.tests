@@ -97,6 +97,6 @@ test "a loose echo is found in a number, a key, a case, a mask and a replacement
   source = `[["44-44","Asthma","GONE"],-144.445,{"a":true,"has asthma":true},{"asthma":true},"4111222233334444","x"]`
   safe = redacted(source, schema, audience)
   expect safe.document.json()
-    == `[[],"-1[redacted]5",{"a":true,"has [redacted]#1":true},{"[redacted]#0":true},"****[redacted]","[[redacted]]"]`
+    == `[[],"-1[redacted]5",{"a":true,"has [redacted]₍₁₎":true},{"[redacted]₍₀₎":true},"****[redacted]","[[redacted]]"]`
   expect safe.report.echoes == ["$[1]", `$[2]{key 1}`, `$[3]{key 0}`, "$[4]", "$[5]"]
 }

@@ -154,7 +154,8 @@ fn Model.key(
   key = @text(name, level, labels, "{path}\{key {at}}")
   var position = "{at}"
   for digit, small in "₀₁₂₃₄₅₆₇₈₉".char_list() { position = position.replace("{digit}", "{small}") }
-  numbered = if is_spare { "{key}₍{position}₎" } else { "{key}#{at}" }
+  lists_a_label = @listed != Listed {}
+  numbered = if is_spare or lists_a_label { "{key}₍{position}₎" } else { "{key}#{at}" }
   if (level == shown and key == name) or @has_echo(numbered) { key } else { numbered }
 }
 

@@ -87,7 +87,7 @@ test "a piece is taken out of a mask and a number" {
   expect safe.report == Report { masked: ["$.name", "$.card"], echoes: ["$.name", "$.ref"] }
 }
 
-test "a map gets the spare digits if a position would complete a loose echo" {
+test "a position never completes a loose echo" {
   schema = Schema.tuple([text("name"), text("pin"), Schema.map(Schema.number())])
   audience = Audience([], loosely: ["pin"], by_pieces: ["name"])
   safe = redacted(`["Ann Leeson","9090",{"/u/leeson/909":1,"/home":2}]`, schema, audience)
