@@ -42,12 +42,13 @@ fn main() {
 `schema.labeled("x")` adds a label, which applies to everything inside the value too. To hide which case a variant is, label the variant and not the case. Null fits every schema. An unknown field, an unknown case and a value of the wrong kind are all *undescribed*, and are withheld.
 
 ## Treatments
-An `Audience` has a treatment for each label. **A label that it doesn't list is dropped,** and a value with no label is kept. Where several labels apply, the one that's lowest in this table wins.
+An `Audience` has a treatment for each label. **A label that it doesn't list is dropped,** and a value with no label is kept. Where several labels apply, the one that's lowest in this table wins. But a mask and a front mask each cover what the other shows, so a value that has both is just `****`.
 
 | Treatment | What the copy has |
 |-|-|
 | `:keep` | The value |
 | `:mask(n)` | `****` and the last n characters, but never more than half of them. It covers each value and key inside a record, a list or a map. The smaller n is the stricter |
+| `:front_mask(n)` | The first n characters, but never more than half of them, and then `****`. With 4, `1990-04-17` becomes `1990****`. In other ways it's a mask, and is reported as one |
 | `:replace(text)` | That text, in place of the whole value |
 | `:drop` | Nothing. A tuple's item, a case's value or the whole document becomes null |
 
@@ -100,6 +101,7 @@ Label free text too if one of these matters:
 - Words that are run together aren't found, as in `annleeson`. That includes a name inside text that has no spaces, such as Chinese, unless it's an exact copy.
 - A piece that's an ordinary word is taken out wherever it stands. "Mary Hill" by pieces takes `hill` out of `up the hill`, and out of its own mask, which becomes `****[redacted]`.
 - A copy isn't found if it's escaped twice, as in `Ann%2520Lee`, or needs both the JSON and the URL reading at once, as in `\u0041nn%20Lee`.
+- If one field has a mask and another has a front mask, and they hold the same value, the copy shows both of its ends. `123456` can be read whole from `123****` and `****456`, since what each covers is below the minimum length.
 - A marker confirms a guess, to someone who can write the text and read its copy.
 
 The schema's own field names are never changed.

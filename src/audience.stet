@@ -1,6 +1,6 @@
 // How one kind of reader may see each label.
 import ./breadth { Breadth }
-import ./treatment { Treatment, is_as_strict, stricter }
+import ./treatment { Treatment, are_opposite_masks, is_as_strict, stricter }
 
 pub type Audience {
   rules: List<(Text, Treatment)>,
@@ -47,7 +47,13 @@ pub fn Audience.treatment_of(self, labels: [Text], outer: Treatment = :keep) -> 
   // Nothing is hidden without a reason.
   claim result == outer
     or (result is :drop and labels.any(label => not @has_rule_for(label)))
-    or any (label, rule) in @rules { labels.has(label) and result == rule }
+    or (any (label, rule) in @rules { labels.has(label) and result == rule })
+    or (result == :mask(0) and any (label, rule) in @rules {
+      labels.has(label)
+        and (are_opposite_masks(rule, outer) or any (other_label, other) in @rules {
+          labels.has(other_label) and are_opposite_masks(rule, other)
+        })
+    })
 
   if labels.any(label => not @has_rule_for(label)) { return :drop }
 

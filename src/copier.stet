@@ -14,7 +14,7 @@ import ./report { Report, Reporter, Step }
 import ./scrubber { Scrubber }
 import ./secrets { Job }
 import ./spelling { Secret }
-import ./treatment { Treatment, split_for_mask, stars }
+import ./treatment { Treatment, split_for_front_mask, split_for_mask, stars }
 
 pub data Redacted { document: Tree, report: Report }
 
@@ -75,8 +75,10 @@ fn Copier.copy_part(edit self, part: Part) -> Tree? {
     (:keep, :variant(case)) => @copy_part(case)
     (:mask(last), :text(text)) => :text(@mask(text, last))
     (:mask(last), :number(number)) => :text(@mask(number.source, last))
+    (:front_mask(first), :text(text)) => :text(@front_mask(text, first))
+    (:front_mask(first), :number(number)) => :text(@front_mask(number.source, first))
     // Even one letter would tell true from false, or one case from another.
-    (:mask(_), :null | :bool(_) | :variant(_)) => :text(@mask("", 0))
+    (:mask(_) | :front_mask(_), :null | :bool(_) | :variant(_)) => :text(@mask("", 0))
     (:keep, :text(text)) => :text(@scrub(text) else text)
     (:keep, :number(number)) => if @scrub(number.source) is some(text) {
       :text(text)
@@ -263,6 +265,12 @@ fn Copier.copy_key(edit self, key: Part, position: Size, digits: Digits) -> Text
 fn Copier.mask(edit self, text: Str, last: Size) -> Text {
   @reporter.note(:masked)
   masked = stars + split_for_mask(text, last).1
+  @scrub(masked) else masked
+}
+
+fn Copier.front_mask(edit self, text: Str, first: Size) -> Text {
+  @reporter.note(:masked)
+  masked = split_for_front_mask(text, first).0 + stars
   @scrub(masked) else masked
 }
 

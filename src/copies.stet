@@ -4,7 +4,7 @@ import json { Tree }
 import ./numbering { suffix }
 import ./places { Place }
 import ./secrets { Job }
-import ./treatment { Treatment, split_for_mask }
+import ./treatment { Treatment, split_for_front_mask, split_for_mask }
 
 // The copy of a value that can't just be missing: a whole document, a tuple's item or a case's
 // value.
@@ -20,7 +20,8 @@ pub spec fn is_copy(copied: Tree, value: Tree, place: Place, job: Job) -> Bool {
 
   treatment = place.treatment(value)
   if treatment is :replace(text) { return is_text(copied, text, job) }
-  if treatment is :mask(_) and (value is :null | :bool(_) or place.holds_variant(value)) {
+  if treatment is :mask(_) | :front_mask(_)
+      and (value is :null | :bool(_) or place.holds_variant(value)) {
     return is_text(copied, "****", job)
   }
 
@@ -103,6 +104,7 @@ pub spec fn treated(text: Str, treatment: Treatment) -> [u8] {
   match treatment {
     :keep => text.bytes
     :mask(last) => "****".bytes + split_for_mask(text, last).1.bytes
+    :front_mask(first) => split_for_front_mask(text, first).0.bytes + "****".bytes
     :replace(replacement) => replacement.bytes
     :drop => []
   }

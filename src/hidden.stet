@@ -7,7 +7,7 @@ import ./breadth { Breadth }
 import ./parts { Entry, Member, Part, is_content_of, member_part, stands_for }
 import ./places { Place }
 import ./secrets { Job, hides, holds, is_hidden_by }
-import ./treatment { Treatment, split_for_mask }
+import ./treatment { Treatment, split_for_front_mask, split_for_mask }
 
 // The texts for each search. One that's in a list is in those before it too.
 pub data Hidden { exact: List<Str> = [], loose: List<Str> = [], pieces: List<Str> = [] }
@@ -116,6 +116,10 @@ fn add_text(edit hidden: Hidden, text: Str, treatment: Treatment, breadth: Bread
     :mask(last) => {
       hidden.add(text, breadth)
       hidden.add(split_for_mask(text, last).0, breadth)
+    }
+    :front_mask(first) => {
+      hidden.add(text, breadth)
+      hidden.add(split_for_front_mask(text, first).1, breadth)
     }
     :replace(_) | :drop => hidden.add(text, breadth)
   }

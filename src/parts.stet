@@ -168,7 +168,7 @@ fn match_variant(
   }
 
   // A mask shows nothing of a variant, since its fields' names would tell which case it is.
-  inner: Treatment = if treatment is :mask(_) { :drop } else { treatment }
+  inner: Treatment = if treatment is :mask(_) | :front_mask(_) { :drop } else { treatment }
   content: Content = match match_case(value, schema, audience, inner, breadth) {
     some(case) => :variant(Box.of(Part { treatment: inner, breadth, content: case }))
     none => :undescribed(value)

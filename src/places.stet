@@ -63,7 +63,11 @@ pub spec fn Place.breadth(self, value: Tree) -> Breadth {
 
 // What the value passes down to all that's in it. A mask shows nothing of a variant.
 pub spec fn Place.inner(self, value: Tree) -> Treatment {
-  if @holds_variant(value) and @treatment(value) is :mask(_) { :drop } else { @treatment(value) }
+  if @holds_variant(value) and @treatment(value) is :mask(_) | :front_mask(_) {
+    :drop
+  } else {
+    @treatment(value)
+  }
 }
 
 pub spec fn Place.leaves_out(self, value: Tree) -> Bool {

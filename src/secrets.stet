@@ -6,7 +6,7 @@ import ./breadth { Breadth }
 import ./places { Place }
 import ./schema { Schema }
 import ./spelling { Secret, spells }
-import ./treatment { Treatment, split_for_mask }
+import ./treatment { Treatment, split_for_front_mask, split_for_mask }
 import ./wording { is_piece, is_whole }
 
 // What one call of `redact` is given.
@@ -74,6 +74,7 @@ pub spec fn is_hidden_by(treatment: Treatment, own: Str, text: Str) -> Bool {
   match treatment {
     :keep => false
     :mask(last) => text == own or text == split_for_mask(own, last).0
+    :front_mask(first) => text == own or text == split_for_front_mask(own, first).1
     :replace(_) | :drop => text == own
   }
 }

@@ -1,10 +1,12 @@
 // What can be done to a labeled value, and which of two treatments is the stricter.
 
-// The cases go from the least strict to the most.
+// The cases go from the least strict to the most, though neither kind of mask is above the other.
 pub type Treatment =
   | keep
   // Shows stars, and then at most this many of the value's last characters.
   | mask(Size)
+  // Shows at most this many of the value's first characters, and then stars.
+  | front_mask(Size)
   // Shows this text in place of the whole value.
   | replace(Text)
   | drop
@@ -13,9 +15,10 @@ pub type Treatment =
 pub const stars = "****"
 
 // Two replacements are equally strict. The one that sorts first wins, so that the order of the
-// labels never matters.
+// labels never matters. A mask and a front mask each cover what the other shows, so together they
+// show nothing.
 pub fn stricter(a: Treatment, b: Treatment) -> Treatment {
-  claim result == a or result == b
+  claim result == a or result == b or (result == :mask(0) and are_opposite_masks(a, b))
   claim is_as_strict(result, a) and is_as_strict(result, b)
 
   match (a, b) {
@@ -24,7 +27,9 @@ pub fn stricter(a: Treatment, b: Treatment) -> Treatment {
     (:replace(_), _) => a
     (_, :replace(_)) => b
     (:mask(x), :mask(y)) => :mask(min(x, y))
-    (:mask(_), :keep) => a
+    (:front_mask(x), :front_mask(y)) => :front_mask(min(x, y))
+    (:mask(_), :front_mask(_)) | (:front_mask(_), :mask(_)) => :mask(0)
+    (:mask(_) | :front_mask(_), :keep) => a
     (:keep, _) => b
   }
 }
@@ -40,11 +45,26 @@ pub fn split_for_mask(text: Str, last: Size) -> (Str, Str) {
   (covered, text[covered.size..])
 }
 
+// Splits a text into the part that a front mask shows and the part that it covers.
+pub fn split_for_front_mask(text: Str, first: Size) -> (Str, Str) {
+  claim result.0 + result.1 == text
+  claim result.0.char_count() == min(first, text.char_count() / 2)
+
+  shown = text.first_chars(min(first, text.char_count() / 2))
+  (shown, text[shown.size..])
+}
+
+pub spec fn are_opposite_masks(a: Treatment, b: Treatment) -> Bool {
+  (a, b) is (:mask(_), :front_mask(_)) | (:front_mask(_), :mask(_))
+}
+
 // Whether a gives away no more than b does.
 pub spec fn is_as_strict(a: Treatment, b: Treatment) -> Bool {
   match b {
     :keep => true
     :mask(limit) => a is :drop | :replace(_) or (a is :mask(last) and last <= limit)
+    :front_mask(limit) =>
+      a is :drop | :replace(_) | :mask(0) or (a is :front_mask(first) and first <= limit)
     :replace(_) => a is :drop | :replace(_)
     :drop => a is :drop
   }

@@ -1,9 +1,13 @@
 test stricter {
-  :keep, :mask(4)              => :mask(4)
-  :mask(4), :mask(2)           => :mask(2)
-  :mask(0), :replace("x")      => :replace("x")
-  :replace("y"), :replace("x") => :replace("x")
-  :replace("x"), :drop         => :drop
+  :keep, :mask(4)                => :mask(4)
+  :mask(4), :mask(2)             => :mask(2)
+  :keep, :front_mask(4)          => :front_mask(4)
+  :front_mask(4), :front_mask(2) => :front_mask(2)
+  :front_mask(4), :mask(2)       => :mask(0)
+  :front_mask(0), :replace("x")  => :replace("x")
+  :mask(0), :replace("x")        => :replace("x")
+  :replace("y"), :replace("x")   => :replace("x")
+  :replace("x"), :drop           => :drop
 }
 
 test "the order of treatments doesn't matter" (a: Treatment, b: Treatment, c: Treatment) {
@@ -24,4 +28,10 @@ test "a mask shows no more than was asked for, and no more than half" (text: Tex
   (covered, shown) = split_for_mask(text, last)
   expect covered + shown == text
   expect shown.char_count() <= last and shown.char_count() <= covered.char_count()
+}
+
+test "nor does a front mask" (text: Text, first: Size) {
+  (shown, covered) = split_for_front_mask(text, first)
+  expect shown + covered == text
+  expect shown.char_count() <= first and shown.char_count() <= covered.char_count()
 }
