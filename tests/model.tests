@@ -7,10 +7,12 @@ import ./plain_reader { Reading, letters, readings }
 import ./plain_words { loose_echoes, phrases }
 import ./samples { Label, Listed, Plan, case_names, field_name, tag_name }
 
-// These are values of a Label's strictness. 1 and 2 are the masks.
-const shown = 0
-const replaced = 3
-const dropped = 4
+// These are a Label's columns. A strictness of 1 is a mask.
+data Level { strictness: Int, first: Int = 0, last: Int = 0 }
+
+const shown = Level { strictness: 0 }
+const replaced = Level { strictness: 2 }
+const dropped = Level { strictness: 3 }
 
 type Model {
   min_length: Size,
@@ -23,8 +25,19 @@ type Model {
   report: Report = Report {},
 }
 
-fn strictest(labels: [Label], outer: Int) -> Int {
-  max(outer, labels.map(label => label.strictness).max() else shown)
+// Several masks show only what each of them does.
+fn strictest(labels: [Label], outer: Level) -> Level {
+  var level = outer
+  for label in labels {
+    if label.strictness > level.strictness {
+      level = Level { strictness: label.strictness, first: label.first, last: label.last }
+    } else if label.strictness == level.strictness {
+      level.first = min(level.first, label.first)
+      level.last = min(level.last, label.last)
+    }
+  }
+
+  level
 }
 
 // Which of a variant's cases the value is.
@@ -123,29 +136,35 @@ fn Model.scrub(edit self, text: Str, path: Str) -> Text {
   ""
 }
 
-fn Model.text(edit self, text: Str, level: Int, labels: [Label], path: Str) -> Text {
+fn Model.text(edit self, text: Str, level: Level, labels: [Label], path: Str) -> Text {
   if level == shown { return @scrub(text, path) }
 
   @hidden.push((text, labels))
-  if level >= replaced {
+  if level == replaced or level == dropped {
     @report.replaced.push(path)
     return @scrub(samples.replacement, path)
   }
 
-  var covered: Text = text, tail = ""
-  while tail.char_count() < [0, 3, 1][level] and tail.char_count() + 2 <= covered.char_count() {
+  var covered: Text = text, head = "", tail = ""
+  while head.char_count() < level.first and head.char_count() + 2 <= covered.char_count() {
+    char = covered.char_list()[0]
+    head.push_char(char)
+    covered = covered[char.utf8_size()..]
+  }
+
+  while tail.char_count() < level.last and tail.char_count() + 2 <= covered.char_count() {
     tail = "{covered.pop() else panic("it has two characters")}{tail}"
   }
 
   @hidden.push((covered, labels))
   @report.masked.push(path)
-  @scrub("****{tail}", path)
+  @scrub("{head}****{tail}", path)
 }
 
 fn Model.key(
   edit self,
   name: Str,
-  level: Int,
+  level: Level,
   labels: [Label],
   path: Str,
   at: Int,
@@ -159,7 +178,14 @@ fn Model.key(
   if (level == shown and key == name) or @has_echo(numbered) { key } else { numbered }
 }
 
-fn Model.walk(edit self, plan: Plan, value: Tree, outer: Int, around: [Label], path: Str) -> Tree? {
+fn Model.walk(
+  edit self,
+  plan: Plan,
+  value: Tree,
+  outer: Level,
+  around: [Label],
+  path: Str,
+) -> Tree? {
   var labels = around + plan.labels
   if not fits(plan, value) {
     @hide_all(value, labels)
@@ -173,7 +199,8 @@ fn Model.walk(edit self, plan: Plan, value: Tree, outer: Int, around: [Label], p
     labels.extend(plan.children[case].labels)
   }
 
-  if level == shown or (level < replaced and plan.kind is not :variant | :tagged) {
+  if level == shown
+      or (level.strictness < replaced.strictness and plan.kind is not :variant | :tagged) {
     return @contents(plan, value, level, labels, path)
   }
 
@@ -181,7 +208,7 @@ fn Model.walk(edit self, plan: Plan, value: Tree, outer: Int, around: [Label], p
   report = copy @report
   _ = @contents(plan, value, dropped, labels, path)
   @report = report
-  if level < dropped { return :text(@text("", level, labels, path)) }
+  if level != dropped { return :text(@text("", level, labels, path)) }
 
   @report.dropped.push(path)
   none
@@ -191,7 +218,7 @@ fn Model.contents(
   edit self,
   plan: Plan,
   value: Tree,
-  level: Int,
+  level: Level,
   labels: [Label],
   path: Str,
 ) -> Tree {
@@ -236,7 +263,7 @@ fn Model.map(
   values: Plan,
   object: json.Fields,
   key_labels: [Label],
-  outer: Int,
+  outer: Level,
   labels: [Label],
   path: Str,
 ) -> Tree {
@@ -284,7 +311,7 @@ fn Model.member(
   case: Int,
   name: Str,
   value: Tree,
-  level: Int,
+  level: Level,
   labels: [Label],
   path: Str,
   at: Int,
@@ -353,10 +380,11 @@ test "they're the same for a long note of words and digits, beside some that are
 ) {
   var rng = random.new(seed)
   note = Plan { labels: [], kind: :text, children: [] }
+  mask: Label = each(:last_three, :first_four)
   plan = Plan {
     labels: [],
     kind: :tuple,
-    children: [Plan { ..note, labels: [:secret] }, Plan { ..note, labels: [:last_three] }, note],
+    children: [Plan { ..note, labels: [:secret] }, Plan { ..note, labels: [mask] }, note],
   }
 
   for _ in 0..30 {

@@ -27,6 +27,7 @@ test "nothing that's withheld can be read in the copy or the report" (seed: u32)
     min_length = 1 + rng.below(4)
     for hiding in [
       private_plan.schema().labeled("last_three"),
+      private_plan.schema().labeled("first_four"),
       private_plan.schema().labeled("swapped"),
       private_plan.schema().labeled("secret"),
       Schema.bool(),
@@ -43,6 +44,33 @@ test "nothing that's withheld can be read in the copy or the report" (seed: u32)
       for path in paths {
         expect path.replace("key ", "").chars.all(c => `$.[]{}0123456789FTAG`.contains("{c}"))
       }
+    }
+  }
+}
+
+test "a front mask shows only a value's start, whatever its other labels and its echoes" (
+  seed: u32,
+) {
+  var rng = random.new(seed)
+
+  // No character repeats, so each one in the copy tells where in the value it came from.
+  chars = "aB 1é-2😀%c3\\李+4dE".char_list()
+  others: List<Treatment> = [:keep, :mask(0), :mask(3), :mask(99), :front_mask(2), :front_mask(99)]
+  for _ in 0..30 {
+    (length, first, cut) = (rng.below(chars.size + 1), rng.below(10), rng.below(chars.size))
+    value = chars[..length].map(char => "{char}").join("")
+    echoed = chars[cut..].first_items(rng.below(4)).map(char => "{char}").join("")
+    (inner, outer) = [("front", "other"), ("other", "front")][rng.below(2)]
+    schema = Schema.tuple([Schema.text().labeled(inner), Schema.bool()]).labeled(outer)
+    rules: List<(Text, Treatment)> = [
+      ("front", :front_mask(first)),
+      ("other", others[rng.below(others.size)]),
+    ]
+    listed: List<Text> = if rng.below(2) == 0 { [] } else { ["front"] }
+    reader = Audience(rules, rng.below(5), "█", by_pieces: listed)
+    safe = redact(:list([:text(value), :text(echoed)]), schema, reader)
+    for char in safe.document.root().item(0).text().chars {
+      expect char is '*' | '█' or (chars.find(char) is some(at) and at < first and at < length / 2)
     }
   }
 }
@@ -99,7 +127,11 @@ test "no word of what's withheld by pieces can be read in the copy" (seed: u32) 
     private = draw_document(edit rng, private_plan)
     public = draw_document(edit rng, public_plan)
     listing = audience(1 + rng.below(4), samples.Listed { by_pieces: [:open] })
-    for hiding in [private_plan.schema().labeled("last_three"), Schema.bool()] {
+    for hiding in [
+      private_plan.schema().labeled("last_three"),
+      private_plan.schema().labeled("first_four"),
+      Schema.bool(),
+    ] {
       schema = Schema.tuple([public_plan.schema(), hiding.labeled("open")])
       safe = redact(:list([public, private]), schema, listing)
       shown = words_in(texts_in(safe.document).flat_map(text => readings(text)))
@@ -137,7 +169,13 @@ test "an audience that may see everything gets all that's described, unchanged" 
 test "an audience that drops no label loses nothing that's described" (seed: u32) {
   listed = each(List<Text>(), Label.all.map(label => "{label.name}"))
   var rng = random.new(seed)
-  treatments: List<Treatment> = [:keep, :mask(3), :mask(0), :replace(samples.replacement)]
+  treatments: List<Treatment> = [
+    :keep,
+    :mask(3),
+    :mask(0),
+    :front_mask(3),
+    :replace(samples.replacement),
+  ]
   for _ in 0..20 {
     plan = draw_plan(edit rng, 3)
     document = draw_document(edit rng, plan)
@@ -164,7 +202,7 @@ test "a map's copy has every entry, and doesn't tell which number is hidden besi
     _ = map.put("visitor " + "{at}".bytes.map(digit => digit - '0' + 'Q').utf8_lossy(), flags[at])
   }
 
-  label = ["open", "last_three", "swapped"][rng.below(3)]
+  label = ["open", "last_three", "first_four", "swapped"][rng.below(4)]
   schema = Schema.tuple([Schema.bool(), Schema.map(Schema.bool(), key_labels: [label])])
   copies = List.filled_by(2, _ => {
     withheld: Tree = :list([:text("visitor"), :text("{prefix}{lowest + rng.below(9)}")])

@@ -4,14 +4,17 @@ import random { Rng }
 import redaction { Audience, Schema }
 import ./plain_reader { Reading }
 
-// The labels go from the least strict to the most, and the last has no rule.
-pub table Label | strictness: Int {
-  open          | 0
-  last_three    | 1
-  last_one      | 2
-  swapped       | 3
-  secret        | 4
-  forgotten     | 4
+// The labels go from the least strict to the most, and the last has no rule. The masks may show
+// this many of a value's first and last characters.
+pub table Label | strictness: Int | first: Int | last: Int {
+  open          | 0               | 0          | 0
+  last_three    | 1               | 0          | 3
+  last_one      | 1               | 0          | 1
+  first_four    | 1               | 4          | 0
+  first_two     | 1               | 2          | 0
+  swapped       | 2               | 0          | 0
+  secret        | 3               | 0          | 0
+  forgotten     | 3               | 0          | 0
 }
 
 // The marker and the replacement use the documents' own letters, so that they can spell echoes.
@@ -35,6 +38,8 @@ pub fn audience(min_length: Size, listed: Listed = Listed {}) -> Audience {
     ("open", :keep),
     ("last_three", :mask(3)),
     ("last_one", :mask(1)),
+    ("first_four", :front_mask(4)),
+    ("first_two", :front_mask(2)),
     ("swapped", :replace(replacement)),
     ("secret", :drop),
   ]
@@ -96,7 +101,7 @@ pub fn draw_plan(edit rng: Rng, depth: Int) -> Plan {
 
 fn draw_labels(edit rng: Rng) -> List<Label> {
   var labels = List<Label>()
-  while rng.below(4) == 0 { labels.push(Label.all[rng.below(6)]) }
+  while rng.below(4) == 0 { labels.push(Label.all[rng.below(Label.all.size)]) }
   labels
 }
 
