@@ -104,6 +104,30 @@ fn main() {
   )
 
   check_loose_echoes(schema)
+  check_front_masks(schema)
+}
+
+fn check_front_masks(schema: Schema) {
+  rules: List<(Text, redaction.Treatment)> = [
+    ("contact", :front_mask(3)),
+    ("financial", :front_mask(1_000_000_000)),
+  ]
+  check(
+    "keys that all start alike, under a listed label",
+    "\{{many(n => "\"10.0.0.{n}\":true")}}",
+    Schema.map(Schema.bool(), key_labels: ["contact"]),
+    "\{{many(n => "\"10.****₍{subscript(n)}₎\":true")}}",
+    Audience(rules, loosely: ["contact"]),
+  )
+
+  (start, end) = ("é".repeat(2_000_000), "é".repeat(2_000_000) + "b")
+  check(
+    "a long start that's a near miss for its own covered end",
+    ticket("", start + end, "({end})"),
+    schema,
+    ticket("****", start + "****", "([redacted])"),
+    Audience(rules),
+  )
 }
 
 fn check_loose_echoes(schema: Schema) {
