@@ -6,11 +6,12 @@ part proofs/harms
 import json { Tree }
 import ./audience { Audience }
 import ./breadth { Breadth }
-import ./copies { are_items, are_members, is_copy_or_null, is_open }
+import ./copies { are_items, are_members, is_copy_or_null, is_open, treated }
 import ./places { Place }
 import ./schema { Field, Schema }
 import ./secrets { Job, hides, holds }
 import ./spelling { Secret, spells }
+import ./treatment { Treatment, is_as_strict, split_for_front_mask }
 
 // Whether the secret can be read in a text, a number or a key of the tree, at any depth and in any
 // reading. The names that the schema gives to fields are exempt.
@@ -118,6 +119,17 @@ spec fn has_value(tree: Tree, text: Str) -> Bool {
     :text(own) => text == own
     :list(items) => any item in items { has_value(item, text) }
     :object(object) => any value in object.values { has_value(value, text) }
+  }
+}
+
+// The masked text is stars, after a start of the text that has at most `first` characters and at
+// most half of them.
+pub spec fn shows_only_the_start(masked: [u8], text: Str, first: Size) -> Bool {
+  any start: Text {
+    masked == start.bytes + "****".bytes
+      and text.starts_with(start)
+      and start.char_count() <= first
+      and 2 * start.char_count() <= text.char_count()
   }
 }
 
