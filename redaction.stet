@@ -28,7 +28,8 @@ pub fn redact(document: Tree, schema: Schema, audience: Audience) -> Redacted {
   spec job = Job { document, schema, audience }
 
   // What's undescribed or dropped is left out, and the rest is shown in order, as its labels say.
-  // - What a text with an echo becomes is only tested, apart from having no echo.
+  // - If the audience lists a label, each key that's changed has its position in subscripts.
+  // - Otherwise, what a text with an echo becomes is only tested, apart from having no echo.
   // - So is exactly when a map's entry is dropped because its changed key is taken.
   // - The report is only tested.
   claim copies.is_copy_or_null(result.document, document, job.top(), job)

@@ -22,6 +22,7 @@ pub fn safe_copy(root: Part, hidden: Hidden, audience: Audience) -> Redacted {
   claim every job: Job {
     if stands_for(root, job.document, job.top())
         and job.audience.min_length == audience.min_length
+        and job.audience.lists_a_label() == audience.lists_a_label()
         and hidden.is_all_for(job) {
       is_copy_or_null(result.document, job.document, job.top(), job)
     }
@@ -51,8 +52,8 @@ type Copier { scrubber: read Scrubber, digits: Digits, reporter: Reporter = Repo
 // Returns none if the part is left out.
 fn Copier.copy_part(edit self, part: Part) -> Tree? {
   from part
-  claim identical(@scrubber, old @scrubber)
-  claim is_right(result, part, @scrubber) and is_right_text(result, part, @scrubber)
+  claim identical(@scrubber, old @scrubber) and @digits == old @digits
+  claim is_right(result, part, @scrubber, @digits) and is_right_text(result, part, @scrubber)
 
   match (part.treatment, part.content) {
     (_, :undescribed(_)) => {
@@ -92,8 +93,8 @@ fn Copier.copy_part(edit self, part: Part) -> Tree? {
 
 fn Copier.copy_child(edit self, take step: Step, part: Part) -> Tree? {
   from part
-  claim identical(@scrubber, old @scrubber)
-  claim is_right(result, part, @scrubber) and is_right_text(result, part, @scrubber)
+  claim identical(@scrubber, old @scrubber) and @digits == old @digits
+  claim is_right(result, part, @scrubber, @digits) and is_right_text(result, part, @scrubber)
 
   @reporter.enter(step)
   copied = @copy_part(part)
@@ -103,12 +104,12 @@ fn Copier.copy_child(edit self, take step: Step, part: Part) -> Tree? {
 
 fn Copier.copy_record(edit self, members: [Member]) -> Tree {
   from members
-  claim identical(@scrubber, old @scrubber)
-  claim is_right_up_to(members.size, result, :record(members), @scrubber)
+  claim identical(@scrubber, old @scrubber) and @digits == old @digits
+  claim is_right_up_to(members.size, result, :record(members), @scrubber, @digits)
 
   var object = json.from_members([])
   for position, member in members {
-    invariant is_right_up_to(position, object, :record(members), @scrubber)
+    invariant is_right_up_to(position, object, :record(members), @scrubber, @digits)
     invariant object is :object(fields) and every name in fields.names {
       any done in 0..position { members[done] is :field(known, _) and known.text == name }
     }
@@ -126,13 +127,13 @@ fn Copier.copy_record(edit self, members: [Member]) -> Tree {
 
 fn Copier.copy_items(edit self, items: [Part], keeps_places: Bool) -> Tree {
   from items
-  claim identical(@scrubber, old @scrubber)
+  claim identical(@scrubber, old @scrubber) and @digits == old @digits
   spec content = if keeps_places { Content.tuple(items) } else { Content.list(items) }
-  claim is_right_up_to(items.size, result, content, @scrubber)
+  claim is_right_up_to(items.size, result, content, @scrubber, @digits)
 
   var copied = List<Tree>()
   for position, item in items {
-    invariant is_right_up_to(position, :list(copied), content, @scrubber)
+    invariant is_right_up_to(position, :list(copied), content, @scrubber, @digits)
 
     match @copy_child(:item(position), item) {
       some(value) => copied.push(value)
@@ -145,13 +146,13 @@ fn Copier.copy_items(edit self, items: [Part], keeps_places: Bool) -> Tree {
 
 fn Copier.copy_map(edit self, entries: [Entry]) -> Tree {
   from entries
-  claim identical(@scrubber, old @scrubber)
-  claim is_right_up_to(entries.size, result, :map(entries), @scrubber)
+  claim identical(@scrubber, old @scrubber) and @digits == old @digits
+  claim is_right_up_to(entries.size, result, :map(entries), @scrubber, @digits)
 
   digits = @digits_for(entries)
   var object = json.from_members([]), kept_keys: Set<Str>? = none
   for position, entry in entries {
-    invariant is_right_up_to(position, object, :map(entries), @scrubber)
+    invariant is_right_up_to(position, object, :map(entries), @scrubber, @digits)
     invariant if kept_keys is some(kept) {
       every name: Text {
         kept.has(name) == any other in entries { kept_text(other.key) == name }
@@ -194,6 +195,7 @@ fn Copier.copy_map(edit self, entries: [Entry]) -> Tree {
 // from the rest would tell that its position is a hidden number.
 fn Copier.digits_for(self, entries: [Entry]) -> Digits {
   from entries
+  claim if @digits is :spare { result is :spare }
 
   if @digits is :spare { return :spare }
 
@@ -237,8 +239,8 @@ fn kept_keys_of(entries: [Entry]) -> Set<Str> {
 // A case stays even if its value is left out, since the case itself wasn't labeled.
 fn Copier.copy_case(edit self, case: Entry) -> Tree {
   from case
-  claim identical(@scrubber, old @scrubber)
-  claim is_right_up_to(1, result, :case(Box.of(case)), @scrubber)
+  claim identical(@scrubber, old @scrubber) and @digits == old @digits
+  claim is_right_up_to(1, result, :case(Box.of(case)), @scrubber, @digits)
 
   var object = json.from_members([])
   if @copy_key(case.key, 0, @digits) is some(name) {
@@ -252,8 +254,8 @@ fn Copier.copy_case(edit self, case: Entry) -> Tree {
 // would spell hidden text.
 fn Copier.copy_key(edit self, key: Part, position: Size, digits: Digits) -> Text? {
   from key
-  claim identical(@scrubber, old @scrubber)
-  claim is_right_key(result, key, position, @scrubber)
+  claim identical(@scrubber, old @scrubber) and @digits == old @digits
+  claim is_right_key(result, key, position, @scrubber, digits)
 
   :text(shown) = try @copy_child(:key(position), key) else panic("a copy of text is text")
   if kept_text(key) == shown { return shown }

@@ -115,7 +115,8 @@ pub spec fn is_text(copied: Tree, meant: [u8], job: Job) -> Bool {
   copied is :text(shown) and job.allows(shown) and (shown.bytes == meant or not job.allows(meant))
 }
 
-// The same for a key, which may end with its position if it was masked or replaced.
+// The same for a key, which may end with its position if it was masked or replaced. If the
+// audience lists a label, a key that's changed in any way has subscripts.
 pub spec fn is_key_copy(key: Str, name: Str, at: Size, treatment: Treatment, job: Job) -> Bool {
   meant = treated(name, treatment)
   job.allows(key)
@@ -123,6 +124,15 @@ pub spec fn is_key_copy(key: Str, name: Str, at: Size, treatment: Treatment, job
       or (treatment is not :keep and key.bytes == meant + suffix(at, :usual).bytes)
       or (treatment is not :keep and key.bytes == meant + suffix(at, :spare).bytes)
       or not job.allows(meant))
+    and (if job.audience.lists_a_label() and not (treatment is :keep and job.allows(name)) {
+      has_subscripts(key, at, job)
+    })
+}
+
+// The key ends with its position in subscripts, unless adding that would spell hidden text.
+spec fn has_subscripts(key: Str, at: Size, job: Job) -> Bool {
+  position = suffix(at, :spare).bytes
+  key.bytes.ends_with(position) or not job.allows(key.bytes + position)
 }
 
 // All of the value is described, and the audience may see every part of it in full.

@@ -5,6 +5,10 @@ spec fn serves(scrubber: Scrubber, job: Job) -> Bool {
   every secret: Secret { scrubber.looks_for(secret) == job.forbids(secret) }
 }
 
+spec fn suits(digits: Digits, job: Job) -> Bool {
+  digits is :spare or not job.audience.lists_a_label()
+}
+
 // The part stands for the value, or is the case inside a variant that's kept.
 spec fn comes_from(part: Part, value: Tree, place: Place) -> Bool {
   stands_for(part, value, place)
@@ -14,11 +18,11 @@ spec fn comes_from(part: Part, value: Tree, place: Place) -> Bool {
       and is_content_of(part.content, value, place))
 }
 
-spec fn is_right(copied: Tree?, part: Part, scrubber: Scrubber) -> Bool {
+spec fn is_right(copied: Tree?, part: Part, scrubber: Scrubber, digits: Digits) -> Bool {
   every value: Tree {
     every place: Place {
       every job: Job {
-        if comes_from(part, value, place) and serves(scrubber, job) {
+        if comes_from(part, value, place) and serves(scrubber, job) and suits(digits, job) {
           match copied {
             some(tree) => not place.leaves_out(value) and is_copy(tree, value, place, job)
             none => place.leaves_out(value)
@@ -30,14 +34,21 @@ spec fn is_right(copied: Tree?, part: Part, scrubber: Scrubber) -> Bool {
 }
 
 // The copy is right for the first `count` items or members of the contents.
-spec fn is_right_up_to(count: Int, copied: Tree, content: Content, scrubber: Scrubber) -> Bool {
+spec fn is_right_up_to(
+  count: Int,
+  copied: Tree,
+  content: Content,
+  scrubber: Scrubber,
+  digits: Digits,
+) -> Bool {
   every value: Tree {
     every place: Place {
       every job: Job {
         if is_content_of(content, value, place)
             and place.fits(value)
             and place.inner(value) is not :drop
-            and serves(scrubber, job) {
+            and serves(scrubber, job)
+            and suits(digits, job) {
           match value {
             :list(_) => copied is :list(copies) and are_items(copies, value, count, place, job)
             else => copied is :object(copies)
@@ -49,9 +60,15 @@ spec fn is_right_up_to(count: Int, copied: Tree, content: Content, scrubber: Scr
   }
 }
 
-spec fn is_right_key(copied: Text?, key: Part, position: Size, scrubber: Scrubber) -> Bool {
+spec fn is_right_key(
+  copied: Text?,
+  key: Part,
+  position: Size,
+  scrubber: Scrubber,
+  digits: Digits,
+) -> Bool {
   every job: Job {
-    if key.content is :text(name) and serves(scrubber, job) {
+    if key.content is :text(name) and serves(scrubber, job) and suits(digits, job) {
       match copied {
         some(shown) =>
           key.treatment is not :drop and is_key_copy(shown, name, position, key.treatment, job)
