@@ -11,7 +11,7 @@ import ./places { Place }
 import ./schema { Field, Schema }
 import ./secrets { Job, hides, holds }
 import ./spelling { Secret, spells }
-import ./treatment { Treatment, is_as_strict, split_for_front_mask }
+import ./treatment { Treatment, is_as_strict }
 
 // Whether the secret can be read in a text, a number or a key of the tree, at any depth and in any
 // reading. The names that the schema gives to fields are exempt.
