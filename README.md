@@ -52,7 +52,7 @@ An `Audience` has a treatment for each label. **A label that it doesn't list is 
 | `:replace(text)` | That text, in place of the whole value |
 | `:drop` | Nothing. A tuple's item, a case's value or the whole document becomes null |
 
-A map's key that's changed ends with its position, as in `[email]#2`, so that the keys stay distinct. If that would spell hidden text or another key anywhere in the map, the whole map uses subscripts, as in `[email]₍₂₎`. If the audience lists any label under `loosely` or `by_pieces` (see below), every changed key has subscripts, in every map and in a case's name, so that the choice says nothing about a hidden number.
+A map's key that's changed ends with its position, as in `[email]#2`, so that the keys stay distinct. If that would spell hidden text or another key anywhere in the map, the whole map uses subscripts, as in `[email]₍₂₎`. If the audience lists any label under `loosely` or `by_pieces` (see below), every changed key has subscripts, in every map and in a case's name, so that the choice says nothing about a hidden number. For any audience, a key has no position if even its subscripts would spell hidden text.
 
 ## Echoes
 Every text and number that was dropped, masked, replaced or withheld is searched for in the whole copy, if it has at least 4 characters. Each echo becomes `[redacted]`. To choose both, write `Audience(rules, min_length: 6, marker: "…")`.
@@ -110,14 +110,16 @@ The schema's own field names are never changed.
 It lists the paths that were `dropped`, `masked`, `replaced` or `undescribed`, and those that held `echoes`, each in the document's order. A path is made of the schema's field names and of positions in the original document, which count from 0. A map's key or an unknown field's name may be private, so `$.scores{2}` stands for that object's third member, and `$.scores{key 2}` for the member's key.
 
 ## What's proved
-These hold for every call of `redact` that returns, whatever the document, the schema and the audience. The claims are in redaction.stet and src/schema.stet, and src/spelling.stet and src/wording.stet define the readings, words and pieces for them.
+These hold for every call of `redact` that returns, whatever the document, the schema and the audience. The claims are in redaction.stet, src/schema.stet and src/proofs/harms.stet, and src/spelling.stet and src/wording.stet define the readings, words and pieces for them.
 
 - **A schema has just the fields, cases and labels that it was given.**
 - **What's undescribed or dropped is left out,** or is null where it has to keep its place.
 - **A label reaches everything inside its value, and the strictest treatment wins.** A label that has no rule is dropped.
-- **No hidden text of the minimum length or more can be read** in any text, number or key of the copy, at any depth, in any of the four readings. That includes masks, replacements and markers. Hidden text is every text and number that's dropped, masked, replaced or withheld, the part that a mask covers, and the keys, unknown names and case names that are hidden.
+- **A front mask shows only a value's start:** at most n characters, and at most half of them, whatever other labels apply. If that holds an echo, it's only tested that taking the echo out shows nothing more.
+- **No hidden text of the minimum length or more can be read** in any text, number or key of the copy, at any depth, in any of the four readings. That includes masks, replacements and markers. Hidden text is every text and number that's dropped, masked, replaced or withheld, the part that either kind of mask covers, and the keys, unknown names and case names that are hidden.
 - **Hidden text under a listed label can't be read in another letter case or with other gaps,** if it has the minimum length in letters and digits. Nor can its pieces, where they're asked for. That holds in all the same places and readings.
 - **An audience that lists no label gets only the exact search.**
+- **If it lists any, every changed key ends with its position in subscripts,** unless those would spell hidden text. How the position's digits are written is only tested.
 - **Everything else is there, in order,** apart from some map entries (see below). A kept value is unchanged, and a mask or a replacement is just what the table says, unless it holds an echo of some kind in some reading. A document that has nothing to hide arrives unchanged.
 - **`redact_json` gives the same result** for the tree that std's parser reads, and fails on bad JSON, a repeated name or more levels than `max_depth`.
 
@@ -126,9 +128,9 @@ The proofs stop here:
 - A key that's one of the schema's field names is exempt from the rules about hidden text.
 - They take std's word for what's a letter, and how it's folded.
 - Of a text, number or key that holds an echo, they say only that its copy holds none. Where the markers go, and that the rest of it stays, are only tested.
-- A map's entry isn't proved to stay if its key has an echo, or if its masked or replaced key could be the same as another. It's only tested that such entries stay, and how they're numbered. One is dropped, and reported, only if the document's own subscripts leave its key no spelling.
+- A map's entry isn't proved to stay if its key has an echo, or if its masked or replaced key could be the same as another. It's only tested that such entries stay, and how they're numbered for an audience that lists no label. One is dropped, and reported, only if the document's own subscripts leave its key no spelling.
 
-**Only tested:** the report, the errors' messages, the default limits, and speed. The report's paths are written by a type that takes only positions and the schema's field names, and an error has only a cause and an offset, so neither has a place for a document's text. The tests compare the copy and the report with a plain redactor's on random documents, which have whole and broken escapes, listed labels, and words in either case. They also have examples with long texts, wide and deep values, and odd numbers. test/large.stet runs large and hostile documents through a build.
+**Only tested:** the report, the errors' messages, the default limits, and speed. The report's paths are written by a type that takes only positions and the schema's field names, and an error has only a cause and an offset, so neither has a place for a document's text. The tests compare the copy and the report with a plain redactor's on random documents, which have whole and broken escapes, both kinds of mask, listed labels, and words in either case. They also have examples with long texts, wide and deep values, and odd numbers. test/large.stet runs large and hostile documents through a build.
 
 **Checked at run time:** a schema that gives a field or a case twice panics when it's built. The loose search panics if a letter folds to a character below `A`, and a test shows that none does. It isn't proved that a call never panics. `redact` recurses as deep as the schema does.
 
