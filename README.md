@@ -115,20 +115,20 @@ These hold for every call of `redact` that returns, whatever the document, the s
 - **A schema has just the fields, cases and labels that it was given.**
 - **What's undescribed or dropped is left out,** or is null where it has to keep its place.
 - **A label reaches everything inside its value, and the strictest treatment wins.** A label that has no rule is dropped.
-- **A front mask shows only a value's start:** at most n characters, and at most half of them, whatever other labels apply. If that holds an echo, it's only tested that taking the echo out shows nothing more.
-- **No hidden text of the minimum length or more can be read** in any text, number or key of the copy, at any depth, in any of the four readings. That includes masks, replacements and markers. Hidden text is every text and number that's dropped, masked, replaced or withheld, the part that either kind of mask covers, and the keys, unknown names and case names that are hidden.
-- **Hidden text under a listed label can't be read in another letter case or with other gaps,** if it has the minimum length in letters and digits. Nor can its pieces, where they're asked for. That holds in all the same places and readings.
+- **A front mask shows only a value's start:** at most n characters, and at most half of them, whatever other labels apply. Another field that holds the same value may still show its end.
+- **No hidden text of the minimum length or more can be read** in any text, number or key of the copy, at any depth, in any of the four readings. That includes masks, replacements and markers. Hidden text is every text and number that's dropped, masked, replaced or withheld, and the keys, unknown names and case names that are hidden. So is the part that a mask or a front mask covers, unless a stricter treatment overrides that mask.
+- **Hidden text under a listed label can't be read in another letter case, or with other gaps between its words and digits,** if it has the minimum length in letters and digits. Nor can its pieces, where they're asked for. That holds in all the same places and readings.
 - **An audience that lists no label gets only the exact search.**
-- **If it lists any, every changed key ends with its position in subscripts,** unless those would spell hidden text. How the position's digits are written is only tested.
+- **If an audience lists a label, every changed key gets an ending that depends only on its position,** unless that would spell hidden text. It's only tested that this ending is the position in subscripts.
 - **Everything else is there, in order,** apart from some map entries (see below). A kept value is unchanged, and a mask or a replacement is just what the table says, unless it holds an echo of some kind in some reading. A document that has nothing to hide arrives unchanged.
 - **`redact_json` gives the same result** for the tree that std's parser reads, and fails on bad JSON, a repeated name or more levels than `max_depth`.
 
 The proofs stop here:
 - They're about the copy's values and keys, one at a time, and not about its JSON text. So a hidden text `"true"` can still be spelled by a Bool, and other text by JSON's quotes and escapes.
 - A key that's one of the schema's field names is exempt from the rules about hidden text.
-- They take std's word for what's a letter, and how it's folded.
-- Of a text, number or key that holds an echo, they say only that its copy holds none. Where the markers go, and that the rest of it stays, are only tested.
-- A map's entry isn't proved to stay if its key has an echo, or if its masked or replaced key could be the same as another. It's only tested that such entries stay, and how they're numbered for an audience that lists no label. One is dropped, and reported, only if the document's own subscripts leave its key no spelling.
+- They compare whole words, letter by letter, and take std's word for what's a letter and how it's folded. So `STRAUSS` isn't an echo of "Strauß", nor `YILDIZ` of "Yıldız", nor `annleeson` of "Ann Leeson".
+- Of a text, number or key that holds an echo, they say only that its copy holds none. It's only tested where the markers go, that the rest stays, and that a mask then shows nothing more. The rest doesn't always stay: if a marker would leave a new echo, the whole text may be emptied (see REVIEWS.md).
+- A map's entry isn't proved to stay if its key has an echo, or if its masked or replaced key could be the same as another. It's only tested that such keys are numbered apart. If the document has subscripts of its own, two keys can still be the same, and then the changed one's entry is dropped and reported.
 
 **Only tested:** the report, the errors' messages, the default limits, and speed. The report's paths are written by a type that takes only positions and the schema's field names, and an error has only a cause and an offset, so neither has a place for a document's text. The tests compare the copy and the report with a plain redactor's on random documents, which have whole and broken escapes, both kinds of mask, listed labels, and words in either case. They also have examples with long texts, wide and deep values, and odd numbers. test/large.stet runs large and hostile documents through a build.
 
