@@ -126,7 +126,7 @@ These hold for every call of `redact` that returns, whatever the document, the s
 The proofs stop here:
 - They're about the copy's values and keys, one at a time, and not about its JSON text. So a hidden text `"true"` can still be spelled by a Bool, and other text by JSON's quotes and escapes.
 - A key that's one of the schema's field names is exempt from the rules about hidden text.
-- They compare whole words, letter by letter, and take std's word for what's a letter and how it's folded. So `STRAUSS` isn't an echo of "Strauß", nor `YILDIZ` of "Yıldız", nor `annleeson` of "Ann Leeson".
+- Under a listed label, they compare whole words, letter by letter, and take std's word for what's a letter and how it's folded. So `STRAUSS` isn't an echo of "Strauß", nor `YILDIZ` of "Yıldız", nor `annleeson` of "Ann Leeson".
 - Of a text, number or key that holds an echo, they say only that its copy holds none. It's only tested where the markers go, that the rest stays, and that a mask then shows nothing more. The rest doesn't always stay: if a marker would leave a new echo, the whole text may be emptied (see REVIEWS.md).
 - A map's entry isn't proved to stay if its key has an echo, or if its masked or replaced key could be the same as another. It's only tested that such keys are numbered apart. If the document has subscripts of its own, two keys can still be the same, and then the changed one's entry is dropped and reported.
 
