@@ -1,5 +1,36 @@
 # Reviews
 
+## 2027-01-07, a second review, of commit 34111d5
+The code is the same as in the review below, and its bug is still there. I found one more way to lose a whole note. I found no hidden text left where the rules forbid it.
+
+### Bug: a whole note is emptied when an echo stands between the words of a hidden name
+The loss is the same as in the bug below, but no words are run together here, so mending that input may not mend this one.
+
+The texts `name` and `middle` are labeled `name`, and the text `note` has no label. The audience is `Audience([("name", :replace("[name]"))], marker: "***", by_pieces: ["name"])`. `loosely` gives the same result.
+
+- **Input:** `{"name":"Ann Lee","middle":"Marie","note":"Parcel 77 came late. Refund Ann Marie Lee by Friday."}`
+- **Right answer:** the note loses no more than the name, as in `Parcel 77 came late. Refund *** by Friday.`, which holds no echo. README.md lets the user choose the marker, and says that "the rest of the text stays as it was written".
+- **What it did:** `{"name":"[name]","middle":"[name]","note":""}`. The report has only the usual `$.note` under `echoes`.
+
+The markers `█████`, `…` and the empty text empty it too. So does the default marker, if the document also has an undescribed `"token":"[redacted]"` from an earlier redaction, or an undescribed `"redacted":false`.
+
+NOTES.md allows for this, in its line on `█`. I count it as a bug, since a middle name and a marker of stars are both ordinary, and the user gets no warning.
+
+### For the owner to decide
+I saw each of these. None is in the review below.
+
+1. **A mask can show most of another field's dropped value.** If `[REDACTED]` is dropped, the unlabeled text `pg://ann:[REDACTED]@db.internal.example.com/orders` gets a marker there. With a front mask of 16 it becomes `pg://ann:hunter2****`, and no echo is reported. If `48213` is dropped, `my PIN is 48213` with a mask of 4 becomes `****8213`. So labeling free text, as README.md advises, can show more of a secret than leaving it unlabeled.
+2. **Rule 7 in NOTES.md doesn't always hold for an audience that lists no label.** A kept map has 2,000 keys, and only the one at position 1234 has an echo. It becomes `/u/[redacted]#1234` if the dropped PIN is 4321, and `/u/[redacted]₍₁₂₃₄₎` if it's 1234, which tells the PIN. A three-digit code does the same in a map of 200 keys, with a minimum length of 3. That takes a coincidence, and the ticket asks for this numbering, so I don't count it as a bug. But the rule and the ticket disagree.
+3. **In a list of many records, each one's short secrets damage the others.** I gave each customer a dropped four-digit PIN, a kept eight-digit order number and a masked card. With 1,000 customers, 402 order numbers became text with a marker, and 113 cards lost their last four digits. With 10,000, that was 9,929 and 6,147. An undescribed `"year":2027` likewise takes the year out of a kept timestamp. README.md doesn't advise redacting such records one at a time.
+4. **A stray space or line break in a hidden value defeats the exact search.** A dropped `"hunter2\n"` leaves `pw is hunter2.`, and `"Ann Lee "` leaves `Ann Lee, called`. That follows from "only a whole value is found", but it's easy to miss for a password, where README.md advises the exact search.
+
+### What I tried
+- A separate project that adds the package by `stet add`. README.md's example prints what it says. I also tried `json.encode` of a type with variants, sets and Int keys, a tree that was edited and sorted by hand, and 2,000 tasks that shared a schema and an audience.
+- 40,000 notes built from a known answer, with names in five scripts and awkward passwords, escaped by Python's JSON, URL and form encoders. All came out exactly right. Of 100,000 random notes with escapes, the default marker and spaces after their words, none was emptied.
+- All 2,805 pairs of a letter and its one-letter other case. Only `ı` and `I` didn't match, which README.md says.
+- The size limit. 1 GiB is refused. One byte less, nearly all of it one kept text, took 7 s and 4 GB, or 88 s and 5 GB with escapes and a listed label. I didn't try that much hidden text. 40 MB of base64 with a front mask, by pieces, took 12 s and 3.9 GB, which is also above README.md's figures.
+- Lists, records, maps and both kinds of variant 10,000 levels deep, also inside tasks, large values 99 levels down, large documents that are cut short or repeat a name at the end, and names that are the same only once half surrogates are read. Nothing panicked or was slow.
+
 ## 2027-01-07, of commit 314388d
 I found one bug, which loses text. I found no hidden text left where the rules forbid it.
 
