@@ -1,7 +1,7 @@
 # Notes
 
 ## Open questions
-- What should a value show if both a mask and a front mask apply to it? The ticket doesn't say, and neither is the stricter, since each shows what the other covers. To keep rule 3, the package shows just `****`, as a mask of 0 does.
+None.
 
 ## Rules that must always hold
 1. A field that the schema doesn't describe never reaches the copy.
@@ -10,7 +10,7 @@
 4. The report never quotes a hidden value, and nor does an error.
 5. A label that the audience has no rule for is never shown.
 6. What the audience may see, and holds no echo of any kind in any reading, arrives exactly as it was written.
-7. No key's number is missing or different in a way that tells which number is hidden.
+7. No key's number is missing or different in a way that tells which number is hidden. The exception is an audience that lists no label, where a map's turn to subscripts can tell that one of its positions is a hidden number.
 8. Hidden text under a listed label can't be read in the copy in another letter case or with other gaps, in any reading, and nor can its pieces where they're asked for. The schema's field names are exempt.
 9. An audience that lists no label gets the exact search alone.
 10. A front mask of n never shows more than n characters of a value, or more than half of it.

@@ -54,6 +54,8 @@ An `Audience` has a treatment for each label. **A label that it doesn't list is 
 
 A map's key that's changed ends with its position, as in `[email]#2`, so that the keys stay distinct. If that would spell hidden text or another key anywhere in the map, the whole map uses subscripts, as in `[email]₍₂₎`. If the audience lists any label under `loosely` or `by_pieces` (see below), every changed key has subscripts, in every map and in a case's name, so that the choice says nothing about a hidden number. For any audience, a key has no position if even its subscripts would spell hidden text.
 
+**If the audience lists no label, a map's turn to subscripts can tell that one of its positions is a hidden number.** If the only changed key ends with `₍₁₂₃₄₎`, a reader can guess that the dropped PIN is 1234. Listing a label avoids that, even one that no field has.
+
 ## Echoes
 Every text and number that was dropped, masked, replaced or withheld is searched for in the whole copy, if it has at least 4 characters. Each echo becomes `[redacted]`. To choose both, write `Audience(rules, min_length: 6, marker: "…")`.
 
