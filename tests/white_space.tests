@@ -1,0 +1,20 @@
+// Hidden text that has white space at its ends.
+import redaction { Audience, Report, Schema }
+import ./helpers { redacted, scrubbed_note, text }
+
+fn beside_padded_text(note: Str) -> Text {
+  scrubbed_note(["hunter2\n", " Ann Lee ", " ab  "], note, Audience([]))
+}
+
+test beside_padded_text {
+  "pw is hunter2."    => "pw is [redacted]."
+  "Ann%20Lee, called" => "[redacted], called"
+  "to Ann Lee now"    => "to[redacted]now"
+  "cab"               => "cab"
+}
+
+test "the part that a mask covers is trimmed too" {
+  safe = redacted(`["Mary Hill","ask Mary."]`, Schema.tuple([text("mask"), Schema.text()]))
+  expect safe.document.json() == `["****Hill","ask [redacted]."]`
+  expect safe.report == Report { masked: ["$[0]"], echoes: ["$[1]"] }
+}
