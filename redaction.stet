@@ -3,6 +3,7 @@
 pub module
 
 import json { Tree }
+import unicode
 import ./src/audience
 import ./src/breadth { Breadth }
 import ./src/copier
@@ -49,6 +50,16 @@ pub fn redact(document: Tree, schema: Schema, audience: Audience) -> Redacted {
     if harms.is_private(text, document, schema, audience)
         and text.char_count() >= max(audience.min_length, 1) {
       not harms.shows(result.document, :exact(text), schema)
+    }
+  } by {
+    harms.private_text_is_hidden(text, document, job.top(), :exact)
+  }
+
+  // Nor can such a text be read without the white space at its ends.
+  claim every text: Text {
+    if harms.is_private(text, document, schema, audience)
+        and unicode.trim(text).char_count() >= max(audience.min_length, 1) {
+      not harms.shows(result.document, :exact(unicode.trim(text)), schema)
     }
   } by {
     harms.private_text_is_hidden(text, document, job.top(), :exact)

@@ -74,11 +74,20 @@ fn Model.hide_all(edit self, value: Tree, labels: [Label]) {
   }
 }
 
+fn trimmed(text: Str) -> Text {
+  chars = text.char_list()
+  first = chars.find_where(char => not char.is_space()) else return ""
+  last = chars.find_last_where(char => not char.is_space()) else first
+  chars[first..last + 1].map(char => "{char}").join("")
+}
+
 // Returns the model for the second walk.
 fn Model.searching(self) -> Model {
   var next = Model { min_length: @min_length, listed: @listed }
   for (text, labels) in @hidden {
-    if text.char_count() >= @min_length { next.needles.push(text) }
+    for needle in [text, trimmed(text)] {
+      if needle.char_count() >= @min_length { next.needles.push_unique(needle) }
+    }
 
     with_pieces = labels.any(label => @listed.by_pieces.has(label))
     if with_pieces or labels.any(label => @listed.loosely.has(label)) {

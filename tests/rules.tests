@@ -91,6 +91,35 @@ test "a hidden value is taken out however it's escaped, and what's around it sta
   }
 }
 
+test "a value is taken out whatever white space it's hidden with, and however it's hidden" (
+  seed: u32,
+) {
+  var rng = random.new(seed)
+
+  // These are all that Unicode lists as White_Space.
+  spaces = (
+    "\t\n\u{b}\u{c}\r \u{85}\u{a0}\u{1680}\u{2028}\u{2029}\u{202f}\u{205f}\u{3000}"
+      + List.filled_by(11, n => "{Char(0x2000 + u32(n))}").join("")
+  ).char_list()
+  for space in spaces {
+    other = "{spaces[rng.below(spaces.size)]}".repeat(rng.below(3))
+    (before, after) = if rng.below(2) == 0 { ("{space}", other) } else { (other, "{space}") }
+    padded = json.quote("{before}pw{space}é{after}")
+    (value, hiding) = [
+      (padded, Schema.text().labeled(["secret", "swapped", "last_one", "first_two"][rng.below(4)])),
+      (padded, Schema.bool()),
+      ("\{{padded}:1}", Schema.record([])),
+      ("\{{padded}:1}", Schema.map(Schema.number(), key_labels: ["secret"])),
+    ][rng.below(4)]
+
+    reading = Reading.all[rng.below(4)]
+    note = json.quote("({draw_spelling(edit rng, "pw{space}é", reading)})")
+    schema = Schema.tuple([Schema.text(), hiding])
+    safe = redaction.redact_json("[{note},{value}]", schema, audience(4))
+    expect safe.document.root().item(0).text() == "({samples.marker})"
+  }
+}
+
 test "a listed value is taken out in any letter case, with any gaps and escapes" (seed: u32) {
   var rng = random.new(seed)
 
