@@ -5,7 +5,7 @@ None.
 
 ## Rules that must always hold
 1. A field that the schema doesn't describe never reaches the copy.
-2. No hidden text of the minimum length or more can be read in the copy, in any of the four readings: as written, as JSON text, as a URL or as a form. The schema's field names are exempt.
+2. No hidden text of the minimum length or more can be read in the copy, in any of the four readings: as written, as JSON text, as a URL or as a form. Hidden text without the Unicode white space at its ends counts as hidden too. The schema's field names are exempt.
 3. When two labels apply, the stricter treatment wins, so no character is shown that either one covers.
 4. The report never quotes a hidden value, and nor does an error.
 5. A label that the audience has no rule for is never shown.

@@ -57,7 +57,7 @@ A map's key that's changed ends with its position, as in `[email]#2`, so that th
 **If the audience lists no label, a map's turn to subscripts can tell that one of its positions is a hidden number.** If the only changed key ends with `₍₁₂₃₄₎`, a reader can guess that the dropped PIN is 1234. Listing a label avoids that, even one that no field has.
 
 ## Echoes
-Every text and number that was dropped, masked, replaced or withheld is searched for in the whole copy, if it has at least 4 characters. Each echo becomes `[redacted]`. To choose both, write `Audience(rules, min_length: 6, marker: "…")`.
+Every text and number that was dropped, masked, replaced or withheld is searched for in the whole copy, if it has at least 4 characters. So is the same text without the Unicode white space at its ends, if that leaves enough. Each echo becomes `[redacted]`. To choose both, write `Audience(rules, min_length: 6, marker: "…")`.
 
 A log's text often holds a request's body or its URL, so each text, number and key is searched in four readings:
 
@@ -68,7 +68,7 @@ A log's text often holds a request's body or its URL, so each text, number and k
 | As a URL | One to four `%XX` that are one character's valid UTF-8 | `Zo%C3%AB%20Lee` |
 | As a form | The same, and a written `+` is a space | `Zo%c3%ab+Lee` |
 
-Anything else reads as itself, so a broken escape doesn't stop the search. The marker takes the place of the characters that spell the echo, and the rest of the text stays as it was written. Hidden text is taken as it is, and its own escapes aren't undone.
+Anything else reads as itself, so a broken escape doesn't stop the search. The marker takes the place of the characters that spell the echo, and the rest of the text stays as it was written. Hidden text's own escapes aren't undone.
 
 ### Echoes as people write them
 That search is exact, so if "Ann Leeson" is hidden, `ANN LEESON` and `Ms Leeson` stay. To find those too, list the label under `loosely` or `by_pieces`:
@@ -118,7 +118,7 @@ These hold for every call of `redact` that returns, whatever the document, the s
 - **What's undescribed or dropped is left out,** or is null where it has to keep its place.
 - **A label reaches everything inside its value, and the strictest treatment wins.** A label that has no rule is dropped.
 - **A front mask shows only a value's start:** at most n characters, and at most half of them, whatever other labels apply. Another field that holds the same value may still show its end.
-- **No hidden text of the minimum length or more can be read** in any text, number or key of the copy, at any depth, in any of the four readings. That includes masks, replacements and markers. Hidden text is every text and number that's dropped, masked, replaced or withheld, and the keys, unknown names and case names that are hidden. So is the part that a mask or a front mask covers, unless a stricter treatment overrides that mask.
+- **No hidden text of the minimum length or more can be read** in any text, number or key of the copy, at any depth, in any of the four readings. That includes masks, replacements and markers. Hidden text is every text and number that's dropped, masked, replaced or withheld, and the keys, unknown names and case names that are hidden. So is the part that a mask or a front mask covers, unless a stricter treatment overrides that mask. Each of those counts without the white space at its ends too, as std trims it.
 - **Hidden text under a listed label can't be read in another letter case, or with other gaps between its words and digits,** if it has the minimum length in letters and digits. Nor can its pieces, where they're asked for. That holds in all the same places and readings.
 - **An audience that lists no label gets only the exact search.**
 - **If an audience lists a label, every changed key gets an ending that depends only on its position,** unless that would spell hidden text. It's only tested that this ending is the position in subscripts.

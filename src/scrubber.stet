@@ -2,11 +2,13 @@
 
 part proofs/scrubber
 
+import unicode
 import ./escapes
 import ./finder { Finder }
 import ./loose { Needles }
 import ./span { Span, merged }
 import ./spelling { Escaping, Secret, first_escape, read_as, spells }
+import ./wording { is_exact }
 
 // This stands for an echo where the usual marker would spell some hidden text.
 const spare_marker = "█"
@@ -23,13 +25,35 @@ pub fn Scrubber.new(
   from loose
   claim every secret: Secret {
     result.looks_for(secret) == match secret {
-      :exact(text) => hidden.has(text) and text.char_count() >= min_length and not text.is_empty()
+      :exact(text) => any source in hidden { is_exact(text, source, min_length) }
       :loose(_) => loose.looks_for(secret)
     }
   }
 
-  exact = hidden.filter(text => text.char_count() >= min_length)
-  Scrubber { finder: Finder(exact, loose), marker }
+  Scrubber { finder: Finder(exact_needles(hidden, min_length), loose), marker }
+}
+
+// A value may be stored with a stray space or line break that its echo doesn't have.
+fn exact_needles(hidden: [Str], min_length: Size) -> List<Str> {
+  from hidden
+  claim every needle: Text {
+    (result.has(needle) and not needle.is_empty())
+      == any text in hidden { is_exact(needle, text, min_length) }
+  }
+
+  var needles = List<Str>()
+  for at, text in hidden {
+    invariant every needle: Text {
+      (needles.has(needle) and not needle.is_empty())
+        == any done in hidden[..at] { is_exact(needle, done, min_length) }
+    }
+
+    if text.char_count() >= min_length { needles.push(text) }
+    trimmed = unicode.trim(text)
+    if trimmed != text and trimmed.char_count() >= min_length { needles.push(trimmed) }
+  }
+
+  needles
 }
 
 pub fn Scrubber.is_clean(self, text: Str) -> Bool {

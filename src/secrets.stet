@@ -7,7 +7,7 @@ import ./places { Place }
 import ./schema { Schema }
 import ./spelling { Secret, spells }
 import ./treatment { Treatment, split_for_front_mask, split_for_mask }
-import ./wording { is_piece, is_whole }
+import ./wording { is_exact, is_piece, is_whole }
 
 // What one call of `redact` is given.
 pub spec data Job { document: Tree, schema: Schema, audience: Audience }
@@ -16,16 +16,13 @@ pub spec fn Job.top(self) -> Place {
   Place { schema: @schema, audience: @audience, outer: :keep, outer_breadth: :exact }
 }
 
-// Whether no copy of the secret may be left. It's a hidden text that's long enough, or the words
-// and digits of one that's under a listed label, or one of the pieces that were asked for.
+// Whether no copy of the secret may be left. It's a hidden text that's long enough, trimmed or not,
+// or the words and digits of one that's under a listed label, or a piece that was asked for.
 pub spec fn Job.forbids(self, secret: Secret) -> Bool {
   min_length = @audience.min_length
   any text: Text {
     match secret {
-      :exact(exact) => exact == text
-        and @hides(text, :exact)
-        and not text.is_empty()
-        and text.char_count() >= min_length
+      :exact(exact) => @hides(text, :exact) and is_exact(exact, text, min_length)
       :loose(phrase) => (@hides(text, :loose) and is_whole(phrase, text, min_length))
         or (@hides(text, :pieces) and is_piece(phrase, text, min_length))
     }
