@@ -67,6 +67,11 @@ pub fn Scrubber.scrub(self, text: Str) -> Text? {
   claim (result is none) == @allows(text)
   claim if result is some(scrubbed) { @allows(scrubbed) }
 
+  // A text never vanishes without a trace, unless the marker is empty or the spare one is hidden.
+  claim if result is some(scrubbed) and scrubbed.is_empty() {
+    @marker.is_empty() or not @allows(spare_marker)
+  }
+
   echoes = @echoes_in(text)
   if echoes.is_empty() { return none }
 

@@ -124,25 +124,36 @@ fn Model.echo_ends(self, text: Str) -> List<Int> {
   ends
 }
 
+fn marked(text: Str, ends: [Int], marker: Str) -> Text {
+  var out = List<u8>(), covered_to = 0
+  for at, byte in text.bytes {
+    if at >= covered_to {
+      out.extend(if ends[at] == 0 { [byte] } else { marker.bytes })
+    }
+
+    covered_to = max(covered_to, ends[at])
+  }
+
+  out.utf8_lossy()
+}
+
 fn Model.scrub(edit self, text: Str, path: Str) -> Text {
   if not @has_echo(text) { return text }
 
   @report.echoes.push(path)
   ends = @echo_ends(text)
   for marker in [samples.marker, "█"] {
-    var out = List<u8>(), covered_to = 0
-    for at, byte in text.bytes {
-      if at >= covered_to {
-        out.extend(if ends[at] == 0 { [byte] } else { marker.bytes })
-      }
-
-      covered_to = max(covered_to, ends[at])
-    }
-
-    if not @has_echo(out.utf8_lossy()) { return out.utf8_lossy() }
+    once = marked(text, ends, marker)
+    if not @has_echo(once) { return once }
   }
 
-  ""
+  for marker in [samples.marker, "█"] {
+    var out = marked(text, ends, marker)
+    for _ in 2..=4 { out = marked(out, @echo_ends(out), marker) }
+    if not @has_echo(out) { return out }
+  }
+
+  if @has_echo("█") { "" } else { "█" }
 }
 
 fn Model.text(edit self, text: Str, level: Level, labels: [Label], path: Str) -> Text {

@@ -149,6 +149,35 @@ test "a listed value is taken out in any letter case, with any gaps and escapes"
   }
 }
 
+test "a note loses only its echoes, old or new, if four rounds are enough" (seed: u32) {
+  var rng = random.new(seed)
+  schema = Schema.tuple([Schema.text(), Schema.list(Schema.text().labeled("secret"))])
+  hidden = ["Marie", "Ann Lee", "Smith", "12-34", "redacted"].map(text => Tree.text(text))
+  for marker in ["[redacted]", "***", "…", "<gone>"] {
+    var note = "", others = ""
+    for _ in 0..=rng.below(4) {
+      // Each layer only becomes an echo once what's inside it has a marker.
+      var name = "Marie"
+      for _ in 0..rng.below(4) {
+        name = ["ANN {name} LEE", "{name}smith", "1 2{name}3 4"][rng.below(3)]
+      }
+
+      other = [", parcel 77: ", " or ", ". Tschüß, ", "/%41/"][rng.below(4)]
+      note.add(other + name + other)
+      others.add(other + other)
+    }
+
+    listing = Audience([], marker: marker, loosely: ["secret"])
+    copied =
+      redact(:list([:text(note), :list(hidden)]), schema, listing).document.root().item(0).text()
+
+    // A marker that has a word keeps the layers around it apart, so those may stay.
+    var rest = copied
+    for part in [marker, "█", "ANN ", " LEE", "1 2", "3 4"] { rest = rest.replace(part, "") }
+    expect rest == others
+  }
+}
+
 test "no word of what's withheld by pieces can be read in the copy" (seed: u32) {
   var rng = random.new(seed)
   for _ in 0..20 {
