@@ -14,6 +14,7 @@ None.
 8. Hidden text under a listed label can't be read in the copy in another letter case or with other gaps, in any reading, and nor can its pieces where they're asked for. The schema's field names are exempt.
 9. An audience that lists no label gets the exact search alone.
 10. A front mask of n never shows more than n characters of a value, or more than half of it.
+11. A text loses only its echoes, old or new, unless four rounds of markers leave one.
 
 ## Other rules
 - A front mask shows a value's start and then `****`, so the part that it covers is the end. What these notes say of a mask holds for it too.
@@ -46,5 +47,5 @@ None.
 - Echoes that overlap in the written text get one marker, whichever readings and searches found them. Those that only touch get one each.
 - An echo as written may start or end inside an escape, and then the marker cuts it. If 2019 is hidden, `it\u2019s` becomes `it\u[redacted]s`.
 - Whether a marker or a key's position would spell hidden text is asked of the whole new text, in every reading and by every search.
-- If the marker would spell hidden text, `█` is used in that text. If that would too, the text is emptied. `█` is a gap, so it doesn't keep the words around it from joining into a loose echo.
+- `█` is a gap, so it doesn't keep the words around it from joining into a loose echo.
 - What's inside a value that's dropped, replaced or withheld isn't reported.

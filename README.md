@@ -70,6 +70,14 @@ A log's text often holds a request's body or its URL, so each text, number and k
 
 Anything else reads as itself, so a broken escape doesn't stop the search. The marker takes the place of the characters that spell the echo, and the rest of the text stays as it was written. Hidden text's own escapes aren't undone.
 
+A marker can leave a new echo, by spelling hidden text or by changing what's beside it. The text then gets the first of these that has none:
+
+1. `█` in place of the marker.
+2. Markers on the new echoes in their turn, for up to four rounds in all. With "John" and "Smith" hidden by pieces (see below), `Johnsmith@example.com` becomes `[redacted][redacted]@example.com`.
+3. The same afresh, with `█`.
+4. Just `█`, in place of the whole text.
+5. Empty text, if `█` is hidden too.
+
 ### Echoes as people write them
 That search is exact, so if "Ann Leeson" is hidden, `ANN LEESON` and `Ms Leeson` stay. To find those too, list the label under `loosely` or `by_pieces`:
 
@@ -129,7 +137,7 @@ The proofs stop here:
 - They're about the copy's values and keys, one at a time, and not about its JSON text. So a hidden text `"true"` can still be spelled by a Bool, and other text by JSON's quotes and escapes.
 - A key that's one of the schema's field names is exempt from the rules about hidden text.
 - Under a listed label, they compare whole words, letter by letter, and take std's word for what's a letter and how it's folded. So `STRAUSS` isn't an echo of "Strauß", nor `YILDIZ` of "Yıldız", nor `annleeson` of "Ann Leeson".
-- Of a text, number or key that holds an echo, they say only that its copy holds none. It's only tested where the markers go, that the rest stays, and that a mask then shows nothing more. The rest doesn't always stay: if a marker would leave a new echo, the whole text may be emptied (see REVIEWS.md).
+- Of a text, number or key that holds an echo, they say only that its copy holds none, and that taking echoes out never empties it unless the marker is empty or `█` is hidden. It's only tested where the markers go, that the rest stays if four rounds are enough, and that a mask then shows nothing more.
 - A map's entry isn't proved to stay if its key has an echo, or if its masked or replaced key could be the same as another. It's only tested that such keys are numbered apart. If the document has subscripts of its own, two keys can still be the same, and then the changed one's entry is dropped and reported.
 
 **Only tested:** the report, the errors' messages, the default limits, and speed. The report's paths are written by a type that takes only positions and the schema's field names, and an error has only a cause and an offset, so neither has a place for a document's text. The tests compare the copy and the report with a plain redactor's on random documents, which have whole and broken escapes, both kinds of mask, listed labels, and words in either case. They also have examples with long texts, wide and deep values, and odd numbers. test/large.stet runs large and hostile documents through a build.

@@ -13,6 +13,9 @@ import ./wording { is_exact }
 // This stands for an echo where the usual marker would spell some hidden text.
 const spare_marker = "█"
 
+// Each round searches the whole text, so without a limit, nested echoes would take quadratic time.
+const max_rounds = 4
+
 pub type Scrubber { finder: Finder, marker: Text }
 
 // It looks for each hidden text that has at least `min_length` characters, and for the needles.
@@ -75,13 +78,37 @@ pub fn Scrubber.scrub(self, text: Str) -> Text? {
   echoes = @echoes_in(text)
   if echoes.is_empty() { return none }
 
-  // A marker can spell hidden text, by itself or with what's beside it.
-  for marker in [@marker[..], spare_marker] {
-    scrubbed = with_markers(text, echoes, marker)
-    if @is_clean(scrubbed) { return scrubbed }
+  // A marker can spell hidden text, by itself or with what's beside it. It can also free a word
+  // that was joined to the echo, or leave just a gap between two others.
+  for rounds in [1, max_rounds] {
+    for marker in [@marker[..], spare_marker] {
+      if @marked(text, echoes, marker, rounds) is some(scrubbed) { return scrubbed }
+    }
   }
 
-  ""
+  if @is_clean(spare_marker) { spare_marker } else { "" }
+}
+
+// Puts markers on the echoes, and then on those that this makes, for up to `rounds` rounds in all.
+// Returns none if echoes are still left.
+fn Scrubber.marked(self, text: Str, echoes: [Span], marker: Str, rounds: Size) -> Text? {
+  claim if result is some(scrubbed) {
+    @allows(scrubbed) and (echoes.is_empty() or marker.is_empty() or not scrubbed.is_empty())
+  }
+
+  var scrubbed = with_markers(text, echoes, marker)
+  for _ in 1..rounds {
+    invariant echoes.is_empty() or marker.is_empty() or not scrubbed.is_empty()
+
+    left = @echoes_in(scrubbed)
+    if left.is_empty() { return scrubbed }
+
+    // An echo in the middle of the marker outlasts every round, and each would multiply the text.
+    if @finder.spans(marker).any(span => 0 < span.start and span.end < marker.size) { return none }
+    scrubbed = with_markers(scrubbed, left, marker)
+  }
+
+  if @is_clean(scrubbed) { scrubbed } else { none }
 }
 
 // Returns the stretches of the written text that spell an echo in some reading, in order.
@@ -107,6 +134,8 @@ fn Scrubber.echoes_in(self, text: Str) -> List<Span> {
 }
 
 fn with_markers(text: Str, echoes: [Span], marker: Str) -> Text {
+  claim echoes.is_empty() or marker.is_empty() or not result.is_empty()
+
   var out = "", done = 0
   for echo in echoes {
     out.add(text[done..echo.start])

@@ -18,7 +18,7 @@ test "empty text is never an echo" { expect scrubbed([""], "abc", 0, "?") is non
 test "a marker never spells hidden text" {
   expect scrubbed(["hunter2", "acted"], "it's hunter2") == "it's █"
   expect scrubbed(["hunter2", "ed]!"], "hunter2!") == "█!"
-  expect scrubbed(["hunter2", "acted", "'s █"], "it's hunter2") == ""
+  expect scrubbed(["hunter2", "acted", "'s █"], "it's hunter2") == "it█"
 }
 
 test "an empty marker doesn't join two halves of a hidden text" {

@@ -105,6 +105,36 @@ fn main() {
 
   check_loose_echoes(schema)
   check_front_masks(schema)
+  check_rounds(schema)
+}
+
+fn check_rounds(schema: Schema) {
+  stars = Audience([], marker: "***", loosely: ["contact", "financial"])
+  check(
+    "echoes that each take four rounds",
+    ticket("Ann Lee", "Marie", "To Ann Ann Ann Marie Lee Lee Lee. ".repeat(200_000)),
+    schema,
+    json.object().put("note", "To ***. ".repeat(200_000)).finish(),
+    stars,
+  )
+
+  check(
+    "an echo that would take half a million rounds",
+    ticket("Ann Lee", "Marie", "Ann ".repeat(500_000) + "Marie" + " Lee".repeat(500_000)),
+    schema,
+    `{"note":"█"}`,
+    stars,
+  )
+
+  // Four rounds of this marker would make the note 10,000 times as long.
+  letters = "[redacted]".char_list().map(char => "\"{char}\"").join(",")
+  check(
+    "a marker whose every character is hidden",
+    "\{\"extra\":[{letters},\"██\"],\"note\":\"{"a".repeat(1 << 22)}\"}",
+    schema,
+    `{"note":"█"}`,
+    support(min_length: 1),
+  )
 }
 
 fn check_front_masks(schema: Schema) {

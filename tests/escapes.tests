@@ -95,15 +95,15 @@ test "an escaped echo is found in a number, a case, a mask and a replacement" {
 test "a marker spells no hidden text in any reading" {
   audience = Audience([], marker: "X")
   expect scrubbed(["9090", "X now"], "pin 9090%20now", audience) == "pin █%20now"
-  expect scrubbed(["9090", "X now", "█ now"], "pin 9090%20now", audience) == ""
+  expect scrubbed(["9090", "X now", "█ now"], "pin 9090%20now", audience) == "pin X"
 }
 
 test "a marker doesn't complete an escape that spells hidden text" {
   expect scrubbed(["9090", "Ann Lee"], "Ann%290900Lee", Audience([], marker: "")) == "Ann%2█0Lee"
 }
 
-test "a text is emptied if taking out an echo would turn what follows into one" {
-  expect scrubbed([`new\`, "Ann Lee"], `\new\\u0041nn Lee`) == ""
+test "a second marker follows if taking out an echo turns what comes after it into one" {
+  expect scrubbed([`new\`, "Ann Lee"], `\new\\u0041nn Lee`) == `\[redacted][redacted]`
 
   // Here the JSON reading's echo takes both backslashes with it.
   expect scrubbed([`dir\`, "Ann Lee"], `dir\\u0041nn Lee`) == "[redacted]u0041nn Lee"

@@ -68,7 +68,7 @@ test "echoes that overlap get one marker, and those that touch get one each" {
 test "a marker never makes a loose echo" {
   expect note_beside(["Ann Lee", "REDACTED"], "ann lee") == "█"
   expect note_beside(["Ann Lee", "9090"], "ann 9090 lee") == "ann [redacted] lee"
-  expect note_beside(["Ann Lee", "9090"], "ann 9090 lee", marker: "***") == ""
+  expect note_beside(["Ann Lee", "9090"], "ann 9090 lee", marker: "***") == "***"
 }
 
 test "only the text under a listed label is searched for loosely" {

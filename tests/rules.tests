@@ -159,7 +159,10 @@ test "a note loses only its echoes, old or new, if four rounds are enough" (seed
       // Each layer only becomes an echo once what's inside it has a marker.
       var name = "Marie"
       for _ in 0..rng.below(4) {
-        name = ["ANN {name} LEE", "{name}smith", "1 2{name}3 4"][rng.below(3)]
+        // Two words that are run together are no echo, unless one is an exact copy.
+        can_join = name == "Marie" or name.ends_with("4")
+        layers = ["ANN {name} LEE", "1 2{name}3 4", "{name}smith"]
+        name = layers[rng.below(if can_join { 3 } else { 2 })]
       }
 
       other = [", parcel 77: ", " or ", ". Tschüß, ", "/%41/"][rng.below(4)]
