@@ -1,0 +1,40 @@
+// Masks that cut through an echo of another field's value.
+import json
+import redaction { Audience, Report, Schema, Treatment }
+import ./helpers { redacted, text }
+
+// Returns the copy of a masked text, and checks that it's reported as an echo just if it has a
+// marker. The other values have the label "other".
+fn masked_beside(others: [Str], treatment: Treatment, mask: Treatment, value: Str) -> Text {
+  source = "[{json.quote(value)},[{others.map(other => json.quote(other)).join(",")}]]"
+  schema = Schema.tuple([text("mask"), Schema.list(text("other"))])
+  safe = redacted(source, schema, Audience([("mask", mask), ("other", treatment)]))
+  shown: Text = safe.document.root().item(0).text()
+  expect safe.report.masked.first() == "$[0]"
+  expect safe.report.echoes.count(path => path == "$[0]")
+    == if shown.contains("[redacted]") { 1 } else { 0 }
+  shown
+}
+
+fn beside_secrets(mask: Treatment, value: Str) -> Text {
+  masked_beside(["[REDACTED]", "48213", "p@ssword"], :drop, mask, value)
+}
+
+test beside_secrets {
+  :front_mask(16), "pg://ann:[REDACTED]@db.internal.example.com/orders" => "pg://ann:[redacted]****"
+  :mask(4), "my PIN is 48213"                                         => "****[redacted]"
+  :mask(4), "48213 is my PIN"                                         => "**** PIN"
+  :mask(8), "u=ann&pw=p%40ssword&x=1"                                 => "****[redacted]&x=1"
+}
+
+test "an echo that's the whole value doesn't count" {
+  card = "4111222233334444"
+  expect masked_beside([card], :drop, :mask(4), card) == "****4444"
+  expect beside_secrets(:front_mask(4), "p%40ssword") == "p%40****"
+}
+
+test "nor does an echo of text that's only masked" {
+  card = "4111222233334444"
+  expect masked_beside([card], :mask(4), :mask(4), "paid by {card}") == "****4444"
+  expect masked_beside([], :drop, :mask(4), "4242424242424242") == "****4242"
+}
