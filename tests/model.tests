@@ -17,10 +17,13 @@ const dropped = Level { strictness: 3 }
 type Model {
   min_length: Size,
   listed: Listed,
-  // Each hidden text, with all the labels that reach it.
+  // Each text that's dropped, replaced or withheld, with all the labels that reach it.
   hidden: List<(Text, List<Label>)> = [],
-  // What the first walk found to search for, exactly and loosely.
+  // The same for the texts that are masked, and the parts that their masks cover.
+  masked: List<(Text, List<Label>)> = [],
+  // What the first walk found to search for: exactly, across a mask's edge, and loosely.
   needles: List<Text> = [],
+  withheld: List<Text> = [],
   sought: List<List<Text>> = [],
   report: Report = Report {},
 }
@@ -84,9 +87,12 @@ fn trimmed(text: Str) -> Text {
 // Returns the model for the second walk.
 fn Model.searching(self) -> Model {
   var next = Model { min_length: @min_length, listed: @listed }
-  for (text, labels) in @hidden {
+  for at, (text, labels) in @hidden + @masked {
     for needle in [text, trimmed(text)] {
-      if needle.char_count() >= @min_length { next.needles.push_unique(needle) }
+      if needle.char_count() < @min_length { continue }
+
+      next.needles.push_unique(needle)
+      if at < @hidden.size { next.withheld.push_unique(needle) }
     }
 
     with_pieces = labels.any(label => @listed.by_pieces.has(label))
@@ -103,22 +109,31 @@ fn Model.has_echo(self, text: Str) -> Bool {
     or Reading.all.any(reading => not loose_echoes(letters(text, reading), @sought).is_empty())
 }
 
-// For each byte of the text, where the longest echo that starts there ends, or 0.
-fn Model.echo_ends(self, text: Str) -> List<Int> {
-  needles = @needles.map(needle => needle.char_list())
-  var ends = List.filled(text.size, 0)
+// Where each copy of one of the needles starts and ends, in any reading.
+fn exact_echoes(text: Str, needles: [Text]) -> List<(Size, Size)> {
+  sought = needles.map(needle => needle.char_list())
+  var found = List<(Size, Size)>()
   for reading in Reading.all {
     read = letters(text, reading)
-    for (start, end) in loose_echoes(read, @sought) { ends[start] = max(ends[start], end) }
-
     chars = read.map(letter => letter.char)
     for at, first in read {
-      for needle in needles {
+      for needle in sought {
         if chars[at..].first_items(needle.size) == needle {
-          ends[first.start] = max(ends[first.start], read[at + needle.size - 1].end)
+          found.push((first.start, read[at + needle.size - 1].end))
         }
       }
     }
+  }
+
+  found
+}
+
+// For each byte of the text, where the longest echo that starts there ends, or 0.
+fn Model.echo_ends(self, text: Str, cut_parts: [(Size, Size)] = []) -> List<Int> {
+  loose = Reading.all.flat_map(reading => loose_echoes(letters(text, reading), @sought))
+  var ends = List.filled(text.size, 0)
+  for (start, end) in exact_echoes(text, @needles) + loose + cut_parts {
+    ends[start] = max(ends[start], end)
   }
 
   ends
@@ -137,11 +152,11 @@ fn marked(text: Str, ends: [Int], marker: Str) -> Text {
   out.utf8_lossy()
 }
 
-fn Model.scrub(edit self, text: Str, path: Str) -> Text {
-  if not @has_echo(text) { return text }
+fn Model.scrub(edit self, text: Str, path: Str, cut_parts: [(Size, Size)] = []) -> Text {
+  if cut_parts.is_empty() and not @has_echo(text) { return text }
 
   @report.echoes.push(path)
-  ends = @echo_ends(text)
+  ends = @echo_ends(text, cut_parts)
   for marker in [samples.marker, "█"] {
     once = marked(text, ends, marker)
     if not @has_echo(once) { return once }
@@ -159,8 +174,8 @@ fn Model.scrub(edit self, text: Str, path: Str) -> Text {
 fn Model.text(edit self, text: Str, level: Level, labels: [Label], path: Str) -> Text {
   if level == shown { return @scrub(text, path) }
 
-  @hidden.push((text, labels))
   if level == replaced or level == dropped {
+    @hidden.push((text, labels))
     @report.replaced.push(path)
     return @scrub(samples.replacement, path)
   }
@@ -176,9 +191,20 @@ fn Model.text(edit self, text: Str, level: Level, labels: [Label], path: Str) ->
     tail = "{covered.pop() else panic("it has two characters")}{tail}"
   }
 
-  @hidden.push((covered, labels))
+  @masked.push((text, labels))
+  @masked.push((covered, labels))
   @report.masked.push(path)
-  @scrub("{head}****{tail}", path)
+
+  // These are the places in the masked text that would show part of an echo.
+  var cut_parts = List<(Size, Size)>()
+  tail_start = text.size - tail.size
+  for (start, end) in exact_echoes(text, @withheld) {
+    if (start, end) == (0, text.size) { continue }
+    if start < head.size < end { cut_parts.push((start, head.size)) }
+    if start < tail_start < end { cut_parts.push((4, 4 + end - tail_start)) }
+  }
+
+  @scrub("{head}****{tail}", path, cut_parts)
 }
 
 fn Model.key(
@@ -416,5 +442,34 @@ test "they're the same for a long note of words and digits, beside some that are
     (min_length, listed) = (1 + rng.below(9), samples.draw_listed(edit rng))
     expect redact(document, plan.schema(), samples.audience(min_length, listed))
       == plain_redact(document, plan, min_length, listed)
+  }
+}
+
+test "they're the same for masked notes whose echoes overlap" (seed: u32) {
+  var rng = random.new(seed)
+  text = Plan { labels: [], kind: :text, children: [] }
+  mask: Label = each(:last_three, :first_four)
+  plan = Plan {
+    labels: [],
+    kind: :tuple,
+    children: [
+      Plan { labels: [:secret], kind: :list, children: [text] },
+      Plan { labels: [mask], kind: :list, children: [text] },
+    ],
+  }
+
+  // With so few characters, most notes have an echo, and some are one.
+  chars = ["x", "x", "x", "é", " "]
+  for _ in 0..30 {
+    texts = List.filled_by(6, _ => List.filled_by(rng.below(9), _ => chars[rng.below(5)]).join(""))
+    notes = texts[2..].map(note => {
+      reading = Reading.all[rng.below(4)]
+      Tree.text(samples.draw_spelling(edit rng, note, reading))
+    })
+
+    document: Tree = :list([:list(texts[..3].map(secret => Tree.text(secret))), :list(notes)])
+    min_length = 2 + rng.below(3)
+    expect redact(document, plan.schema(), samples.audience(min_length))
+      == plain_redact(document, plan, min_length)
   }
 }

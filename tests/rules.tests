@@ -75,6 +75,41 @@ test "a front mask shows only a value's start, whatever its other labels and its
   }
 }
 
+test "a mask shows no part of a withheld value inside its text, and nothing that it covers" (
+  seed: u32,
+) {
+  var rng = random.new(seed)
+
+  // The secret and its escapes have none of the characters that are around it.
+  (secret, before, after) = ("p@ss wörd😀", "GHIJKLMNOP", "QRSTVWXYZ!")
+  for _ in 0..30 {
+    reading = Reading.all[rng.below(4)]
+    (start, end) = (before[..rng.below(11)], after[..rng.below(11)])
+    if start.is_empty() and end.is_empty() { continue }
+
+    value = start + draw_spelling(edit rng, secret, reading) + end
+    asked = rng.below(20)
+    count = min(asked, value.char_count() / 2)
+
+    // The secret is as long as either of its neighbors, so no mask shows what's beyond it.
+    (mask, expected) = if rng.below(2) == 0 {
+      marker = if count > start.size { "█" } else { "" }
+      (Treatment.front_mask(asked), "{start.first_bytes(count)}{marker}****")
+    } else {
+      marker = if count > end.size { "█" } else { "" }
+      (Treatment.mask(asked), "****{marker}{end.last_bytes(count)}")
+    }
+
+    hiding = [Schema.text().labeled("drop"), Schema.text().labeled("swap"), Schema.bool()]
+    schema = Schema.tuple([Schema.text().labeled("mask"), hiding[rng.below(3)]])
+    reader = Audience([("mask", mask), ("swap", :replace("-"))], marker: "█")
+    padded = secret + ["", "\n"][rng.below(2)]
+    safe = redact(:list([:text(value), :text(padded)]), schema, reader)
+    expect safe.document.root().item(0).text() == expected
+    expect safe.report.echoes.has("$[0]") == expected.contains("█")
+  }
+}
+
 test "a hidden value is taken out however it's escaped, and what's around it stays" (seed: u32) {
   var rng = random.new(seed)
 
