@@ -15,10 +15,14 @@ None.
 9. An audience that lists no label gets the exact search alone.
 10. A front mask of n never shows more than n characters of a value, or more than half of it.
 11. A text loses only its echoes, old or new, unless four rounds of markers leave one.
+12. A mask that cuts through an exact echo of dropped, replaced or withheld text shows no part of it, unless that echo is the whole masked value. No marker makes a mask show a character that it covers.
 
 ## Other rules
 - A front mask shows a value's start and then `****`, so the part that it covers is the end. What these notes say of a mask holds for it too.
 - Of two front masks, the smaller wins. A mask and a front mask together are a mask of 0, so the part that they cover is the whole value.
+- What's inside a masked variant counts as dropped, so no other mask may cut through its echo.
+- Whether a cut echo is the whole masked value is asked of each echo alone. So if `hunter22` with a line break after it is both dropped and masked, the trimmed echo counts, and the mask gets a marker.
+- What a mask would show of a cut echo is an echo of the masked text, for the rules on markers.
 - Text of exactly the minimum length is searched for.
 - A piece of a hidden value, or another letter case, is an echo only under a label that the audience lists. The part that a mask covers is hidden text of its own, with its own pieces.
 - A word is a whole run of Unicode letters, compared by simple case folding. Each of 0 to 9 stands alone. Anything else is a gap, even a combining accent or another script's digit.

@@ -70,6 +70,8 @@ A log's text often holds a request's body or its URL, so each text, number and k
 
 Anything else reads as itself, so a broken escape doesn't stop the search. The marker takes the place of the characters that spell the echo, and the rest of the text stays as it was written. Hidden text's own escapes aren't undone.
 
+If either kind of mask cuts through an exact echo of text that's dropped, replaced or withheld, the marker takes the place of the part that would show, and the path is under both `masked` and `echoes`. With the PIN `48213` dropped, `my PIN is 48213` with a mask of 4 becomes `****[redacted]`. An echo that's the whole masked value doesn't count, so a card still shows its last digits if another field that holds it is dropped.
+
 A marker can leave a new echo, by spelling hidden text or by changing what's beside it. The text then gets the first of these that has none:
 
 1. `█` in place of the marker.
@@ -112,6 +114,7 @@ Label free text too if one of these matters:
 - A piece that's an ordinary word is taken out wherever it stands. "Mary Hill" by pieces takes `hill` out of `up the hill`, and out of its own mask, which becomes `****[redacted]`.
 - A copy isn't found if it's escaped twice, as in `Ann%2520Lee`, or needs both the JSON and the URL reading at once, as in `\u0041nn%20Lee`.
 - If one field has a mask and another has a front mask, and they hold the same value, the copy shows both of its ends. `123456` can be read whole from `123****` and `****456`, since what each covers is below the minimum length.
+- A mask can still show part of a loose echo or a piece that it cuts through, or of an echo of text that's only masked.
 - A marker confirms a guess, to someone who can write the text and read its copy.
 
 The schema's own field names are never changed.
@@ -130,7 +133,7 @@ These hold for every call of `redact` that returns, whatever the document, the s
 - **Hidden text under a listed label can't be read in another letter case, or with other gaps between its words and digits,** if it has the minimum length in letters and digits. Nor can its pieces, where they're asked for. That holds in all the same places and readings.
 - **An audience that lists no label gets only the exact search.**
 - **If an audience lists a label, every changed key gets an ending that depends only on its position,** unless that would spell hidden text. It's only tested that this ending is the position in subscripts.
-- **Everything else is there, in order,** apart from some map entries (see below). A kept value is unchanged, and a mask or a replacement is just what the table says, unless it holds an echo of some kind in some reading. A document that has nothing to hide arrives unchanged.
+- **Everything else is there, in order,** apart from some map entries (see below). A kept value is unchanged, and a mask or a replacement is just what the table says, unless it holds an echo of some kind in some reading, or the mask cuts through one that counts. A document that has nothing to hide arrives unchanged.
 - **`redact_json` gives the same result** for the tree that std's parser reads, and fails on bad JSON, a repeated name or more levels than `max_depth`.
 
 The proofs stop here:
@@ -138,6 +141,7 @@ The proofs stop here:
 - A key that's one of the schema's field names is exempt from the rules about hidden text.
 - Under a listed label, they compare whole words, letter by letter, and take std's word for what's a letter and how it's folded. So `STRAUSS` isn't an echo of "Strauß", nor `YILDIZ` of "Yıldız", nor `annleeson` of "Ann Leeson".
 - Of a text, number or key that holds an echo, they say only that its copy holds none, and that taking echoes out never empties it unless the marker is empty or `█` is hidden. It's only tested where the markers go, that the rest stays if four rounds are enough, and that a mask then shows nothing more.
+- It's only tested that every echo which a mask cuts through is found, and gets its marker.
 - A map's entry isn't proved to stay if its key has an echo, or if its masked or replaced key could be the same as another. It's only tested that such keys are numbered apart. If the document has subscripts of its own, two keys can still be the same, and then the changed one's entry is dropped and reported.
 
 **Only tested:** the report, the errors' messages, the default limits, and speed. The report's paths are written by a type that takes only positions and the schema's field names, and an error has only a cause and an offset, so neither has a place for a document's text. The tests compare the copy and the report with a plain redactor's on random documents, which have whole and broken escapes, both kinds of mask, listed labels, and words in either case. They also have examples with long texts, wide and deep values, and odd numbers. test/large.stet runs large and hostile documents through a build.

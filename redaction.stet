@@ -5,7 +5,7 @@ pub module
 import json { Tree }
 import unicode
 import ./src/audience
-import ./src/breadth { Breadth }
+import ./src/breadth { SearchKind }
 import ./src/copier
 import ./src/copies
 import ./src/harms
@@ -101,7 +101,7 @@ pub fn redact(document: Tree, schema: Schema, audience: Audience) -> Redacted {
 
   root = parts.match_schema(document, schema, audience, :keep, :exact)
   prove every text: Text {
-    every search: Breadth {
+    every search: SearchKind {
       hidden.part_hides(root, text, search) == job.hides(text, search)
     }
   } by {

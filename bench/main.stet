@@ -38,6 +38,15 @@ fn main() {
   tickets = "[{List.filled_by(200_000, n => ticket(n)).join(",")}]"
   time("200,000 tickets", tickets, Schema.list(schema))
 
+  masked_notes = Schema.record([
+    ("email", Schema.text().labeled("contact")),
+    ("card", Schema.text().labeled("no rule")),
+    ("note", Schema.text().labeled("financial")),
+  ])
+
+  time("one ticket with a masked note, 100,000 times", ticket(1), masked_notes, repeats: 100_000)
+  time("200,000 tickets with masked notes", tickets, Schema.list(masked_notes))
+
   entries = List.filled_by(500_000, n => "\"customer{n}@example.com\":{n}").join(",")
   time("500,000 hidden keys", "\{{entries}}", Schema.map(Schema.number(), key_labels: ["contact"]))
 

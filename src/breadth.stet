@@ -3,9 +3,12 @@
 // Each search comes on top of those before it.
 pub type Breadth = exact | loose | pieces
 
-pub fn Breadth.includes(self, other: Breadth) -> Bool {
-  match other {
-    :exact => true
+// `cut` is the search for exact echoes that a mask cuts through.
+pub type SearchKind = exact | cut | loose | pieces
+
+pub fn Breadth.includes(self, search: SearchKind) -> Bool {
+  match search {
+    :exact | :cut => true
     :loose => self is :loose | :pieces
     :pieces => self is :pieces
   }

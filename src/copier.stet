@@ -4,7 +4,7 @@ part proofs/copier
 
 import json { Tree }
 import ./audience { Audience }
-import ./copies { are_items, are_members, is_copy, is_copy_or_null, is_key_copy, is_text, treated }
+import ./copies { are_items, are_members, is_copy, is_copy_or_null, is_key_copy, is_treated }
 import ./hidden { Hidden }
 import ./loose { Needles }
 import ./numbering { Digits, suffix }
@@ -13,6 +13,7 @@ import ./places { Place }
 import ./report { Report, Reporter, Step }
 import ./scrubber { Scrubber }
 import ./secrets { Job }
+import ./span { Span }
 import ./spelling { Secret }
 import ./treatment { Treatment, split_for_front_mask, split_for_mask, stars }
 
@@ -29,7 +30,10 @@ pub fn safe_copy(root: Part, hidden: Hidden, audience: Audience) -> Redacted {
   }
 
   needles = Needles(hidden.loose, hidden.pieces, audience.min_length)
-  scrubber = Scrubber(hidden.exact, needles, audience.min_length, audience.marker)
+  scrubber = Scrubber(
+    hidden.exact, needles, audience.min_length, audience.marker, hidden.withheld,
+    hidden.longest_masked,
+  )
   prove every job: Job {
     if job.audience.min_length == audience.min_length and hidden.is_all_for(job) {
       serves(scrubber, job)
@@ -266,19 +270,27 @@ fn Copier.copy_key(edit self, key: Part, position: Size, digits: Digits) -> Text
 
 fn Copier.mask(edit self, text: Str, last: Size) -> Text {
   @reporter.note(:masked)
-  masked = stars + split_for_mask(text, last).1
-  @scrub(masked) else masked
+  (covered, shown) = split_for_mask(text, last)
+  masked = stars + shown
+  cut_part = @scrubber.echoes_across(text, covered.size)
+    .map(echo => Span { start: stars.size, end: stars.size + echo.end - covered.size })
+
+  @scrub(masked, cut_part) else masked
 }
 
 fn Copier.front_mask(edit self, text: Str, first: Size) -> Text {
   @reporter.note(:masked)
-  masked = split_for_front_mask(text, first).0 + stars
-  @scrub(masked) else masked
+  shown = split_for_front_mask(text, first).0
+  masked = shown + stars
+  cut_part = @scrubber.echoes_across(text, shown.size)
+    .map(echo => Span { start: echo.start, end: shown.size })
+
+  @scrub(masked, cut_part) else masked
 }
 
 // All the text in the copy goes through here, since even a mask or a replacement can have an echo.
-fn Copier.scrub(edit self, text: Str) -> Text? {
-  scrubbed = try @scrubber.scrub(text)
+fn Copier.scrub(edit self, text: Str, cut_part: Span? = none) -> Text? {
+  scrubbed = try @scrubber.scrub(text, cut_part)
   @reporter.note(:echo)
   scrubbed
 }

@@ -30,9 +30,9 @@ pub spec fn is_copy(copied: Tree, value: Tree, place: Place, job: Job) -> Bool {
     :number(number) => if treatment is :keep and job.allows(number.source) {
       copied == value
     } else {
-      is_text(copied, treated(number.source, treatment), job)
+      is_treated(copied, number.source, treatment, job)
     }
-    :text(text) => is_text(copied, treated(text, treatment), job)
+    :text(text) => is_treated(copied, text, treatment, job)
     :list(items) => copied is :list(copies) and are_items(copies, value, items.size, place, job)
     :object(object) => copied is :object(copies)
       and are_members(copies.names, copies.values, value, object.names.size, place, job)
@@ -115,6 +115,12 @@ pub spec fn is_text(copied: Tree, meant: [u8], job: Job) -> Bool {
   copied is :text(shown) and job.allows(shown) and (shown.bytes == meant or not job.allows(meant))
 }
 
+// The same for a text that gets this treatment. A mask may change too if it cuts through an echo.
+pub spec fn is_treated(copied: Tree, text: Str, treatment: Treatment, job: Job) -> Bool {
+  is_text(copied, treated(text, treatment), job)
+    or (copied is :text(shown) and job.allows(shown) and job.cuts_an_echo(text, treatment))
+}
+
 // The same for a key, which may end with its position if it was masked or replaced. If the
 // audience lists a label, a key that's changed in any way has subscripts.
 pub spec fn is_key_copy(key: Str, name: Str, at: Size, treatment: Treatment, job: Job) -> Bool {
@@ -123,7 +129,8 @@ pub spec fn is_key_copy(key: Str, name: Str, at: Size, treatment: Treatment, job
     and (key.bytes == meant
       or (treatment is not :keep and key.bytes == meant + suffix(at, :usual).bytes)
       or (treatment is not :keep and key.bytes == meant + suffix(at, :spare).bytes)
-      or not job.allows(meant))
+      or not job.allows(meant)
+      or job.cuts_an_echo(name, treatment))
     and (if job.audience.lists_a_label() and not (treatment is :keep and job.allows(name)) {
       has_subscripts(key, at, job)
     })

@@ -1,8 +1,7 @@
 // Undoes a text's escapes, so that it can be searched. Whatever isn't a whole escape reads as
 // itself, where std's decoders would fail or give bytes that aren't UTF-8.
-import ./finder { Finder }
 import ./span { Span }
-import ./spelling { Escaping, first_escape, read_as }
+import ./spelling { Escaping, first_escape, read_as, read_position }
 
 const escape_starts = ascii_set("\\%+")
 
@@ -18,7 +17,7 @@ pub fn is_worth_reading(text: [u8], escaping: Escaping) -> Bool {
   }
 }
 
-fn unescaped(text: [u8], escaping: Escaping) -> List<u8> {
+pub fn unescaped(text: [u8], escaping: Escaping) -> List<u8> {
   claim result == read_as(escaping, text)
 
   var out = List<u8>(), at = 0
@@ -33,11 +32,9 @@ fn unescaped(text: [u8], escaping: Escaping) -> List<u8> {
   out
 }
 
-// Searches the unescaped text, and returns where each span that it finds is written.
-pub fn written_spans(finder: Finder, text: [u8], escaping: Escaping) -> List<Span> {
-  claim result.is_empty() == finder.allows(read_as(escaping, text))
-
-  spans = finder.spans(unescaped(text, escaping))
+// Takes spans of the unescaped text, and returns where each is written.
+pub fn written_spans(text: [u8], escaping: Escaping, spans: [Span]) -> List<Span> {
+  claim result.size == spans.size
 
   // The text is read again, so that one without echoes doesn't pay for a table of positions.
   var written = List<Span>(), out = List<u8>(), at = 0
@@ -49,6 +46,23 @@ pub fn written_spans(finder: Finder, text: [u8], escaping: Escaping) -> List<Spa
   }
 
   written
+}
+
+// Returns where the escape or the byte that's written at `position` starts in the unescaped text.
+pub fn position_in_reading(text: [u8], escaping: Escaping, position: Size) -> Size {
+  require position < text.size
+  claim result == read_position(escaping, text, position)
+
+  var out = List<u8>(), at = 0
+  loop {
+    invariant 0 <= at <= position
+      and out.size + read_position(escaping, text[at..], position - at)
+        == read_position(escaping, text, position)
+
+    start = out.size
+    at += read_first(text[at..], escaping, edit out)
+    if at > position { return start }
+  }
 }
 
 // Adds what the text's first escape or byte reads as, and returns the size that it's written with.

@@ -4,7 +4,7 @@ import ./search { Search }
 import ./span { Span, merged }
 import ./spelling { Secret }
 
-pub type Finder { exact: Search, loose: LooseSearch? }
+pub type Finder { pub readonly exact: Search, loose: LooseSearch? }
   claim @exact.is_ready()
 
 pub fn Finder.new(exact: [Str], loose: Needles) -> Finder {

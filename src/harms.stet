@@ -5,7 +5,7 @@ part proofs/harms
 
 import json { Tree }
 import ./audience { Audience }
-import ./breadth { Breadth }
+import ./breadth { SearchKind }
 import ./copies { are_items, are_members, is_copy_or_null, is_open, treated }
 import ./places { Place }
 import ./schema { Field, Schema }

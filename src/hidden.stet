@@ -3,34 +3,44 @@
 part proofs/hidden
 
 import json { Tree }
-import ./breadth { Breadth }
+import ./breadth { Breadth, SearchKind }
 import ./parts { Entry, Member, Part, is_content_of, member_part, stands_for }
 import ./places { Place }
 import ./secrets { Job, hides, holds, is_hidden_by }
 import ./treatment { Treatment, split_for_front_mask, split_for_mask }
 
-// The texts for each search. One that's in a list is in those before it too.
-pub data Hidden { exact: List<Str> = [], loose: List<Str> = [], pieces: List<Str> = [] }
+pub data Hidden {
+  // The texts for each search. One that's in a list is in those before it too.
+  exact: List<Str> = [],
+  loose: List<Str> = [],
+  pieces: List<Str> = [],
+  // Those that are dropped, replaced or withheld, and not just masked.
+  withheld: List<Str> = [],
+  // The size of the longest text that's masked.
+  longest_masked: Size = 0,
+}
 
-fn Hidden.add(edit self, text: Str, breadth: Breadth) {
+fn Hidden.add(edit self, text: Str, breadth: Breadth, is_masked: Bool = false) {
   from text
   claim every other: Text {
-    every search: Breadth {
+    every search: SearchKind {
       @has(other, search)
-        == ((old self).has(other, search) or (breadth.includes(search) and other == text))
+        == ((old self).has(other, search)
+          or (breadth.includes(search) and other == text and not (is_masked and search is :cut)))
     }
   }
 
   @exact.push(text)
   if breadth.includes(:loose) { @loose.push(text) }
   if breadth.includes(:pieces) { @pieces.push(text) }
+  if is_masked { @longest_masked = max(@longest_masked, text.size) } else { @withheld.push(text) }
 }
 
 // A number counts as the text that it was written with. True, false, null and the schema's field
 // names aren't hidden text.
 pub fn hidden_texts(root: Part) -> Hidden {
   claim every text: Text {
-    every search: Breadth { result.has(text, search) == part_hides(root, text, search) }
+    every search: SearchKind { result.has(text, search) == part_hides(root, text, search) }
   }
 
   var hidden = Hidden {}
@@ -41,7 +51,7 @@ pub fn hidden_texts(root: Part) -> Hidden {
 fn add_part(edit hidden: Hidden, part: Part) {
   from part
   claim every text: Text {
-    every search: Breadth {
+    every search: SearchKind {
       hidden.has(text, search) == ((old hidden).has(text, search) or part_hides(part, text, search))
     }
   }
@@ -52,7 +62,7 @@ fn add_part(edit hidden: Hidden, part: Part) {
     :text(text) => add_text(edit hidden, text, part.treatment, part.breadth)
     :list(items) | :tuple(items) => for at, item in items {
       invariant every text: Text {
-        every search: Breadth {
+        every search: SearchKind {
           hidden.has(text, search)
             == ((old hidden).has(text, search)
               or any done in items[..at] { part_hides(done, text, search) })
@@ -63,7 +73,7 @@ fn add_part(edit hidden: Hidden, part: Part) {
     }
     :map(entries) => for at, entry in entries {
       invariant every text: Text {
-        every search: Breadth {
+        every search: SearchKind {
           hidden.has(text, search)
             == ((old hidden).has(text, search) or any done in entries[..at] {
               part_hides(done.key, text, search) or part_hides(done.item, text, search)
@@ -81,7 +91,7 @@ fn add_part(edit hidden: Hidden, part: Part) {
     :variant(case) => add_part(edit hidden, case)
     :record(members) => for at, member in members {
       invariant every text: Text {
-        every search: Breadth {
+        every search: SearchKind {
           hidden.has(text, search)
             == ((old hidden).has(text, search)
               or any done in members[..at] { member_hides(done, part.breadth, text, search) })
@@ -103,10 +113,10 @@ fn add_part(edit hidden: Hidden, part: Part) {
 fn add_text(edit hidden: Hidden, text: Str, treatment: Treatment, breadth: Breadth) {
   from text
   claim every other: Text {
-    every search: Breadth {
+    every search: SearchKind {
       hidden.has(other, search)
         == ((old hidden).has(other, search)
-          or (breadth.includes(search) and is_hidden_by(treatment, text, other)))
+          or (breadth.includes(search) and is_hidden_by(treatment, text, other, search)))
     }
   }
 
@@ -114,12 +124,12 @@ fn add_text(edit hidden: Hidden, text: Str, treatment: Treatment, breadth: Bread
     :keep => {}
     // A copy of just the covered part would complete what the mask shows.
     :mask(last) => {
-      hidden.add(text, breadth)
-      hidden.add(split_for_mask(text, last).0, breadth)
+      hidden.add(text, breadth, is_masked: true)
+      hidden.add(split_for_mask(text, last).0, breadth, is_masked: true)
     }
     :front_mask(first) => {
-      hidden.add(text, breadth)
-      hidden.add(split_for_front_mask(text, first).1, breadth)
+      hidden.add(text, breadth, is_masked: true)
+      hidden.add(split_for_front_mask(text, first).1, breadth, is_masked: true)
     }
     :replace(_) | :drop => hidden.add(text, breadth)
   }
@@ -130,7 +140,7 @@ fn add_text(edit hidden: Hidden, text: Str, treatment: Treatment, breadth: Bread
 fn add_undescribed(edit hidden: Hidden, value: Tree, breadth: Breadth) {
   from value
   claim every text: Text {
-    every search: Breadth {
+    every search: SearchKind {
       hidden.has(text, search)
         == ((old hidden).has(text, search) or (breadth.includes(search) and holds(value, text)))
     }
@@ -139,7 +149,7 @@ fn add_undescribed(edit hidden: Hidden, value: Tree, breadth: Breadth) {
   var pending: List<read Tree> = [value]
   while pending.pop() is some(next) {
     invariant every text: Text {
-      every search: Breadth {
+      every search: SearchKind {
         (hidden.has(text, search)
             or (breadth.includes(search) and any tree in pending { holds(tree, text) }))
           == ((old hidden).has(text, search) or (breadth.includes(search) and holds(value, text)))
@@ -155,7 +165,7 @@ fn add_undescribed(edit hidden: Hidden, value: Tree, breadth: Breadth) {
         spec before = hidden
         for at, name in object.names {
           invariant every text: Text {
-            every search: Breadth {
+            every search: SearchKind {
               hidden.has(text, search)
                 == (before.has(text, search)
                   or (breadth.includes(search) and object.names[..at].has(text)))

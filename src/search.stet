@@ -4,9 +4,10 @@
 // in their sizes. extra/multi_search either takes up to a kilobyte for each byte of the needles, or
 // passes over copies that overlap.
 
-part proofs/search, proofs/search_words
+part search_subset, proofs/search, proofs/search_words
 
 import ./span { Span, add_span, are_within }
+import ./spelling { lies_over }
 
 const root: u32 = 0
 

@@ -45,6 +45,32 @@ pub spec fn read_as(escaping: Escaping, text: [u8]) -> [u8] {
   }
 }
 
+// Where the escape or the byte that's written at this position starts in the reading.
+pub spec fn read_position(escaping: Escaping, text: [u8], at: Int) -> Int {
+  decreases text.size
+
+  if text.is_empty() { return 0 }
+  first = first_escape(escaping, text) else Escape { size: 1, meaning: [text[0]] }
+  if at < first.size { return 0 }
+  first.meaning.size + read_position(escaping, text[first.size..], at - first.size)
+}
+
+// Whether some reading has a copy of the needle that's written on both sides of `cut`, and isn't
+// the whole text.
+pub spec fn is_cut(text: [u8], cut: Int, needle: [u8]) -> Bool {
+  0 < cut < text.size
+    and (lies_over(text, needle, cut - 1, cut) or any escaping: Escaping {
+      (first, last) = (read_position(escaping, text, cut - 1), read_position(escaping, text, cut))
+      lies_over(read_as(escaping, text), needle, first, last)
+    })
+}
+
+// Whether a copy of the needle covers both positions, but not the whole text.
+pub spec fn lies_over(text: [u8], needle: [u8], first: Int, last: Int) -> Bool {
+  needle.size < text.size
+    and any at in 0..=first { appears_at(text, needle, at) and last < at + needle.size }
+}
+
 // An escape is written with `size` bytes, and means one character's UTF-8.
 pub spec data Escape { size: Int, meaning: List<u8> }
 

@@ -158,6 +158,16 @@ fn check_front_masks(schema: Schema) {
     ticket("****", start + "****", "([redacted])"),
     Audience(rules),
   )
+
+  nested = List.filled_by(3000, n => json.quote("a".repeat(n))).join(",")
+  (run, escaped) = ("a".repeat(2_000_000), "%61".repeat(1_000_000))
+  check(
+    "a mask that cuts through millions of echoes, in two readings",
+    "\{\"extra\":[{nested},\"{run}\"],\"card\":\"({escaped}{run}{escaped})\"}",
+    schema,
+    `{"card":"([redacted]****"}`,
+    Audience(rules),
+  )
 }
 
 fn check_loose_echoes(schema: Schema) {

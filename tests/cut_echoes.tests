@@ -38,3 +38,22 @@ test "nor does an echo of text that's only masked" {
   expect masked_beside([card], :mask(4), :mask(4), "paid by {card}") == "****4444"
   expect masked_beside([], :drop, :mask(4), "4242424242424242") == "****4242"
 }
+
+test "another echo still counts beside one that's the whole value" {
+  card = "4111222233334444"
+  expect masked_beside([card, "33334444"], :drop, :mask(4), card) == "****[redacted]"
+  expect masked_beside([card, "411122"], :drop, :front_mask(4), card) == "[redacted]****"
+}
+
+test "a cut echo and one that it overlaps get one marker, and one that it touches gets its own" {
+  expect masked_beside(["48213", "3-77"], :drop, :mask(7), "my PIN is 48213-77") == "****[redacted]"
+  expect masked_beside(["48213", "-777"], :drop, :mask(7), "my PIN is 48213-777")
+    == "****[redacted][redacted]"
+}
+
+test "a mask may cut an echo in a number or a key" {
+  schema = Schema.tuple([text("replace"), Schema.map(Schema.number()).labeled("mask")])
+  safe = redacted(`["48213",{"my PIN is 48213":1000048213}]`, schema)
+  expect safe.document.json() == `["[gone]",{"****[redacted]#0":"****[redacted]"}]`
+  expect safe.report.echoes == [`$[1]{key 0}`, `$[1]{0}`]
+}

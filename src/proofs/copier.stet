@@ -2,7 +2,10 @@
 part of copier
 
 spec fn serves(scrubber: Scrubber, job: Job) -> Bool {
-  every secret: Secret { scrubber.looks_for(secret) == job.forbids(secret) }
+  (every secret: Secret { scrubber.looks_for(secret) == job.forbids(secret) })
+    and every needle: Text {
+      if scrubber.withholds(needle) { job.withholds(needle) }
+    }
 }
 
 spec fn suits(digits: Digits, job: Job) -> Bool {
@@ -83,8 +86,7 @@ spec fn is_right_text(copied: Tree?, part: Part, scrubber: Scrubber) -> Bool {
   every job: Job {
     if part.content is :text(text) and serves(scrubber, job) {
       match copied {
-        some(tree) =>
-          part.treatment is not :drop and is_text(tree, treated(text, part.treatment), job)
+        some(tree) => part.treatment is not :drop and is_treated(tree, text, part.treatment, job)
         none => part.treatment is :drop
       }
     }

@@ -79,10 +79,11 @@ proof fn members_show_nothing_hidden(
   }
 }
 
-pub proof fn private_text_is_hidden(text: Str, value: Tree, place: Place, search: Breadth) {
+pub proof fn private_text_is_hidden(text: Str, value: Tree, place: Place, search: SearchKind) {
   require is_private(text, value, place.schema, place.audience)
     or (place.outer is not :keep and has_value(value, text))
   require place.audience.breadth_of(place.schema.labels, place.outer_breadth).includes(search)
+  require search is not :cut
   claim hides(place, value, text, search)
   decreases value.weight()
 
@@ -121,8 +122,9 @@ pub proof fn listed_text_is_hidden(
   value: Tree,
   place: Place,
   listed: [Text],
-  search: Breadth,
+  search: SearchKind,
 ) {
+  require search is not :cut
   require every label in listed {
     place.audience.by_pieces.has(label) or (search is :loose and place.audience.loosely.has(label))
   }
@@ -186,9 +188,9 @@ pub proof fn unlisted_audience_is_exact(job: Job, secret: Secret) {
   }
 }
 
-proof fn unlisted_text_is_exact(text: Str, value: Tree, place: Place, search: Breadth) {
+proof fn unlisted_text_is_exact(text: Str, value: Tree, place: Place, search: SearchKind) {
   require place.audience.loosely.is_empty(), place.audience.by_pieces.is_empty()
-  require place.outer_breadth is :exact, search is not :exact
+  require place.outer_breadth is :exact, search is :loose | :pieces
   claim not hides(place, value, text, search)
 }
 
@@ -205,7 +207,7 @@ pub proof fn open_document_is_unchanged(copied: Tree, job: Job) {
   claim is_same(copied, job.document)
 
   prove every text: Text {
-    every search: Breadth { not job.hides(text, search) }
+    every search: SearchKind { not job.hides(text, search) }
   } by {
     open_value_hides_nothing(job.document, job.top(), text, search)
   }
@@ -213,7 +215,7 @@ pub proof fn open_document_is_unchanged(copied: Tree, job: Job) {
   open_value_is_unchanged(copied, job.document, job.top(), job)
 }
 
-proof fn open_value_hides_nothing(value: Tree, place: Place, text: Str, search: Breadth) {
+proof fn open_value_hides_nothing(value: Tree, place: Place, text: Str, search: SearchKind) {
   claim if is_open(value, place) { not hides(place, value, text, search) }
 }
 

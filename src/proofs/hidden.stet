@@ -1,9 +1,10 @@
 // Why the parts hide just what the document's labels do.
 part of hidden
 
-pub spec fn Hidden.has(self, text: Str, search: Breadth) -> Bool {
+pub spec fn Hidden.has(self, text: Str, search: SearchKind) -> Bool {
   match search {
     :exact => @exact.has(text)
+    :cut => @withheld.has(text)
     :loose => @loose.has(text)
     :pieces => @pieces.has(text)
   }
@@ -11,16 +12,16 @@ pub spec fn Hidden.has(self, text: Str, search: Breadth) -> Bool {
 
 pub spec fn Hidden.is_all_for(self, job: Job) -> Bool {
   every text: Text {
-    every search: Breadth { @has(text, search) == job.hides(text, search) }
+    every search: SearchKind { @has(text, search) == job.hides(text, search) }
   }
 }
 
-pub spec fn part_hides(part: Part, text: Str, search: Breadth) -> Bool {
+pub spec fn part_hides(part: Part, text: Str, search: SearchKind) -> Bool {
   is_reached = part.breadth.includes(search)
   match part.content {
     :null | :bool(_) => false
-    :number(number) => is_reached and is_hidden_by(part.treatment, number.source, text)
-    :text(own) => is_reached and is_hidden_by(part.treatment, own, text)
+    :number(number) => is_reached and is_hidden_by(part.treatment, number.source, text, search)
+    :text(own) => is_reached and is_hidden_by(part.treatment, own, text, search)
     :list(items) | :tuple(items) => any item in items { part_hides(item, text, search) }
     :map(entries) => any entry in entries {
       part_hides(entry.key, text, search) or part_hides(entry.item, text, search)
@@ -32,7 +33,7 @@ pub spec fn part_hides(part: Part, text: Str, search: Breadth) -> Bool {
   }
 }
 
-spec fn member_hides(member: Member, breadth: Breadth, text: Str, search: Breadth) -> Bool {
+spec fn member_hides(member: Member, breadth: Breadth, text: Str, search: SearchKind) -> Bool {
   match member {
     :field(_, value) => part_hides(value, text, search)
     :undescribed(name, value) => breadth.includes(search) and (text == name or holds(value, text))
@@ -44,7 +45,7 @@ pub proof fn parts_hide_the_same(
   value: Tree,
   place: Place,
   text: Str,
-  search: Breadth,
+  search: SearchKind,
 ) {
   require stands_for(part, value, place)
   claim part_hides(part, text, search) == hides(place, value, text, search)
@@ -60,7 +61,13 @@ pub proof fn parts_hide_the_same(
   }
 }
 
-proof fn contents_hide_the_same(part: Part, value: Tree, place: Place, text: Str, search: Breadth) {
+proof fn contents_hide_the_same(
+  part: Part,
+  value: Tree,
+  place: Place,
+  text: Str,
+  search: SearchKind,
+) {
   require place.fits(value),
     part.treatment == place.inner(value),
     part.breadth == place.breadth(value),
