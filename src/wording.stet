@@ -12,7 +12,7 @@ pub spec fn tokens(text: [u8]) -> [Token] {
   decreases text.size
 
   if text.is_empty() { return [] }
-  word = first_word(text)
+  word = first_word(text, in_word: false)
   if word.size > 0 {
     return [Token.word(word.letters)] + tokens(text[word.size..])
   }
@@ -23,25 +23,28 @@ pub spec fn tokens(text: [u8]) -> [Token] {
 // A word is written with `size` bytes.
 pub spec data Word { letters: List<Char>, size: Int }
 
-// The whole run of letters that the text starts with, which may be empty.
-pub spec fn first_word(text: [u8]) -> Word {
+// The whole run of letters that the text starts with, which may be empty. `in_word` says that the
+// text comes right after a letter.
+pub spec fn first_word(text: [u8], in_word: Bool) -> Word {
   opaque
 
   claim 0 <= result.size <= text.size
   decreases text.size
 
-  letter = first_letter(text) else return Word { letters: [], size: 0 }
+  letter = first_letter(text, in_word) else return Word { letters: [], size: 0 }
   size = utf8_width(text[0])
-  rest = first_word(text[size..])
+  rest = first_word(text[size..], in_word: true)
   Word { letters: [unicode.fold_char(letter)] + rest.letters, size: size + rest.size }
 }
 
-pub spec fn first_letter(text: [u8]) -> Char? {
+// A combining mark that continues a word counts as a letter.
+pub spec fn first_letter(text: [u8], in_word: Bool) -> Char? {
   claim if result is not none { 1 <= text.size and utf8_width(text[0]) <= text.size }
 
   if text.is_empty() or not utf8_whole(text, 0) { return none }
   char = Char(utf8_point(text, 0))
-  if unicode.is_letter(char) { char } else { none }
+  is_mark = unicode.category(char) is :nonspacing_mark | :spacing_mark | :enclosing_mark
+  if unicode.is_letter(char) or (in_word and is_mark) { char } else { none }
 }
 
 // How many letters and digits there are.

@@ -90,17 +90,18 @@ fn read_first(text: [u8], edit out: Outline) -> Size {
     return 1
   }
 
+  spec word = first_word(text, in_word: false)
   var at = 0
   out.text.push('(')
   while first_letter(text[at..]) is some((letter, size)) {
     invariant 0 <= at <= text.size
-      and at + first_word(text[at..]).size == first_word(text).size
-      and out.length + first_word(text[at..]).letters.size
-        == old out.length + first_word(text).letters.size
-      and out.text.bytes + letter_bytes(first_word(text[at..]).letters)
-        == old out.text.bytes + ['('] + letter_bytes(first_word(text).letters)
-    invariant if every next in first_word(text[at..]).letters { next >= 'A' } {
-      every next in first_word(text).letters { next >= 'A' }
+      and at + first_word(text[at..], at > 0).size == word.size
+      and out.length + first_word(text[at..], at > 0).letters.size
+        == old out.length + word.letters.size
+      and out.text.bytes + letter_bytes(first_word(text[at..], at > 0).letters)
+        == old out.text.bytes + ['('] + letter_bytes(word.letters)
+    invariant if every next in first_word(text[at..], at > 0).letters { next >= 'A' } {
+      every next in word.letters { next >= 'A' }
     }
 
     folded: Folded = unicode.fold_char(letter)
@@ -114,7 +115,7 @@ fn read_first(text: [u8], edit out: Outline) -> Size {
 }
 
 fn first_letter(text: [u8]) -> (Char, Size)? {
-  claim match wording.first_letter(text) {
+  claim match wording.first_letter(text, false) {
     some(letter) => result is some((char, size)) and char == letter and size == utf8_width(text[0])
     none => result is none
   }

@@ -6,11 +6,13 @@ import ./plain_reader { Letter, letters }
 pub data Token { text: Text, is_word: Bool, start: Size, end: Size }
 
 pub fn tokens(read: [Letter]) -> List<Token> {
-  var found = List<Token>()
-  for at, letter in read {
+  var found = List<Token>(), is_word = false
+  for letter in read {
     text = unicode.fold_simple("{letter.char}")
-    is_word = unicode.is_letter(letter.char)
-    if is_word and at > 0 and unicode.is_letter(read[at - 1].char) {
+    was_word = is_word
+    kind = unicode.category(letter.char).label
+    is_word = kind.starts_with("L") or (was_word and kind.starts_with("M"))
+    if is_word and was_word {
       edit word = found[found.size - 1]
       word.text.add(text)
       word.end = letter.end

@@ -161,7 +161,7 @@ test "a listed value is taken out in any letter case, with any gaps and escapes"
   // Each row is one letter, and in some of them its cases have different sizes in UTF-8.
   letters =
     ["aA", "kK\u{212a}", "sSſ", "ëË", "σςΣ", "ßẞ", "ⱥȺ", "𐐨𐐀", "李"].map(row => row.char_list())
-  gaps = [" ", "\n", "_", ")(", "\\", "%", "+", "\u{0}", "\u{301}", "٣", "😀"]
+  gaps = [" ", "\n", "_", ")(", "\\", "%", "+", "\u{0}", " \u{301}", "٣", "😀"]
   schema = Schema.tuple([Schema.text().labeled("secret"), Schema.text()])
   for reading in Reading.all {
     var secret = "pass", echo = "PASS"
@@ -239,9 +239,10 @@ test "no word of what's withheld by pieces can be read in the copy" (seed: u32) 
 }
 
 fn words_in(texts: [Text]) -> Set<Text> {
-  var spaced = ""
+  var spaced = " "
   for char in texts.join(" ").chars {
-    spaced.push_char(if unicode.is_letter(char) { char } else { ' ' })
+    continues = unicode.category(char).label.starts_with("M") and not spaced.ends_with(" ")
+    spaced.push_char(if unicode.is_letter(char) or continues { char } else { ' ' })
   }
 
   Set.of(spaced.words().map(word => unicode.fold_simple(word)))

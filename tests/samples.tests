@@ -161,8 +161,8 @@ fn draw_plain_word(edit rng: Rng) -> Text {
 
 // A few words in either letter case, and some digits, with all sorts of gaps.
 pub fn draw_phrase(edit rng: Rng) -> Text {
-  choices = "x X xyx XYX yxé YXÉ Yé k \u{212a} 0 1 21 11211 11211 1112111".words().list()
-  gaps = ["", "", " ", " ", "-", ")(", "\n", "—", "\u{301}", "₁"]
+  choices = "x X xyx XYX yxé YXÉ Yé k \u{212a} शर्मा 0 1 21 11211 11211 1112111".words().list()
+  gaps = ["", "", " ", " ", "-", ")(", "\n", "—", "\u{301}", "\u{345}\u{20dd}", "₁"]
   var phrase = ""
   for _ in 0..=rng.below(4) {
     phrase.add(gaps[rng.below(gaps.size)])

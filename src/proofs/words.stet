@@ -24,7 +24,8 @@ pub spec fn is_sound(phrase: [Token]) -> Bool {
 
 // The token that the text starts with, if there is one.
 spec fn first_token(text: [u8]) -> [Token] {
-  if first_word(text).size > 0 { return [Token.word(first_word(text).letters)] }
+  word = first_word(text, in_word: false)
+  if word.size > 0 { return [Token.word(word.letters)] }
   if text.first() is some(byte) and '0' <= byte <= '9' { [Token.digit(byte)] } else { [] }
 }
 
