@@ -25,7 +25,7 @@ None.
 - What a mask would show of a cut echo is an echo of the masked text, for the rules on markers.
 - Text of exactly the minimum length is searched for.
 - A piece of a hidden value, or another letter case, is an echo only under a label that the audience lists. The part that a mask covers is hidden text of its own, with its own pieces.
-- A word is a whole run of Unicode letters, compared by simple case folding. Each of 0 to 9 stands alone. Anything else is a gap, even a combining accent or another script's digit.
+- A combining mark that counts as a letter is folded like one, and counts toward the minimum length. A mark after a digit is a gap, and so is another script's digit.
 - A loose echo has all of the hidden text's words and digits, in order, with only gaps between them. The hidden text needs the minimum length in letters and digits, and at least one.
 - A piece is a word of the minimum length, or seven digits with no word between them, or the minimum length in digits if that's more. A search by pieces is a loose one too.
 - A listed label reaches all the hidden text at or inside its value, described or not, whichever label hid it. It hides nothing by itself, and isn't a rule for that label.

@@ -97,7 +97,7 @@ support = Audience(
 | `loosely` | A card or an email address, which people write whole, in their own way | `4111222233334444` | `4111 2222-3333 4444` |
 | `by_pieces` | A name or a phone number, which people shorten | `Ann Leeson`, `+1 (415) 555-0134` | `ann-leeson`, `LEESON`, `555.0134` |
 
-For these searches, each reading is a series of words and digits. A word is a whole run of Unicode letters, compared by simple case folding. Each digit, 0 to 9, stands alone. Anything else is a gap, which ends a word and is otherwise ignored.
+For these searches, each reading is a series of words and digits. A word is a whole run of Unicode letters, compared by simple case folding. A combining mark (Unicode category M) that continues a word belongs to it and counts as a letter, so `शर्मा` is one word of five. Each digit, 0 to 9, stands alone. Anything else is a gap, which ends a word and is otherwise ignored.
 
 - **Loosely,** an echo has all of the hidden text's words and digits, in order. The hidden text needs the minimum length in letters and digits, and at least one.
 - **By pieces,** the hidden text is searched for loosely, and so is each of its words that has the minimum length, and each seven of its digits with no word between them. If the minimum length is over seven, it takes that many digits.
@@ -109,7 +109,7 @@ A listed label reaches all the hidden text at or inside its value, even what's u
 ### Limits
 Label free text too if one of these matters:
 - Unless its label is listed, only a whole value is found, in its own letter case.
-- Accents count, so `Zoe Lee` isn't an echo of "Zoë Lee". Nor is a `Zoë` whose accent is a separate character.
+- Accents count, so `Zoe Lee` isn't an echo of "Zoë Lee". Nothing is normalized, so nor is a `Zoë` whose accent is a separate character. Any mark right after a word makes it another word, even an invisible one.
 - Words that are run together aren't found, as in `annleeson`. That includes a name inside text that has no spaces, such as Chinese, unless it's an exact copy.
 - A piece that's an ordinary word is taken out wherever it stands. "Mary Hill" by pieces takes `hill` out of `up the hill`, and out of its own mask, which becomes `****[redacted]`.
 - A copy isn't found if it's escaped twice, as in `Ann%2520Lee`, or needs both the JSON and the URL reading at once, as in `\u0041nn%20Lee`.
@@ -139,14 +139,14 @@ These hold for every call of `redact` that returns, whatever the document, the s
 The proofs stop here:
 - They're about the copy's values and keys, one at a time, and not about its JSON text. So a hidden text `"true"` can still be spelled by a Bool, and other text by JSON's quotes and escapes.
 - A key that's one of the schema's field names is exempt from the rules about hidden text.
-- Under a listed label, they compare whole words, letter by letter, and take std's word for what's a letter and how it's folded. So `STRAUSS` isn't an echo of "Strauß", nor `YILDIZ` of "Yıldız", nor `annleeson` of "Ann Leeson".
+- Under a listed label, they compare whole words, letter by letter, and take std's word for what's a letter or a mark, and how it's folded. So `STRAUSS` isn't an echo of "Strauß", nor `YILDIZ` of "Yıldız", nor `annleeson` of "Ann Leeson".
 - Of a text, number or key that holds an echo, they say only that its copy holds none, and that taking echoes out never empties it unless the marker is empty or `█` is hidden. It's only tested where the markers go, that the rest stays if four rounds are enough, and that a mask then shows nothing more.
 - It's only tested that every echo which a mask cuts through is found, and gets its marker.
 - A map's entry isn't proved to stay if its key has an echo, or if its masked or replaced key could be the same as another. It's only tested that such keys are numbered apart. If the document has subscripts of its own, two keys can still be the same, and then the changed one's entry is dropped and reported.
 
 **Only tested:** the report, the errors' messages, the default limits, and speed. The report's paths are written by a type that takes only positions and the schema's field names, and an error has only a cause and an offset, so neither has a place for a document's text. The tests compare the copy and the report with a plain redactor's on random documents, which have whole and broken escapes, both kinds of mask, listed labels, and words in either case. They also have examples with long texts, wide and deep values, and odd numbers. test/large.stet runs large and hostile documents through a build.
 
-**Checked at run time:** a schema that gives a field or a case twice panics when it's built. The loose search panics if a letter folds to a character below `A`, and a test shows that none does. It isn't proved that a call never panics. `redact` recurses as deep as the schema does.
+**Checked at run time:** a schema that gives a field or a case twice panics when it's built. The loose search panics if a letter or a mark folds to a character below `A`, and a test shows that none does. It isn't proved that a call never panics. `redact` recurses as deep as the schema does.
 
 ## Size and speed
 Time and memory are linear in the size of the document and its report, even for a hostile one, or text that's all escapes. A text that has no `\`, `%` or `+` is only searched as it's written. In bench/main.stet, a small ticket takes about 2 µs, and 36 MB of them take about a second. The search needs 16 bytes for each byte of hidden text, and panics beyond 4 GiB of it.

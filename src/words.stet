@@ -81,7 +81,7 @@ fn read_first(text: [u8], edit out: Outline) -> Size {
   claim out.text.bytes == old out.text.bytes + outline_of(first)
   claim out.length == old out.length + length(first) and is_sound(first)
 
-  if first_letter(text) is none {
+  if first_letter(text, in_word: false) is none {
     if text[0] is '0'..='9' {
       out.text.push(text[0])
       out.length += 1
@@ -93,7 +93,7 @@ fn read_first(text: [u8], edit out: Outline) -> Size {
   spec word = first_word(text, in_word: false)
   var at = 0
   out.text.push('(')
-  while first_letter(text[at..]) is some((letter, size)) {
+  while first_letter(text[at..], in_word: at > 0) is some((letter, size)) {
     invariant 0 <= at <= text.size
       and at + first_word(text[at..], at > 0).size == word.size
       and out.length + first_word(text[at..], at > 0).letters.size
@@ -114,8 +114,9 @@ fn read_first(text: [u8], edit out: Outline) -> Size {
   at
 }
 
-fn first_letter(text: [u8]) -> (Char, Size)? {
-  claim match wording.first_letter(text, false) {
+// A combining mark that continues a word counts as a letter.
+fn first_letter(text: [u8], in_word: Bool) -> (Char, Size)? {
+  claim match wording.first_letter(text, in_word) {
     some(letter) => result is some((char, size)) and char == letter and size == utf8_width(text[0])
     none => result is none
   }
@@ -123,5 +124,9 @@ fn first_letter(text: [u8]) -> (Char, Size)? {
   (char, size) = try text.decode_char(0)
   prove Int(char) == utf8_point(text, 0)
   prove char == Char(utf8_point(text, 0))
-  if unicode.is_letter(char) { (char, size) } else { none }
+  if unicode.is_letter(char) or (in_word and is_mark(char)) { (char, size) } else { none }
+}
+
+fn is_mark(char: Char) -> Bool {
+  unicode.category(char) is :nonspacing_mark | :spacing_mark | :enclosing_mark
 }
