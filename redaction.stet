@@ -65,7 +65,8 @@ pub fn redact(document: Tree, schema: Schema, audience: Audience) -> Redacted {
     harms.private_text_is_hidden(text, document, job.top(), :exact)
   }
 
-  // Under a listed label, such a text can't be read in another letter case or with other gaps.
+  // Under a listed label, such a text can't be read in another letter case or with other gaps. Nor
+  // can one in a value that doesn't fit its schema, if that schema has a listed label anywhere.
   claim every text: Text {
     if harms.is_listed(text, document, schema, audience, audience.loosely + audience.by_pieces)
         and wording.length(wording.tokens(text)) >= max(audience.min_length, 1) {

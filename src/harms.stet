@@ -8,7 +8,7 @@ import ./audience { Audience }
 import ./breadth { SearchKind }
 import ./copies { are_items, are_members, is_copy_or_null, is_open, treated }
 import ./places { Place }
-import ./schema { Field, Schema }
+import ./schema { Field, Schema, has_label }
 import ./secrets { Job, hides, holds }
 import ./spelling { Secret, spells }
 import ./treatment { Treatment, is_as_strict }
@@ -66,8 +66,9 @@ pub spec fn is_private(text: Str, value: Tree, schema: Schema, audience: Audienc
   }
 }
 
-// Whether the text is private, and is inside a value that has one of the listed labels. This only
-// looks for that label through lists, tuples, maps and records.
+// Whether the text is private, and is inside a value that has one of the listed labels, or is
+// inside one that doesn't fit a schema which has such a label anywhere. This only looks for those
+// through lists, tuples, maps and records.
 pub spec fn is_listed(
   text: Str,
   value: Tree,
@@ -75,6 +76,10 @@ pub spec fn is_listed(
   audience: Audience,
   listed: [Text],
 ) -> Bool {
+  if is_wrong_kind(value, schema) {
+    return has_value(value, text) and any label in listed { has_label(schema, label) }
+  }
+
   if any label in schema.labels { listed.has(label) } {
     return is_private(text, value, schema, audience)
   }
@@ -93,6 +98,24 @@ pub spec fn is_listed(
         and is_listed(text, object.values[at], field.schema, audience, listed)
     }
     else => false
+  }
+}
+
+// An unknown case counts too.
+spec fn is_wrong_kind(value: Tree, schema: Schema) -> Bool {
+  value is not :null and match schema.shape {
+    :text => value is not :text(_)
+    :number => value is not :number(_)
+    :bool => value is not :bool(_)
+    :list(_) => value is not :list(_)
+    :record(_) | :map(_, _) => value is not :object(_)
+    :tuple(schemas) => not (value is :list(items) and items.size == schemas.size)
+    :variant(cases) => match value {
+      :text(name) => not cases.has(name)
+      :object(object) => not (object.names is [name] and cases.has(name))
+      else => true
+    }
+    :tagged(tag, cases) => not (value.member_named(tag) is some(:text(name)) and cases.has(name))
   }
 }
 

@@ -137,3 +137,22 @@ spec fn are_fields(found: Map<Text, Field>, given: [(Text, Schema)]) -> Bool {
     any pair in given { pair.0 == name and identical(pair.1, field.schema) }
   }
 }
+
+// Whether the label is on some value or key inside a value of this shape, at any depth.
+internal spec fn has_label_inside(shape: Shape, label: Str) -> Bool {
+  match shape {
+    :text | :number | :bool => false
+    :list(items) => has_label(items, label)
+    :map(key_labels, values) => key_labels.has(label) or has_label(values, label)
+    :tuple(items) => any item in items { has_label(item, label) }
+    :variant(cases) => any _, case in cases { has_label(case, label) }
+    :record(fields) => any _, field in fields { has_label(field.schema, label) }
+    :tagged(_, cases) => any _, fields in cases {
+      any _, field in fields { has_label(field.schema, label) }
+    }
+  }
+}
+
+internal spec fn has_label(schema: Schema, label: Str) -> Bool {
+  schema.labels.has(label) or has_label_inside(schema.shape, label)
+}

@@ -64,6 +64,15 @@ fn fits(plan: Plan, value: Tree) -> Bool {
   }
 }
 
+// A plan may have children that its schema doesn't use.
+fn labels_in(plan: Plan) -> List<Label> {
+  plan.labels + match plan.kind {
+    :list => labels_in(plan.children[0])
+    :map(key_labels) => key_labels + labels_in(plan.children[0])
+    else => plan.children.flat_map(child => labels_in(child))
+  }
+}
+
 fn Model.hide_all(edit self, value: Tree, labels: [Label]) {
   match value {
     :null | :bool(_) => {}
@@ -234,7 +243,7 @@ fn Model.walk(
 ) -> Tree? {
   var labels = around + plan.labels
   if not fits(plan, value) {
-    @hide_all(value, labels)
+    @hide_all(value, labels + labels_in(plan))
     @report.undescribed.push(path)
     return none
   }

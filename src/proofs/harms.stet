@@ -135,7 +135,9 @@ pub proof fn listed_text_is_hidden(
 
   decreases value.weight()
 
-  if any label in place.schema.labels { listed.has(label) } {
+  if is_wrong_kind(value, place.schema) {
+    value_is_held(value, text)
+  } else if any label in place.schema.labels { listed.has(label) } {
     if is_private(text, value, place.schema, place.audience) {
       private_text_is_hidden(text, value, place, search)
     }
