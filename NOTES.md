@@ -29,6 +29,7 @@ None.
 - A loose echo has all of the hidden text's words and digits, in order, with only gaps between them. The hidden text needs the minimum length in letters and digits, and at least one.
 - A piece is a word of the minimum length, or seven digits with no word between them, or the minimum length in digits if that's more. A search by pieces is a loose one too.
 - A listed label reaches all the hidden text at or inside its value, described or not, whichever label hid it. It hides nothing by itself, and isn't a rule for that label.
+- A tuple of the wrong length, and a tagged case with no tag, are of the wrong kind. The labels inside their schema only widen the search for what's in them, and not for a key that's dropped along with them.
 - A map's key and its value don't share listed labels, even when one is dropped along with the other. A case's labels reach its name only if it has no value.
 - Where several searches apply to a text, the widest wins, and the exact search always applies.
 - A reading is made first, and then split into words and digits. The marker for a loose echo or a piece runs from its first letter or digit to its last.

@@ -104,7 +104,7 @@ For these searches, each reading is a series of words and digits. A word is a wh
 
 The marker runs from the echo's first letter or digit to its last, and the exact search still applies.
 
-A listed label reaches all the hidden text at or inside its value, even what's undescribed there, whichever label hid it. A map's key doesn't share labels with its value. The widest search wins. Listing a label hides nothing, so a value that's kept isn't searched for. Nor is it a rule, so a label that's only listed is still dropped.
+A listed label reaches all the hidden text at or inside its value, even what's undescribed there, whichever label hid it. A value of the wrong kind, or an unknown case, is also reached by every label inside the schema that it fails to fit, including key labels. An unknown field only has the labels around it. A map's key doesn't share labels with its value. The widest search wins. Listing a label hides nothing, so a value that's kept isn't searched for. Nor is it a rule, so a label that's only listed is still dropped.
 
 ### Limits
 Label free text too if one of these matters:
@@ -130,7 +130,7 @@ These hold for every call of `redact` that returns, whatever the document, the s
 - **A label reaches everything inside its value, and the strictest treatment wins.** A label that has no rule is dropped.
 - **A front mask shows only a value's start:** at most n characters, and at most half of them, whatever other labels apply. Another field that holds the same value may still show its end.
 - **No hidden text of the minimum length or more can be read** in any text, number or key of the copy, at any depth, in any of the four readings. That includes masks, replacements and markers. Hidden text is every text and number that's dropped, masked, replaced or withheld, and the keys, unknown names and case names that are hidden. So is the part that a mask or a front mask covers, unless a stricter treatment overrides that mask. Each of those counts without the white space at its ends too, as std trims it.
-- **Hidden text under a listed label can't be read in another letter case, or with other gaps between its words and digits,** if it has the minimum length in letters and digits. Nor can its pieces, where they're asked for. That holds in all the same places and readings.
+- **Hidden text under a listed label can't be read in another letter case, or with other gaps between its words and digits,** if it has the minimum length in letters and digits. Nor can its pieces, where they're asked for. That holds in all the same places and readings, and for a value that doesn't fit a schema which has such a label inside it.
 - **An audience that lists no label gets only the exact search.**
 - **If an audience lists a label, every changed key gets an ending that depends only on its position,** unless that would spell hidden text. It's only tested that this ending is the position in subscripts.
 - **Everything else is there, in order,** apart from some map entries (see below). A kept value is unchanged, and a mask or a replacement is just what the table says, unless it holds an echo of some kind in some reading, or the mask cuts through one that counts. A document that has nothing to hide arrives unchanged.

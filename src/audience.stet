@@ -76,6 +76,12 @@ internal fn Audience.breadth_of(self, labels: [Text], outer: Breadth = :exact) -
   if labels.any(label => @loosely.has(label)) { :loose } else { outer }
 }
 
+// The same for a set of labels, which may be as large as a schema's.
+internal fn Audience.breadth_among(self, labels: Set<Text>, outer: Breadth) -> Breadth {
+  if outer is :pieces or @by_pieces.any(label => labels.has(label)) { return :pieces }
+  if @loosely.any(label => labels.has(label)) { :loose } else { outer }
+}
+
 internal fn Audience.lists_a_label(self) -> Bool {
   claim result == (@loosely.size + @by_pieces.size > 0)
 

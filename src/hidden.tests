@@ -34,8 +34,9 @@ test "a listed label reaches what's undescribed, with its names" {
   expect listed(`{"known":[1,{"a":"b"}],"c":{"d":2}}`, record.labeled("loose"))
     == ("1 2 a b c d", "1 a b")
 
-  // The field's label isn't on a value that isn't a record.
-  expect listed(`["a"]`, record) == ("", "")
+  // The field's label reaches a value that isn't a record, but not another field.
+  expect listed(`["a"]`, record) == ("a", "a")
+  expect listed(`{"b":"a"}`, record) == ("", "")
 }
 
 test "a key and its value don't share listed labels, though one is dropped with the other" {

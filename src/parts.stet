@@ -64,10 +64,24 @@ pub fn match_schema(
       match_map(entries, key_labels, values, audience, treatment, breadth)
     (:variant(_) | :tagged(_, _), _) =>
       return match_variant(value, schema, audience, treatment, breadth)
-    else => :undescribed(value)
+    else => return misfit(value, schema, audience, treatment, breadth)
   }
 
   Part { treatment, breadth, content }
+}
+
+// A value that doesn't fit may hold what any part of its schema was meant for.
+fn misfit(
+  value: Tree,
+  schema: Schema,
+  audience: Audience,
+  treatment: Treatment,
+  breadth: Breadth,
+) -> Part {
+  from value
+
+  widest = audience.breadth_among(schema.inner_labels, breadth)
+  Part { treatment, breadth: widest, content: :undescribed(value) }
 }
 
 fn match_record(
@@ -169,12 +183,14 @@ fn match_variant(
 
   // A mask shows nothing of a variant, since its fields' names would tell which case it is.
   inner: Treatment = if treatment is :mask(_) | :front_mask(_) { :drop } else { treatment }
-  content: Content = match match_case(value, schema, audience, inner, breadth) {
-    some(case) => :variant(Box.of(Part { treatment: inner, breadth, content: case }))
-    none => :undescribed(value)
-  }
+  case = match_case(value, schema, audience, inner, breadth)
+    else return misfit(value, schema, audience, treatment, breadth)
 
-  Part { treatment, breadth, content }
+  Part {
+    treatment,
+    breadth,
+    content: :variant(Box.of(Part { treatment: inner, breadth, content: case })),
+  }
 }
 
 // Returns none if the value isn't one of the schema's cases.

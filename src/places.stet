@@ -3,7 +3,7 @@
 import json { Tree }
 import ./audience { Audience }
 import ./breadth { Breadth }
-import ./schema { Field, Schema }
+import ./schema { Field, Schema, has_label_inside }
 import ./treatment { Treatment }
 
 // Where a value stands: what describes it, who reads it, and how what's around it is treated
@@ -51,9 +51,19 @@ pub spec fn Place.treatment(self, value: Tree) -> Treatment {
 }
 
 // The widest search that those same labels are listed for. It's passed down to all that's in the
-// value, described or not.
+// value, described or not. If the value doesn't fit, every label inside its schema counts too.
 pub spec fn Place.breadth(self, value: Tree) -> Breadth {
   own = @audience.breadth_of(@schema.labels, @outer_breadth)
+  if not @fits(value) {
+    if any label in @audience.by_pieces { has_label_inside(@schema.shape, label) } {
+      return :pieces
+    }
+
+    if own is :exact and any label in @audience.loosely { has_label_inside(@schema.shape, label) } {
+      return :loose
+    }
+  }
+
   if @schema.shape is :variant(cases) and value is :text(name) and cases.get(name) is some(case) {
     @audience.breadth_of(case.labels, own)
   } else {

@@ -1,6 +1,12 @@
 // Describes what a document may hold, and labels its private parts. Null fits every schema.
 
-pub type Schema { internal readonly shape: Shape, internal readonly labels: List<Text> = [] }
+pub type Schema {
+  internal readonly shape: Shape,
+  internal readonly labels: List<Text> = [],
+  // These are gathered once, or each value that doesn't fit would cost a walk through the schema.
+  internal readonly inner_labels: Set<Text> = Set(),
+}
+  claim every label: Text { @inner_labels.has(label) == has_label_inside(@shape, label) }
   claim if @shape is :record(fields) { is_filed_by_name(fields) }
   claim if @shape is :tagged(_, cases) {
     every _, fields in cases { is_filed_by_name(fields) }
@@ -48,20 +54,20 @@ pub fn Schema.record(take fields: List<(Text, Schema)>) -> Schema {
     and are_fields(found, old fields)
     and result.labels.is_empty()
 
-  Schema { shape: :record(by_name(fields)) }
+  of_shape(:record(by_name(fields)))
 }
 
 pub fn Schema.list(take items: Schema) -> Schema {
   claim identical(result.shape, Shape.list(Box.of(old items))) and result.labels.is_empty()
 
-  Schema { shape: :list(Box.of(items)) }
+  of_shape(:list(Box.of(items)))
 }
 
 // An array of exactly these items, each with its own schema.
 pub fn Schema.tuple(take items: List<Schema>) -> Schema {
   claim identical(result.shape, Shape.tuple(old items)) and result.labels.is_empty()
 
-  Schema { shape: :tuple(items) }
+  of_shape(:tuple(items))
 }
 
 // An object whose names are data. They're treated as text that has the labels in `key_labels`.
@@ -69,7 +75,7 @@ pub fn Schema.map(take values: Schema, take key_labels: List<Text> = []) -> Sche
   claim identical(result.shape, Shape.map(old key_labels, Box.of(old values)))
     and result.labels.is_empty()
 
-  Schema { shape: :map(key_labels, Box.of(values)) }
+  of_shape(:map(key_labels, Box.of(values)))
 }
 
 // One of these cases, written as `{"card": value}`, or as `"cash"` if it has no value. That's how
@@ -84,7 +90,7 @@ pub fn Schema.variant(take cases: List<(Text, Schema)>) -> Schema {
       any case in old cases { case.0 == name and identical(case.1, schema) }
     }
 
-  Schema { shape: :variant(Map.of_pairs(cases)) }
+  of_shape(:variant(Map.of_pairs(cases)))
 }
 
 // An object whose member `tag` names one of these cases, as in `{"type": "card", "number": "…"}`.
@@ -103,14 +109,62 @@ pub fn Schema.tagged(take tag: Text, take cases: List<(Text, List<(Text, Schema)
 
   var records = Map<Text, Map<Text, Field>>()
   for (name, fields) in take cases { records[name] = by_name(fields + [(tag, Schema.text())]) }
-  Schema { shape: :tagged(tag, records) }
+  of_shape(:tagged(tag, records))
 }
 
 // Adds a label, which applies to the value and to everything inside it.
 pub fn Schema.labeled(take self, take label: Text) -> Schema {
   claim identical(result.shape, old @shape) and result.labels == old @labels + [old label]
 
-  Schema { shape: @shape, labels: @labels + [label] }
+  Schema { shape: @shape, labels: @labels + [label], inner_labels: @inner_labels }
+}
+
+fn of_shape(take shape: Shape) -> Schema {
+  proved require if shape is :record(fields) { is_filed_by_name(fields) }
+  proved require if shape is :tagged(_, cases) {
+    every _, fields in cases { is_filed_by_name(fields) }
+  }
+
+  inner_labels = labels_inside(shape)
+  Schema { shape, inner_labels }
+}
+
+fn labels_inside(shape: Shape) -> Set<Text> {
+  claim every label: Text { result.has(label) == has_label_inside(shape, label) }
+
+  var labels = Set<Text>()
+  match shape {
+    :text | :number | :bool => {}
+    :list(items) => add_labels(edit labels, items)
+    :map(key_labels, values) => {
+      labels.extend(key_labels)
+      add_labels(edit labels, values)
+    }
+    :tuple(items) => for item in items { add_labels(edit labels, item) }
+    :variant(cases) => for _, case in cases { add_labels(edit labels, case) }
+    :record(fields) => add_field_labels(edit labels, fields)
+    :tagged(_, cases) => for _, fields in cases { add_field_labels(edit labels, fields) }
+  }
+
+  labels
+}
+
+fn add_field_labels(edit labels: Set<Text>, fields: Map<Text, Field>) {
+  claim every label: Text {
+    labels.has(label)
+      == ((old labels).has(label) or any _, field in fields { has_label(field.schema, label) })
+  }
+
+  for _, field in fields { add_labels(edit labels, field.schema) }
+}
+
+fn add_labels(edit labels: Set<Text>, schema: Schema) {
+  claim every label: Text {
+    labels.has(label) == ((old labels).has(label) or has_label(schema, label))
+  }
+
+  labels.extend(schema.labels)
+  labels.add_all(schema.inner_labels)
 }
 
 // If a name could be described twice, one description would silently lose its labels.

@@ -180,6 +180,15 @@ fn check_loose_echoes(schema: Schema) {
     listing,
   )
 
+  wide = Schema.record(List.filled_by(100_000, n => ("f{n}", Schema.text().labeled("label {n}"))))
+  check(
+    "values that each fail to fit a huge schema",
+    "[[{many(_ => `"Ann Leeson"`)}],\"Ms Leeson\"]",
+    Schema.tuple([Schema.list(wide), Schema.text()]),
+    `[[],"Ms [redacted]"]`,
+    support(by_pieces: ["contact", "label 99999"]),
+  )
+
   (words, gap) = ("a ".repeat(2_000_000), "-".repeat(2_000_000))
   check(
     "a near miss at every word",
