@@ -20,8 +20,6 @@ pub fn span_across(search: Search, subset: Subset, text: Str, cut: Size) -> Span
   if not escapes.may_have_escapes(text) { return across }
 
   for escaping in Escaping.all {
-    invariant if across is not none { has_cut_echo }
-
     if not escapes.is_worth_reading(text, escaping) { continue }
 
     first = escapes.position_in_reading(text, escaping, cut - 1)

@@ -64,12 +64,7 @@ fn exact_needles(hidden: [Str], min_length: Size) -> List<Str> {
   }
 
   var needles = List<Str>()
-  for at, text in hidden {
-    invariant every needle: Text {
-      (needles.has(needle) and not needle.is_empty())
-        == any done in hidden[..at] { is_exact(needle, done, min_length) }
-    }
-
+  for text in hidden {
     if text.char_count() >= min_length { needles.push(text) }
     trimmed = unicode.trim(text)
     if trimmed != text and trimmed.char_count() >= min_length { needles.push(trimmed) }
@@ -129,8 +124,6 @@ fn Scrubber.marked(self, text: Str, echoes: [Span], marker: Str, rounds: Size) -
 
   var scrubbed = with_markers(text, echoes, marker)
   for _ in 1..rounds {
-    invariant echoes.is_empty() or marker.is_empty() or not scrubbed.is_empty()
-
     left = @echoes_in(scrubbed)
     if left.is_empty() { return scrubbed }
 

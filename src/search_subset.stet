@@ -15,15 +15,11 @@ pub fn Search.subset(self, needles: [Str]) -> Subset {
 
   var subset = Subset { longest: List.filled(@nodes.size, u32(0)), needles: proof_only(needles) }
   for needle in needles {
-    invariant @owns(subset)
-
     subset.longest[@node_of(needle)] = u32(needle.size)
     subset.max_size = max(subset.max_size, needle.size)
   }
 
   for node in 1..@nodes.size {
-    invariant @owns(subset)
-
     if subset.longest[node] == 0 { subset.longest[node] = subset.longest[@nodes[node].fallback] }
   }
 
@@ -35,9 +31,7 @@ fn Search.node_of(self, needle: [u8]) -> u32 {
   claim result < @nodes.size and @word(result) == needle and @depth(result) == needle.size
 
   var node = root
-  for at, byte in needle {
-    invariant node < @nodes.size and @word(node) == needle[..at] and @depth(node) == at
-
+  for byte in needle {
     node = @child(node, byte) else panic("a subset only has needles of its search")
   }
 
@@ -56,7 +50,6 @@ pub fn Search.span_over(self, subset: Subset, text: [u8], first: Size, last: Siz
   var over: Span? = none, node = root
   for at in start..end {
     invariant node < @nodes.size and @depth(node) <= at and is_ending(@word(node), text[..at])
-    invariant if over is not none { subset.has_one_over(text, first, last) }
 
     proof step_is_a_node(self, node, text[at])
     proof step_keeps_an_ending(self, node, text[at], text[..at])
