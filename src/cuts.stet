@@ -22,10 +22,8 @@ pub fn span_across(search: Search, subset: Subset, text: Str, cut: Size) -> Span
   for escaping in Escaping.all {
     if not escapes.is_worth_reading(text, escaping) { continue }
 
-    first = escapes.position_in_reading(text, escaping, cut - 1)
-    last = escapes.position_in_reading(text, escaping, cut)
-    if search.span_over(subset, escapes.unescaped(text, escaping), first, last) is some(found) {
-      across = escapes.written_spans(text, escaping, [found])[0].joined(across)
+    if escapes.written_span_across(search, subset, text, escaping, cut) is some(span) {
+      across = span.joined(across)
     }
   }
 

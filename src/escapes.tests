@@ -1,4 +1,4 @@
-import ./search { Search }
+import ./loose { Needles }
 
 fn reading(escaping: Escaping, text: Str) -> Text? { unescaped(text, escaping).into_text() }
 
@@ -34,6 +34,6 @@ test "`%XX` that aren't a character's valid UTF-8 read as themselves" {
 
 test "a span is traced back to the escapes that spell it" {
   text = "%41%C3%ABb+%43"
-  spans = written_spans(text, :form, Search(["A", "ëb", "C"]).spans(unescaped(text, :form)))
+  spans = written_spans(Finder(["A", "ëb", "C"], Needles([], [], 0)), text, :form)
   expect spans.map(span => text[span.start..span.end]) == ["%41", "%C3%ABb", "%43"]
 }

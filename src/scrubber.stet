@@ -151,8 +151,7 @@ fn Scrubber.echoes_in(self, text: Str) -> List<Span> {
 
     if not escapes.is_worth_reading(text, escaping) { continue }
 
-    spans = @finder.spans(escapes.unescaped(text, escaping))
-    echoes = merged(echoes, escapes.written_spans(text, escaping, spans))
+    echoes = merged(echoes, escapes.written_spans(@finder, text, escaping))
   }
 
   echoes
