@@ -127,12 +127,19 @@ fn Scrubber.marked(self, text: Str, echoes: [Span], marker: Str, rounds: Size) -
     left = @echoes_in(scrubbed)
     if left.is_empty() { return scrubbed }
 
-    // An echo in the middle of the marker outlasts every round, and each would multiply the text.
-    if @finder.spans(marker).any(span => 0 < span.start and span.end < marker.size) { return none }
+    // More rounds of such a marker could only fail, and each would multiply the text.
+    if @has_lasting_echo(marker) { return none }
     scrubbed = with_markers(scrubbed, left, marker)
   }
 
   if @is_clean(scrubbed) { scrubbed } else { none }
+}
+
+// Whether the marker has an echo wherever it stands. A word at one of its ends may not be one, if
+// it's joined to the letters beside it.
+fn Scrubber.has_lasting_echo(self, marker: Str) -> Bool {
+  not @finder.exact.spans(marker).is_empty()
+    or @finder.spans(marker).any(span => 0 < span.start and span.end < marker.size)
 }
 
 // Returns the stretches of the written text that spell an echo in some reading, in order.

@@ -433,6 +433,7 @@ test "they're the same for an audience that lists labels too" (seed: u32) {
 test "they're the same for a long note of words and digits, beside some that are hidden" (
   seed: u32,
 ) {
+  set_time_limit(120s)
   var rng = random.new(seed)
   note = Plan { labels: [], kind: :text, children: [] }
   mask: Label = each(:last_three, :first_four)

@@ -34,6 +34,11 @@ test "one round of the spare marker comes before a second round of the audience'
   expect beside_a_name("***!", "***", "Hi Marie!") == "Hi █!"
 }
 
+test "a marker that's a hidden word still gets more rounds, since it may be joined to letters" {
+  audience = Audience([], marker: "GONE", loosely: ["listed"])
+  expect scrubbed_note(["gone", "John", "Smith", "NEsm"], "Johnsmith", audience) == "GOGONEith"
+}
+
 test "a text is only emptied if the spare marker is hidden too" {
   audience = Audience([], min_length: 1, marker: "x")
   expect scrubbed_note(["x", "a█"], "ax", audience) == "█"
