@@ -281,8 +281,12 @@ test "an audience that drops no label loses nothing that's described" (seed: u32
     lenient = Audience(rules, 1 + rng.below(4), samples.marker, by_pieces: listed)
     dropped = redact(document, plan.schema(), lenient).report.dropped
 
-    // Only a document that has the spare digits itself can leave a changed key no spelling.
-    expect dropped.is_empty() or document.json().contains("₍")
+    // Only a document that has the spare digits itself can leave a changed key no spelling. The
+    // samples have them in keys, and as a lone digit, which counts if the minimum length is 1.
+    source = document.json()
+    expect dropped.is_empty()
+      or source.contains("₍")
+      or (lenient.min_length == 1 and source.contains("₁"))
   }
 }
 
