@@ -123,7 +123,7 @@ The schema's own field names are never changed.
 It lists the paths that were `dropped`, `masked`, `replaced` or `undescribed`, and those that held `echoes`, each in the document's order. A path is made of the schema's field names and of positions in the original document, which count from 0. A map's key or an unknown field's name may be private, so `$.scores{2}` stands for that object's third member, and `$.scores{key 2}` for the member's key.
 
 ## What's proved
-These hold for every call of `redact` that returns, whatever the document, the schema and the audience. The claims are in redaction.stet, src/schema.stet and src/proofs/harms.stet, and src/spelling.stet and src/wording.stet define the readings, words and pieces for them.
+These hold for every call of `redact` that returns, whatever the document, the schema and the audience. The claims are in redaction.stet, src/schema.stet, src/scrubber.stet and src/proofs/harms.stet, and src/spelling.stet and src/wording.stet define the readings, words and pieces for them.
 
 - **A schema has just the fields, cases and labels that it was given.**
 - **What's undescribed or dropped is left out,** or is null where it has to keep its place.
@@ -141,14 +141,14 @@ The proofs stop here:
 - A key that's one of the schema's field names is exempt from the rules about hidden text.
 - Under a listed label, they compare whole words, letter by letter, and take std's word for what's a letter or a mark, and how it's folded. So `STRAUSS` isn't an echo of "Strauß", nor `YILDIZ` of "Yıldız", nor `annleeson` of "Ann Leeson".
 - Of a text, number or key that holds an echo, they say only that its copy holds none, and that taking echoes out never empties it unless the marker is empty or `█` is hidden. It's only tested where the markers go, that the rest stays if four rounds are enough, and that a mask then shows nothing more.
-- It's only tested that every echo which a mask cuts through is found, and gets its marker.
+- Of a mask that cuts through an echo, they likewise say only that its copy holds no whole one. It's only tested that each such echo is found, and that none of it shows.
 - A map's entry isn't proved to stay if its key has an echo, or if its masked or replaced key could be the same as another. It's only tested that such keys are numbered apart. If the document has subscripts of its own, two keys can still be the same, and then the changed one's entry is dropped and reported.
 
-**Only tested:** the report, the errors' messages, the default limits, and speed. The report's paths are written by a type that takes only positions and the schema's field names, and an error has only a cause and an offset, so neither has a place for a document's text. The tests compare the copy and the report with a plain redactor's on random documents, which have whole and broken escapes, both kinds of mask, listed labels, and words in either case. They also have examples with long texts, wide and deep values, and odd numbers. test/large.stet runs large and hostile documents through a build.
+**Only tested:** the report, the errors' messages, the default limits, and speed. The report's paths are written by a type that takes only positions and the schema's field names, and an error has only a cause and an offset, so neither has a place for a document's text. The tests compare the copy and the report with a plain redactor's on random documents, which have whole and broken escapes, both kinds of mask, listed labels, and words in either case or with combining marks. They also have examples with long texts, wide and deep values, and odd numbers. test/large.stet runs large and hostile documents through a build.
 
 **Checked at run time:** a schema that gives a field or a case twice panics when it's built. The loose search panics if a letter or a mark folds to a character below `A`, and a test shows that none does. It isn't proved that a call never panics. `redact` recurses as deep as the schema does.
 
 ## Size and speed
-Time and memory are linear in the size of the document and its report, even for a hostile one, or text that's all escapes. A text that has no `\`, `%` or `+` is only searched as it's written. In bench/main.stet, a small ticket takes about 2 µs, and 36 MB of them take about a second. The search needs 16 bytes for each byte of hidden text, and panics beyond 4 GiB of it.
+Time and memory are linear in the size of the document and its report, even for a hostile one, or text that's all escapes. A text that has no `\`, `%` or `+` is only searched as it's written. In bench/main.stet, a small ticket takes about 2 µs, and 36 MB of them take about a second. The search needs 16 bytes for each byte of hidden text, or 20 if a mask could cut through an echo, and panics beyond 4 GiB of it. Text that has white space at its start counts twice. Each part of a schema keeps a set of the labels inside it.
 
-An audience that lists no label pays almost nothing for the loose search. With those tickets' labels listed by pieces, they take about three times as long. Hostile documents have taken up to 200 ns and 70 bytes of memory for each byte. Each run of digits is hashed whole, so a minimum length in the hundreds slows the search for them: 400 takes twice as long as 4, in the same memory.
+An audience that lists no label pays almost nothing for the loose search. With those tickets' labels listed by pieces, they take about three times as long. Most hostile documents have taken up to 200 ns and 70 bytes of memory for each byte. One that was built to grow in each of the four rounds, with escapes and a listed label, took 3 µs and 100 bytes. Each run of digits is hashed whole, so a minimum length in the hundreds slows the search for them: 400 takes twice as long as 4, in the same memory.
