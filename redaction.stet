@@ -62,6 +62,7 @@ pub fn redact(document: Tree, schema: Schema, audience: Audience) -> Redacted {
       not harms.shows(result.document, :exact(unicode.trim(text)), schema)
     }
   } by {
+    // The whole text is hidden, and what's hidden is forbidden once it's trimmed too.
     harms.private_text_is_hidden(text, document, job.top(), :exact)
   }
 
