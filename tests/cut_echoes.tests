@@ -57,3 +57,29 @@ test "a mask may cut an echo in a number or a key" {
   expect safe.document.json() == `["[gone]",{"****[redacted]#0":"****[redacted]"}]`
   expect safe.report.echoes == [`$[1]{key 0}`, `$[1]{0}`]
 }
+
+test "what's inside a masked variant counts as dropped" {
+  pay = Schema.variant([("pin", Schema.text())]).labeled("mask")
+  schema = Schema.record([("pay", pay), ("note", text("mask"))])
+  safe = redacted(`{"pay":{"pin":"48213"},"note":"my PIN is 48213"}`, schema)
+  expect safe.document.json() == `{"pay":"****","note":"****[redacted]"}`
+  expect safe.report == Report { masked: ["$.pay", "$.note"], echoes: ["$.note"] }
+}
+
+test "a trimmed echo counts, even if the untrimmed one is the whole value" {
+  expect masked_beside(["[REDACTED]"], :drop, :mask(4), "[REDACTED]") == "****er22"
+  expect masked_beside(["[REDACTED]\n"], :drop, :mask(4), "[REDACTED]\n") == "****[redacted]\n"
+}
+
+test "a cut echo gets the spare marker if the audience's is hidden" {
+  schema = Schema.tuple([text("mask"), Schema.list(text("drop"))])
+  safe = redacted(`["my PIN is 48213",["48213","redacted"]]`, schema)
+  expect safe.document.json() == `["****█",[]]` and safe.report.echoes == ["$[0]"]
+}
+
+test "a mask may cut through a loose echo" {
+  schema = Schema.tuple([text("mask"), text("pin")])
+  audience = Audience([("mask", :mask(4))], loosely: ["pin"])
+  safe = redacted(`["my PIN is 48 213","48213"]`, schema, audience)
+  expect safe.document.json() == `["**** 213",null]` and safe.report.echoes.is_empty()
+}

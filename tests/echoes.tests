@@ -122,3 +122,32 @@ test "a piece of a value, or another letter case, isn't an echo" {
 
   expect note_beside(value, Schema.bool(), note) == note
 }
+
+test "an echo is found in a case that has no value, and in a tag, and neither gets a position" {
+  schema = Schema.record([
+    ("pw", text("drop")),
+    ("tier", Schema.variant([("gold", Schema.record([]))])),
+    ("plan", Schema.tagged("type", [("gold", [])])),
+  ])
+
+  safe = redacted(`{"pw":"gold","tier":"gold","plan":{"type":"gold"}}`, schema)
+  expect safe.document.json() == `{"tier":"[redacted]","plan":{"type":"[redacted]"}}`
+  expect safe.report == Report { dropped: ["$.pw"], echoes: ["$.tier", "$.plan.type"] }
+}
+
+test "a field's name and a Bool stay, even if they spell hidden text" {
+  passwords = Schema.list(Schema.text()).labeled("drop")
+  schema = Schema.record([("pw", passwords), ("ok", Schema.bool()), ("note", Schema.text())])
+  safe = redacted(`{"pw":["note","true"],"ok":true,"note":"a true note"}`, schema)
+  expect safe.document.json() == `{"ok":true,"note":"a [redacted] [redacted]"}`
+  expect safe.report == Report { dropped: ["$.pw"], echoes: ["$.note"] }
+}
+
+test "a number that's an echo gets a marker, even where its neighbors give it away" {
+  schema =
+    Schema.record([("pin", Schema.number().labeled("drop")), ("ids", Schema.list(Schema.number()))])
+
+  safe = redacted(`{"pin":1234,"ids":[1233,1234,1235]}`, schema)
+  expect safe.document.json() == `{"ids":[1233,"[redacted]",1235]}`
+  expect safe.report == Report { dropped: ["$.pin"], echoes: ["$.ids[1]"] }
+}

@@ -114,3 +114,16 @@ test for_support {
   "ann-leeson, Ms LEESON"          => "[redacted], Ms [redacted]"
   "annleeson, Léeson, 我是leeson"  => "annleeson, Léeson, 我是leeson"
 }
+
+test "words are compared letter by letter, and an invisible mark makes another word" {
+  names: [Str] = ["Jan Strauß", "Ann Leeson"]
+  expect note_beside(names, "STRAU\u{1e9e}") == "[redacted]"
+  expect note_beside(names, "STRAUSS") == "STRAUSS"
+  expect note_beside(names, "LEESON\u{fe0f}") == "LEESON\u{fe0f}"
+}
+
+test "a misspelled label leaves only the exact search" {
+  audience = Audience([], by_pieces: ["lsited"])
+  expect scrubbed_note(["Jan Strauß", "Ann Leeson"], "Ann Leeson, Ms LEESON", audience)
+    == "[redacted], Ms LEESON"
+}

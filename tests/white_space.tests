@@ -18,3 +18,11 @@ test "the part that a mask covers is trimmed too" {
   expect safe.document.json() == `["****Hill","ask [redacted]."]`
   expect safe.report == Report { masked: ["$[0]"], echoes: ["$[1]"] }
 }
+
+test "so is the part that a front mask covers, and an echo that has the space loses it" {
+  schema = Schema.tuple([text("name"), Schema.text()])
+  audience = Audience([("name", :front_mask(3))])
+  safe = redacted(`["Ann Leeson","Ms.Leeson, Ms Leeson"]`, schema, audience)
+  expect safe.document.json() == `["Ann****","Ms.[redacted], Ms[redacted]"]`
+  expect safe.report == Report { masked: ["$[0]"], echoes: ["$[1]"] }
+}

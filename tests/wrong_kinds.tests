@@ -42,3 +42,24 @@ test "a key label counts, and so does any case's label if the case is unknown" {
   expect safe.document.json() == `[null,"[redacted], Ms [redacted]"]`
   expect safe.report == Report { undescribed: ["$[0]"], echoes: ["$[1]"] }
 }
+
+fn names_by_pieces() -> Audience {
+  Audience([("name", :replace("[name]"))], by_pieces: ["name"])
+}
+
+test "a key that's dropped along with a value of the wrong kind doesn't get its labels" {
+  teams = Schema.map(Schema.list(text("name")))
+  schema = Schema.record([("teams", teams), ("note", Schema.text())])
+  source = `{"teams":{"Mary Hill":"Ann Leeson"},"note":"Ms Leeson, Ms Hill, Mary Hill"}`
+  safe = redacted(source, schema, names_by_pieces())
+  expect safe.document.json() == `{"teams":{},"note":"Ms [redacted], Ms Hill, [redacted]"}`
+  expect safe.report == Report { undescribed: [`$.teams{0}`], echoes: ["$.note"] }
+}
+
+test "a tagged case with no tag is of the wrong kind" {
+  who = Schema.tagged("type", [("person", [("name", text("name"))])])
+  schema = Schema.record([("who", who), ("note", Schema.text())])
+  safe = redacted(`{"who":{"name":"Ann Leeson"},"note":"Ms Leeson"}`, schema, names_by_pieces())
+  expect safe.document.json() == `{"note":"Ms [redacted]"}`
+  expect safe.report == Report { undescribed: ["$.who"], echoes: ["$.note"] }
+}
