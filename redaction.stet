@@ -5,7 +5,6 @@ pub module
 import json { Tree }
 import unicode
 import ./src/audience
-import ./src/breadth { SearchKind }
 import ./src/copier
 import ./src/copies
 import ./src/harms
@@ -13,7 +12,7 @@ import ./src/hidden
 import ./src/parts
 import ./src/report
 import ./src/schema
-import ./src/secrets { Job }
+import ./src/secrets { HiddenText, Job }
 import ./src/spelling { Secret }
 import ./src/treatment
 import ./src/wording
@@ -102,12 +101,8 @@ pub fn redact(document: Tree, schema: Schema, audience: Audience) -> Redacted {
   }
 
   root = parts.match_schema(document, schema, audience, :keep, :exact)
-  prove every text: Text {
-    every search: SearchKind {
-      hidden.part_hides(root, text, search) == job.hides(text, search)
-    }
-  } by {
-    hidden.parts_hide_the_same(root, document, job.top(), text, search)
+  prove every one: HiddenText { hidden.part_hides(root, one) == job.hides(one) } by {
+    hidden.parts_hide_the_same(root, document, job.top(), one)
   }
 
   copier.safe_copy(root, hidden.hidden_texts(root), audience)

@@ -3,12 +3,9 @@
 // Each search comes on top of those before it.
 pub type Breadth = exact | loose | pieces
 
-// `cut` is the search for exact echoes that a mask cuts through.
-pub type SearchKind = exact | cut | loose | pieces
-
-pub fn Breadth.includes(self, search: SearchKind) -> Bool {
+pub fn Breadth.includes(self, search: Breadth) -> Bool {
   match search {
-    :exact | :cut => true
+    :exact => true
     :loose => self is :loose | :pieces
     :pieces => self is :pieces
   }

@@ -5,7 +5,7 @@ part proofs/copier
 import json { Tree }
 import ./audience { Audience }
 import ./copies { are_items, are_members, is_copy, is_copy_or_null, is_key_copy, is_treated }
-import ./hidden { Hidden }
+import ./hidden { Hidden, texts_are_filed_by_search }
 import ./loose { Needles }
 import ./numbering { Digits, suffix }
 import ./parts { Content, Entry, Member, Part, is_content_of, stands_for }
@@ -30,15 +30,13 @@ pub fn safe_copy(root: Part, hidden: Hidden, audience: Audience) -> Redacted {
   }
 
   needles = Needles(hidden.loose, hidden.pieces, audience.min_length)
-  scrubber = Scrubber(
-    hidden.exact, needles, audience.min_length, audience.marker, hidden.withheld,
-    hidden.longest_masked,
-  )
+  scrubber = Scrubber(hidden, needles, audience)
   prove every job: Job {
     if job.audience.min_length == audience.min_length and hidden.is_all_for(job) {
       serves(scrubber, job)
     }
   } by {
+    texts_are_filed_by_search(hidden, job)
     prove every secret: Secret {
       needles.looks_for(secret) == (secret is :loose(_) and job.forbids(secret))
     }

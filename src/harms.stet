@@ -5,11 +5,11 @@ part proofs/harms
 
 import json { Tree }
 import ./audience { Audience }
-import ./breadth { SearchKind }
+import ./breadth { Breadth }
 import ./copies { are_items, are_members, is_copy_or_null, is_open, treated }
 import ./places { Place }
 import ./schema { Field, Schema, has_label }
-import ./secrets { Job, hides, holds }
+import ./secrets { HiddenText, Job, hides, holds, is_searched_for, is_withheld }
 import ./spelling { Secret, spells }
 import ./treatment { Treatment, is_as_strict }
 

@@ -3,45 +3,48 @@
 part proofs/hidden
 
 import json { Tree }
-import ./breadth { Breadth, SearchKind }
-import ./parts { Entry, Member, Part, is_content_of, member_part, stands_for }
+import ./breadth { Breadth }
+import ./parts { Member, Part, is_content_of, member_part, stands_for }
 import ./places { Place }
-import ./secrets { Job, hides, holds, is_hidden_by }
+import ./secrets { HiddenText, Job, hides, is_hidden_by, is_withheld }
 import ./treatment { Treatment, split_for_front_mask, split_for_mask }
 
-pub data Hidden {
-  // The texts for each search. One that's in a list is in those before it too.
-  exact: List<Str> = [],
-  loose: List<Str> = [],
-  pieces: List<Str> = [],
-  // Those that are dropped, replaced or withheld, and not just masked.
-  withheld: List<Str> = [],
-  // The size of the longest text that's masked.
-  longest_masked: Size = 0,
-}
+// Text is removed if it's dropped, replaced or withheld.
+pub type Hiding = masked | removed
 
-fn Hidden.add(edit self, text: Str, breadth: Breadth, is_masked: Bool = false) {
+// The hidden texts, filed under each search that's made for them.
+pub type Hidden {
+  pub readonly exact: List<Str> = [],
+  pub readonly loose: List<Str> = [],
+  pub readonly pieces: List<Str> = [],
+  // These are also looked for across a mask's edge, if they're shorter than some masked text.
+  pub readonly removed: List<Str> = [],
+  pub readonly longest_masked: Size = 0,
+  all: ProofOnly<List<HiddenText>> = proof_only([]),
+}
+  claim are_searched_for(@exact, :exact, @all) and are_searched_for(@loose, :loose, @all)
+  claim are_searched_for(@pieces, :pieces, @all) and are_removed(@removed, @all)
+
+fn Hidden.add(edit self, text: Str, hiding: Hiding, breadth: Breadth) {
   from text
-  claim every other: Text {
-    every search: SearchKind {
-      @has(other, search)
-        == ((old self).has(other, search)
-          or (breadth.includes(search) and other == text and not (is_masked and search is :cut)))
-    }
+  claim every one: HiddenText {
+    @has(one) == ((old self).has(one) or one == HiddenText { text, hiding, breadth })
   }
 
+  @all = proof_only(@all + [HiddenText { text, hiding, breadth }])
   @exact.push(text)
   if breadth.includes(:loose) { @loose.push(text) }
   if breadth.includes(:pieces) { @pieces.push(text) }
-  if is_masked { @longest_masked = max(@longest_masked, text.size) } else { @withheld.push(text) }
+  match hiding {
+    :masked => @longest_masked = max(@longest_masked, text.size)
+    :removed => @removed.push(text)
+  }
 }
 
 // A number counts as the text that it was written with. True, false, null and the schema's field
 // names aren't hidden text.
 pub fn hidden_texts(root: Part) -> Hidden {
-  claim every text: Text {
-    every search: SearchKind { result.has(text, search) == part_hides(root, text, search) }
-  }
+  claim every one: HiddenText { result.has(one) == part_hides(root, one) }
 
   var hidden = Hidden {}
   add_part(edit hidden, root)
@@ -50,10 +53,8 @@ pub fn hidden_texts(root: Part) -> Hidden {
 
 fn add_part(edit hidden: Hidden, part: Part) {
   from part
-  claim every text: Text {
-    every search: SearchKind {
-      hidden.has(text, search) == ((old hidden).has(text, search) or part_hides(part, text, search))
-    }
+  claim every one: HiddenText {
+    hidden.has(one) == ((old hidden).has(one) or part_hides(part, one))
   }
 
   match part.content {
@@ -61,24 +62,19 @@ fn add_part(edit hidden: Hidden, part: Part) {
     :number(number) => add_text(edit hidden, number.source, part.treatment, part.breadth)
     :text(text) => add_text(edit hidden, text, part.treatment, part.breadth)
     :list(items) | :tuple(items) => for at, item in items {
-      invariant every text: Text {
-        every search: SearchKind {
-          hidden.has(text, search)
-            == ((old hidden).has(text, search)
-              or any done in items[..at] { part_hides(done, text, search) })
-        }
+      invariant every one: HiddenText {
+        hidden.has(one)
+          == ((old hidden).has(one) or any done in items[..at] { part_hides(done, one) })
       }
 
       add_part(edit hidden, item)
     }
     :map(entries) => for at, entry in entries {
-      invariant every text: Text {
-        every search: SearchKind {
-          hidden.has(text, search)
-            == ((old hidden).has(text, search) or any done in entries[..at] {
-              part_hides(done.key, text, search) or part_hides(done.item, text, search)
-            })
-        }
+      invariant every one: HiddenText {
+        hidden.has(one)
+          == ((old hidden).has(one) or any done in entries[..at] {
+            part_hides(done.key, one) or part_hides(done.item, one)
+          })
       }
 
       add_part(edit hidden, entry.key)
@@ -90,18 +86,16 @@ fn add_part(edit hidden: Hidden, part: Part) {
     }
     :variant(case) => add_part(edit hidden, case)
     :record(members) => for at, member in members {
-      invariant every text: Text {
-        every search: SearchKind {
-          hidden.has(text, search)
-            == ((old hidden).has(text, search)
-              or any done in members[..at] { member_hides(done, part.breadth, text, search) })
-        }
+      invariant every one: HiddenText {
+        hidden.has(one)
+          == ((old hidden).has(one)
+            or any done in members[..at] { member_hides(done, part.breadth, one) })
       }
 
       match member {
         :field(_, value) => add_part(edit hidden, value)
         :undescribed(name, value) => {
-          hidden.add(name, part.breadth)
+          hidden.add(name, :removed, part.breadth)
           add_undescribed(edit hidden, value, part.breadth)
         }
       }
@@ -112,26 +106,22 @@ fn add_part(edit hidden: Hidden, part: Part) {
 
 fn add_text(edit hidden: Hidden, text: Str, treatment: Treatment, breadth: Breadth) {
   from text
-  claim every other: Text {
-    every search: SearchKind {
-      hidden.has(other, search)
-        == ((old hidden).has(other, search)
-          or (breadth.includes(search) and is_hidden_by(treatment, text, other, search)))
-    }
+  claim every one: HiddenText {
+    hidden.has(one) == ((old hidden).has(one) or is_hidden_by(treatment, breadth, text, one))
   }
 
   match treatment {
     :keep => {}
     // A copy of just the covered part would complete what the mask shows.
     :mask(last) => {
-      hidden.add(text, breadth, is_masked: true)
-      hidden.add(split_for_mask(text, last).0, breadth, is_masked: true)
+      hidden.add(text, :masked, breadth)
+      hidden.add(split_for_mask(text, last).0, :masked, breadth)
     }
     :front_mask(first) => {
-      hidden.add(text, breadth, is_masked: true)
-      hidden.add(split_for_front_mask(text, first).1, breadth, is_masked: true)
+      hidden.add(text, :masked, breadth)
+      hidden.add(split_for_front_mask(text, first).1, :masked, breadth)
     }
-    :replace(_) | :drop => hidden.add(text, breadth)
+    :replace(_) | :drop => hidden.add(text, :removed, breadth)
   }
 }
 
@@ -139,40 +129,34 @@ fn add_text(edit hidden: Hidden, text: Str, treatment: Treatment, breadth: Bread
 // this doesn't recurse.
 fn add_undescribed(edit hidden: Hidden, value: Tree, breadth: Breadth) {
   from value
-  claim every text: Text {
-    every search: SearchKind {
-      hidden.has(text, search)
-        == ((old hidden).has(text, search) or (breadth.includes(search) and holds(value, text)))
-    }
+  claim every one: HiddenText {
+    hidden.has(one) == ((old hidden).has(one) or is_withheld(value, breadth, one))
   }
 
   var pending: List<read Tree> = [value]
   while pending.pop() is some(next) {
-    invariant every text: Text {
-      every search: SearchKind {
-        (hidden.has(text, search)
-            or (breadth.includes(search) and any tree in pending { holds(tree, text) }))
-          == ((old hidden).has(text, search) or (breadth.includes(search) and holds(value, text)))
-      }
+    invariant every one: HiddenText {
+      (hidden.has(one) or any tree in pending { is_withheld(tree, breadth, one) })
+        == ((old hidden).has(one) or is_withheld(value, breadth, one))
     }
 
     match next {
       :null | :bool(_) => {}
-      :number(number) => hidden.add(number.source, breadth)
-      :text(text) => hidden.add(text, breadth)
+      :number(number) => hidden.add(number.source, :removed, breadth)
+      :text(text) => hidden.add(text, :removed, breadth)
       :list(items) => for item in items { pending.push(item) }
       :object(object) => {
         spec before = hidden
         for at, name in object.names {
-          invariant every text: Text {
-            every search: SearchKind {
-              hidden.has(text, search)
-                == (before.has(text, search)
-                  or (breadth.includes(search) and object.names[..at].has(text)))
-            }
+          invariant every one: HiddenText {
+            hidden.has(one)
+              == (before.has(one)
+                or (one.hiding is :removed
+                  and one.breadth == breadth
+                  and object.names[..at].has(one.text)))
           }
 
-          hidden.add(name, breadth)
+          hidden.add(name, :removed, breadth)
         }
 
         for item in object.values { pending.push(item) }

@@ -1,5 +1,10 @@
-fn scrubbed(hidden: [Str], text: Str, min_length: Size = 4, marker: Str = "[redacted]") -> Text? {
-  Scrubber(hidden, Needles([], [], min_length), min_length, marker).scrub(text)
+import ./parts { Part }
+
+fn scrubbed(dropped: [Str], text: Str, min_length: Size = 4, marker: Str = "[redacted]") -> Text? {
+  items = dropped.map(value => Part { treatment: :drop, breadth: :exact, content: :text(value) })
+  root = Part { treatment: :drop, breadth: :exact, content: :list(items) }
+  audience = Audience([], min_length, marker)
+  Scrubber(hidden.hidden_texts(root), Needles([], [], min_length), audience).scrub(text)
 }
 
 test scrubbed {

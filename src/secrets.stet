@@ -2,12 +2,16 @@
 // schemas and audiences, and none of it runs.
 import json { Tree }
 import ./audience { Audience }
-import ./breadth { SearchKind }
+import ./breadth { Breadth }
+import ./hidden { Hiding }
 import ./places { Place }
 import ./schema { Schema }
 import ./spelling { Secret, is_cut, spells }
 import ./treatment { Treatment, split_for_front_mask, split_for_mask }
 import ./wording { is_exact, is_piece, is_whole }
+
+// A text that's hidden in one place. The same text may be hidden elsewhere too, in another way.
+pub spec data HiddenText { text: Text, hiding: Hiding, breadth: Breadth }
 
 // What one call of `redact` is given.
 pub spec data Job { document: Tree, schema: Schema, audience: Audience }
@@ -22,17 +26,19 @@ pub spec fn Job.forbids(self, secret: Secret) -> Bool {
   min_length = @audience.min_length
   any text: Text {
     match secret {
-      :exact(exact) => @hides(text, :exact) and is_exact(exact, text, min_length)
-      :loose(phrase) => (@hides(text, :loose) and is_whole(phrase, text, min_length))
-        or (@hides(text, :pieces) and is_piece(phrase, text, min_length))
+      :exact(exact) => @searches_for(text, :exact) and is_exact(exact, text, min_length)
+      :loose(phrase) => (@searches_for(text, :loose) and is_whole(phrase, text, min_length))
+        or (@searches_for(text, :pieces) and is_piece(phrase, text, min_length))
     }
   }
 }
 
 // Whether the needle stands for a text that's dropped, replaced or withheld.
-pub spec fn Job.withholds(self, needle: Str) -> Bool {
+pub spec fn Job.removes(self, needle: Str) -> Bool {
   any text: Text {
-    @hides(text, :cut) and is_exact(needle, text, @audience.min_length)
+    is_exact(needle, text, @audience.min_length) and any hidden: HiddenText {
+      @hides(hidden) and hidden.text == text and hidden.hiding is :removed
+    }
   }
 }
 
@@ -44,11 +50,13 @@ pub spec fn Job.cuts_an_echo(self, text: Str, treatment: Treatment) -> Bool {
     else => return false
   }
 
-  any needle: Text { @withholds(needle) and is_cut(text, cut, needle) }
+  any needle: Text { @removes(needle) and is_cut(text, cut, needle) }
 }
 
-pub spec fn Job.hides(self, text: Str, search: SearchKind) -> Bool {
-  hides(@top(), @document, text, search)
+pub spec fn Job.hides(self, hidden: HiddenText) -> Bool { hides(@top(), @document, hidden) }
+
+pub spec fn Job.searches_for(self, text: Str, search: Breadth) -> Bool {
+  is_searched_for(@top(), @document, text, search)
 }
 
 // The text has no echo, in any reading.
@@ -58,42 +66,62 @@ pub spec fn Job.allows(self, text: [u8]) -> Bool {
   }
 }
 
-// Whether the text is hidden somewhere in the value, whatever its length, at a place whose search
-// is at least this wide.
-pub spec fn hides(place: Place, value: Tree, text: Str, search: SearchKind) -> Bool {
-  is_reached = place.breadth(value).includes(search)
-  if not place.fits(value) { return is_reached and holds(value, text) }
+// Whether the text is hidden somewhere in the value, at a place whose search is at least this wide.
+pub spec fn is_searched_for(place: Place, value: Tree, text: Str, search: Breadth) -> Bool {
+  opaque
+  any hidden: HiddenText {
+    hides(place, value, hidden) and hidden.text == text and hidden.breadth.includes(search)
+  }
+}
+
+// Whether the text is hidden in that way, and with that search, somewhere in the value. Its length
+// doesn't matter.
+pub spec fn hides(place: Place, value: Tree, hidden: HiddenText) -> Bool {
+  breadth = place.breadth(value)
+  if not place.fits(value) { return is_withheld(value, breadth, hidden) }
 
   match value {
     :null | :bool(_) => false
-    :number(number) => is_reached and is_hidden_by(place.inner(value), number.source, text, search)
-    :text(own) => is_reached and is_hidden_by(place.inner(value), own, text, search)
-    :list(items) => any at in 0..items.size {
-      hides(place.item(value, at), items[at], text, search)
-    }
+    :number(number) => is_hidden_by(place.inner(value), breadth, number.source, hidden)
+    :text(own) => is_hidden_by(place.inner(value), breadth, own, hidden)
+    :list(items) => any at in 0..items.size { hides(place.item(value, at), items[at], hidden) }
     :object(object) => any at in 0..object.names.size {
       (name, member) = (object.names[at], object.values[at])
       match place.member(value, name) {
-        none => is_reached and (text == name or holds(member, text))
-        some(inner) => hides(inner, member, text, search)
+        none => is_hidden_by(:drop, breadth, name, hidden) or is_withheld(member, breadth, hidden)
+        some(inner) => hides(inner, member, hidden)
           or (place.fields(value) is none
-            and place.key_breadth(value).includes(search)
-            and is_hidden_by(place.for_key(value, name, member), name, text, search))
+            and is_hidden_by(
+              place.for_key(value, name, member),
+              place.key_breadth(value),
+              name,
+              hidden,
+            ))
       }
     }
   }
 }
 
-// Whether treating `own` hides the text. A mask hides the part that it covers too, but a mask
-// may cut through an echo of either.
-pub spec fn is_hidden_by(treatment: Treatment, own: Str, text: Str, search: SearchKind) -> Bool {
-  match treatment {
+// Whether treating `own` hides the text. A mask hides the part that it covers too.
+pub spec fn is_hidden_by(
+  treatment: Treatment,
+  breadth: Breadth,
+  own: Str,
+  hidden: HiddenText,
+) -> Bool {
+  (text, hiding) = (hidden.text, hidden.hiding)
+  hidden.breadth == breadth and match treatment {
     :keep => false
-    :mask(_) | :front_mask(_) if search is :cut => false
-    :mask(last) => text == own or text == split_for_mask(own, last).0
-    :front_mask(first) => text == own or text == split_for_front_mask(own, first).1
-    :replace(_) | :drop => text == own
+    :mask(last) => hiding is :masked and (text == own or text == split_for_mask(own, last).0)
+    :front_mask(first) =>
+      hiding is :masked and (text == own or text == split_for_front_mask(own, first).1)
+    :replace(_) | :drop => hiding is :removed and text == own
   }
+}
+
+// Whether withholding an undescribed value hides the text.
+pub spec fn is_withheld(value: Tree, breadth: Breadth, hidden: HiddenText) -> Bool {
+  hidden.breadth == breadth and hidden.hiding is :removed and holds(value, hidden.text)
 }
 
 // Whether the text is one of the tree's texts, numbers or names.

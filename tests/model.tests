@@ -23,7 +23,7 @@ type Model {
   masked: List<(Text, List<Label>)> = [],
   // What the first walk found to search for: exactly, across a mask's edge, and loosely.
   needles: List<Text> = [],
-  withheld: List<Text> = [],
+  removed: List<Text> = [],
   sought: List<List<Text>> = [],
   report: Report = Report {},
 }
@@ -101,7 +101,7 @@ fn Model.searching(self) -> Model {
       if needle.char_count() < @min_length { continue }
 
       next.needles.push_unique(needle)
-      if at < @hidden.size { next.withheld.push_unique(needle) }
+      if at < @hidden.size { next.removed.push_unique(needle) }
     }
 
     with_pieces = labels.any(label => @listed.by_pieces.has(label))
@@ -207,7 +207,7 @@ fn Model.text(edit self, text: Str, level: Level, labels: [Label], path: Str) ->
   // These are the places in the masked text that would show part of an echo.
   var cut_parts = List<(Size, Size)>()
   tail_start = text.size - tail.size
-  for (start, end) in exact_echoes(text, @withheld) {
+  for (start, end) in exact_echoes(text, @removed) {
     if (start, end) == (0, text.size) { continue }
     if start < head.size < end { cut_parts.push((start, head.size)) }
     if start < tail_start < end { cut_parts.push((4, 4 + end - tail_start)) }

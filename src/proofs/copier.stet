@@ -4,7 +4,7 @@ part of copier
 spec fn serves(scrubber: Scrubber, job: Job) -> Bool {
   (every secret: Secret { scrubber.looks_for(secret) == job.forbids(secret) })
     and every needle: Text {
-      if scrubber.withholds(needle) { job.withholds(needle) }
+      if scrubber.finds_cut(needle) { job.removes(needle) }
     }
 }
 

@@ -79,21 +79,25 @@ proof fn members_show_nothing_hidden(
   }
 }
 
-pub proof fn private_text_is_hidden(text: Str, value: Tree, place: Place, search: SearchKind) {
+pub proof fn private_text_is_hidden(text: Str, value: Tree, place: Place, search: Breadth) {
   require is_private(text, value, place.schema, place.audience)
     or (place.outer is not :keep and has_value(value, text))
   require place.audience.breadth_of(place.schema.labels, place.outer_breadth).includes(search)
-  require search is not :cut
-  claim hides(place, value, text, search)
+  claim is_searched_for(place, value, text, search)
   decreases value.weight()
 
   private_text_is_a_value(text, value, place.schema, place.audience)
   value_is_held(value, text)
+  if not place.fits(value) or value is :text(_) | :number(_) {
+    prove hides(place, value, HiddenText { text, hiding: :removed, breadth: place.breadth(value) })
+      or hides(place, value, HiddenText { text, hiding: :masked, breadth: place.breadth(value) })
+  }
+
   if place.fits(value) and value is :list(items) {
     prove every at in 0..items.size {
       if is_private(text, items[at], place.item(value, at).schema, place.audience)
           or (place.inner(value) is not :keep and has_value(items[at], text)) {
-        hides(place.item(value, at), items[at], text, search)
+        is_searched_for(place.item(value, at), items[at], text, search)
       }
     } by {
       private_text_is_hidden(text, items[at], place.item(value, at), search)
@@ -105,9 +109,15 @@ pub proof fn private_text_is_hidden(text: Str, value: Tree, place: Place, search
       match place.member(value, object.names[at]) {
         some(inner) => if is_private(text, object.values[at], inner.schema, place.audience)
             or (place.inner(value) is not :keep and has_value(object.values[at], text)) {
-          hides(inner, object.values[at], text, search)
+          is_searched_for(inner, object.values[at], text, search)
         }
-        none => if has_value(object.values[at], text) { holds(object.values[at], text) }
+        none => if has_value(object.values[at], text) {
+          is_withheld(object.values[at], place.breadth(value), HiddenText {
+            text,
+            hiding: :removed,
+            breadth: place.breadth(value),
+          })
+        }
       }
     } by {
       if place.member(value, object.names[at]) is some(inner) {
@@ -122,21 +132,23 @@ pub proof fn listed_text_is_hidden(
   value: Tree,
   place: Place,
   listed: [Text],
-  search: SearchKind,
+  search: Breadth,
 ) {
-  require search is not :cut
   require every label in listed {
     place.audience.by_pieces.has(label) or (search is :loose and place.audience.loosely.has(label))
   }
 
   claim if is_listed(text, value, place.schema, place.audience, listed) {
-    hides(place, value, text, search)
+    is_searched_for(place, value, text, search)
   }
 
   decreases value.weight()
 
   if is_wrong_kind(value, place.schema) {
     value_is_held(value, text)
+    prove if has_value(value, text) {
+      hides(place, value, HiddenText { text, hiding: :removed, breadth: place.breadth(value) })
+    }
   } else if any label in place.schema.labels { listed.has(label) } {
     if is_private(text, value, place.schema, place.audience) {
       private_text_is_hidden(text, value, place, search)
@@ -145,7 +157,7 @@ pub proof fn listed_text_is_hidden(
     if place.fits(value) and value is :list(items) {
       prove every at in 0..items.size {
         if is_listed(text, items[at], place.item(value, at).schema, place.audience, listed) {
-          hides(place.item(value, at), items[at], text, search)
+          is_searched_for(place.item(value, at), items[at], text, search)
         }
       } by {
         listed_text_is_hidden(text, items[at], place.item(value, at), listed, search)
@@ -156,7 +168,7 @@ pub proof fn listed_text_is_hidden(
       prove every at in 0..object.names.size {
         if place.member(value, object.names[at]) is some(inner)
             and is_listed(text, object.values[at], inner.schema, place.audience, listed) {
-          hides(inner, object.values[at], text, search)
+          is_searched_for(inner, object.values[at], text, search)
         }
       } by {
         if place.member(value, object.names[at]) is some(inner) {
@@ -184,16 +196,17 @@ pub proof fn unlisted_audience_is_exact(job: Job, secret: Secret) {
   require job.audience.loosely.is_empty(), job.audience.by_pieces.is_empty()
   claim if job.forbids(secret) { secret is :exact(_) }
 
-  prove every text: Text { not job.hides(text, :loose) and not job.hides(text, :pieces) } by {
-    unlisted_text_is_exact(text, job.document, job.top(), :loose)
-    unlisted_text_is_exact(text, job.document, job.top(), :pieces)
+  prove every hidden: HiddenText {
+    if job.hides(hidden) { hidden.breadth is :exact }
+  } by {
+    unlisted_text_is_exact(hidden, job.document, job.top())
   }
 }
 
-proof fn unlisted_text_is_exact(text: Str, value: Tree, place: Place, search: SearchKind) {
+proof fn unlisted_text_is_exact(hidden: HiddenText, value: Tree, place: Place) {
   require place.audience.loosely.is_empty(), place.audience.by_pieces.is_empty()
-  require place.outer_breadth is :exact, search is :loose | :pieces
-  claim not hides(place, value, text, search)
+  require place.outer_breadth is :exact
+  claim if hides(place, value, hidden) { hidden.breadth is :exact }
 }
 
 proof fn value_is_held(tree: Tree, text: Str) {
@@ -208,17 +221,15 @@ pub proof fn open_document_is_unchanged(copied: Tree, job: Job) {
   require is_copy_or_null(copied, job.document, job.top(), job), is_open(job.document, job.top())
   claim is_same(copied, job.document)
 
-  prove every text: Text {
-    every search: SearchKind { not job.hides(text, search) }
-  } by {
-    open_value_hides_nothing(job.document, job.top(), text, search)
+  prove every hidden: HiddenText { not job.hides(hidden) } by {
+    open_value_hides_nothing(job.document, job.top(), hidden)
   }
 
   open_value_is_unchanged(copied, job.document, job.top(), job)
 }
 
-proof fn open_value_hides_nothing(value: Tree, place: Place, text: Str, search: SearchKind) {
-  claim if is_open(value, place) { not hides(place, value, text, search) }
+proof fn open_value_hides_nothing(value: Tree, place: Place, hidden: HiddenText) {
+  claim if is_open(value, place) { not hides(place, value, hidden) }
 }
 
 proof fn open_value_is_unchanged(copied: Tree, value: Tree, place: Place, job: Job) {
