@@ -1,8 +1,8 @@
 // Finds the echoes that a mask cuts through, since a search of the masked text can't see them.
-import ./escapes
+import ./readings
 import ./search { Search, Subset }
 import ./span { Span }
-import ./spelling { Escaping, is_cut }
+import ./spelling { is_cut }
 
 // Returns the stretch of the text that's covered by copies of the subset's needles with a part on
 // each side of `cut`, in any reading. A copy that's the whole text doesn't count.
@@ -16,16 +16,10 @@ pub fn span_across(search: Search, subset: Subset, text: Str, cut: Size) -> Span
 
   if not (0 < cut < text.size) { return none }
 
-  var across = search.span_over(subset, text, cut - 1, cut)
-  if not escapes.may_have_escapes(text) { return across }
-
-  for escaping in Escaping.all {
-    if not escapes.is_worth_reading(text, escaping) { continue }
-
-    if escapes.written_span_across(search, subset, text, escaping, cut) is some(span) {
-      across = span.joined(across)
-    }
-  }
-
-  across
+  readings
+    .spans_in(text, reading => {
+      (first, last) = (reading.position_of(cut - 1), reading.position_of(cut))
+      if search.span_over(subset, reading.text, first, last) is some(span) { [span] } else { [] }
+    })
+    .first()
 }

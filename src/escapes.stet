@@ -1,7 +1,5 @@
 // Undoes a text's escapes, so that it can be searched. Whatever isn't a whole escape reads as
 // itself, where std's decoders would fail or give bytes that aren't UTF-8.
-import ./finder { Finder }
-import ./search { Search, Subset }
 import ./span { Span }
 import ./spelling { Escaping, first_escape, read_as, read_position }
 
@@ -19,7 +17,7 @@ pub fn is_worth_reading(text: [u8], escaping: Escaping) -> Bool {
   }
 }
 
-fn unescaped(text: [u8], escaping: Escaping) -> List<u8> {
+pub fn unescaped(text: [u8], escaping: Escaping) -> List<u8> {
   claim result == read_as(escaping, text)
 
   var out = List<u8>(), at = 0
@@ -34,31 +32,8 @@ fn unescaped(text: [u8], escaping: Escaping) -> List<u8> {
   out
 }
 
-// Searches the unescaped text, and returns where each span that it finds is written.
-pub fn written_spans(finder: Finder, text: [u8], escaping: Escaping) -> List<Span> {
-  claim result.is_empty() == finder.allows(read_as(escaping, text))
-
-  traced_back(text, escaping, finder.spans(unescaped(text, escaping)))
-}
-
-// The same for the copies of a subset's needles that are written on both sides of `cut`.
-pub fn written_span_across(
-  search: Search,
-  subset: Subset,
-  text: [u8],
-  escaping: Escaping,
-  cut: Size,
-) -> Span? {
-  proved require search.is_ready() and search.owns(subset) and 0 < cut < text.size
-
-  first = position_in_reading(text, escaping, cut - 1)
-  last = position_in_reading(text, escaping, cut)
-  found = try search.span_over(subset, unescaped(text, escaping), first, last)
-  traced_back(text, escaping, [found])[0]
-}
-
 // Takes spans of the unescaped text, and returns where each is written.
-fn traced_back(text: [u8], escaping: Escaping, spans: [Span]) -> List<Span> {
+pub fn traced_back(text: [u8], escaping: Escaping, spans: [Span]) -> List<Span> {
   claim result.size == spans.size
 
   // The text is read again, so that one without echoes doesn't pay for a table of positions.
@@ -74,7 +49,7 @@ fn traced_back(text: [u8], escaping: Escaping, spans: [Span]) -> List<Span> {
 }
 
 // Returns where the escape or the byte that's written at `position` starts in the unescaped text.
-fn position_in_reading(text: [u8], escaping: Escaping, position: Size) -> Size {
+pub fn unescaped_position(text: [u8], escaping: Escaping, position: Size) -> Size {
   require position < text.size
   claim result == read_position(escaping, text, position)
 

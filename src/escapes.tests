@@ -1,5 +1,3 @@
-import ./loose { Needles }
-
 fn reading(escaping: Escaping, text: Str) -> Text? { unescaped(text, escaping).into_text() }
 
 test reading {
@@ -30,10 +28,4 @@ test "`%XX` that aren't a character's valid UTF-8 read as themselves" {
   escaping = each(Escaping.url, Escaping.form)
   for text in cut_off { expect reading(escaping, text) == text }
   for text in out_of_range { expect reading(escaping, text) == text }
-}
-
-test "a span is traced back to the escapes that spell it" {
-  text = "%41%C3%ABb+%43"
-  spans = written_spans(Finder(["A", "ëb", "C"], Needles([], [], 0)), text, :form)
-  expect spans.map(span => text[span.start..span.end]) == ["%41", "%C3%ABb", "%43"]
 }
