@@ -7,15 +7,14 @@ import ./audience { Audience }
 import ./copies { are_items, are_members, is_copy, is_copy_or_null, is_key_copy, is_treated }
 import ./hidden { Hidden, texts_are_filed_by_search }
 import ./loose { Needles }
+import ./masks { Masked, stars }
 import ./numbering { Digits, suffix }
 import ./parts { Content, Entry, Member, Part, is_content_of, stands_for }
 import ./places { Place }
 import ./report { Report, Reporter, Step }
 import ./scrubber { Scrubber }
 import ./secrets { Job }
-import ./span { Span }
 import ./spelling { Secret }
-import ./treatment { Treatment, split_for_front_mask, split_for_mask, stars }
 
 pub data Redacted { document: Tree, report: Report }
 
@@ -76,12 +75,15 @@ fn Copier.copy_part(edit self, part: Part) -> Tree? {
     (_, :map(entries)) => @copy_map(entries)
     (_, :case(entry)) => @copy_case(entry)
     (:keep, :variant(case)) => @copy_part(case)
-    (:mask(last), :text(text)) => :text(@mask(text, last))
-    (:mask(last), :number(number)) => :text(@mask(number.source, last))
-    (:front_mask(first), :text(text)) => :text(@front_mask(text, first))
-    (:front_mask(first), :number(number)) => :text(@front_mask(number.source, first))
+    (:mask(last), :text(text)) => :text(@mask(masks.mask(text, last)))
+    (:mask(last), :number(number)) => :text(@mask(masks.mask(number.source, last)))
+    (:front_mask(first), :text(text)) => :text(@mask(masks.front_mask(text, first)))
+    (:front_mask(first), :number(number)) => :text(@mask(masks.front_mask(number.source, first)))
     // Even one letter would tell true from false, or one case from another.
-    (:mask(_) | :front_mask(_), :null | :bool(_) | :variant(_)) => :text(@mask("", 0))
+    (:mask(_) | :front_mask(_), :null | :bool(_) | :variant(_)) => {
+      @reporter.note(:masked)
+      :text(@scrub(stars) else stars)
+    }
     (:keep, :text(text)) => :text(@scrub(text) else text)
     (:keep, :number(number)) => if @scrub(number.source) is some(text) {
       :text(text)
@@ -266,29 +268,16 @@ fn Copier.copy_key(edit self, key: Part, position: Size, digits: Digits) -> Text
   if @scrubber.is_clean(numbered) { numbered } else { shown }
 }
 
-fn Copier.mask(edit self, text: Str, last: Size) -> Text {
+fn Copier.mask(edit self, take masked: Masked) -> Text {
   @reporter.note(:masked)
-  (covered, shown) = split_for_mask(text, last)
-  masked = stars + shown
-  cut_part = @scrubber.echoes_across(text, covered.size)
-    .map(echo => Span { start: stars.size, end: stars.size + echo.end - covered.size })
-
-  @scrub(masked, cut_part) else masked
+  scrubbed = @scrubber.scrub_masked(masked) else return masked.text
+  @reporter.note(:echo)
+  scrubbed
 }
 
-fn Copier.front_mask(edit self, text: Str, first: Size) -> Text {
-  @reporter.note(:masked)
-  shown = split_for_front_mask(text, first).0
-  masked = shown + stars
-  cut_part = @scrubber.echoes_across(text, shown.size)
-    .map(echo => Span { start: echo.start, end: shown.size })
-
-  @scrub(masked, cut_part) else masked
-}
-
-// All the text in the copy goes through here, since even a mask or a replacement can have an echo.
-fn Copier.scrub(edit self, text: Str, cut_part: Span? = none) -> Text? {
-  scrubbed = try @scrubber.scrub(text, cut_part)
+// Even a replacement or the stars can have an echo.
+fn Copier.scrub(edit self, text: Str) -> Text? {
+  scrubbed = try @scrubber.scrub(text)
   @reporter.note(:echo)
   scrubbed
 }

@@ -4,10 +4,11 @@ part proofs/hidden
 
 import json { Tree }
 import ./breadth { Breadth }
+import ./masks { split_for_front_mask, split_for_mask }
 import ./parts { Member, Part, is_content_of, member_part, stands_for }
 import ./places { Place }
 import ./secrets { HiddenText, Job, hides, is_hidden_by, is_withheld }
-import ./treatment { Treatment, split_for_front_mask, split_for_mask }
+import ./treatment { Treatment }
 
 // Text is removed if it's dropped, replaced or withheld.
 pub type Hiding = masked | removed

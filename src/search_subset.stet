@@ -38,16 +38,16 @@ fn Search.node_of(self, needle: [u8]) -> u32 {
   node
 }
 
-// Returns the stretch of the text that's covered by the copies of the subset's needles which cover
-// both positions. A copy that's the whole text doesn't count.
-pub fn Search.span_over(self, subset: Subset, text: [u8], first: Size, last: Size) -> Span? {
+// Like `spans`, but only for the copies of the subset's needles that cover both positions. A copy
+// that's the whole text doesn't count.
+pub fn Search.spans_over(self, subset: Subset, text: [u8], first: Size, last: Size) -> List<Span> {
   proved require @is_ready() and @owns(subset)
   require first <= text.size
-  claim if result is not none { subset.has_one_over(text, first, last) }
+  claim if not result.is_empty() { subset.has_one_over(text, first, last) }
 
   // No such copy reaches further than this.
   (start, end) = (max(first - subset.max_size, 0), min(last + subset.max_size, text.size))
-  var over: Span? = none, node = root
+  var spans = List<Span>(), node = root
   for at in start..end {
     invariant node < @nodes.size and @depth(node) <= at and is_ending(@word(node), text[..at])
 
@@ -62,10 +62,10 @@ pub fn Search.span_over(self, subset: Subset, text: [u8], first: Size, last: Siz
     if size == 0 or at + 1 - size > first { continue }
 
     proof ending_lies_over(subset, @word(ending), size, text, at + 1, first, last)
-    over = Span { start: at + 1 - size, end: at + 1 }.joined(over)
+    add_span(edit spans, Span { start: at + 1 - size, end: at + 1 })
   }
 
-  over
+  spans
 }
 
 // The subset was made for this search.

@@ -4,10 +4,11 @@ import json { Tree }
 import ./audience { Audience }
 import ./breadth { Breadth }
 import ./hidden { Hiding }
+import ./masks { split_for_front_mask, split_for_mask }
 import ./places { Place }
 import ./schema { Schema }
 import ./spelling { Secret, is_cut, spells }
-import ./treatment { Treatment, split_for_front_mask, split_for_mask }
+import ./treatment { Treatment }
 import ./wording { is_exact, is_piece, is_whole }
 
 // A text that's hidden in one place. The same text may be hidden elsewhere too, in another way.

@@ -2,12 +2,6 @@
 
 pub data Span { start: Size, end: Size }
 
-// Returns the shortest span that covers both.
-pub fn Span.joined(self, other: Span?) -> Span {
-  more = other else return self
-  Span { start: min(@start, more.start), end: max(@end, more.end) }
-}
-
 // The new span mustn't end before the last one does.
 pub fn add_span(edit spans: List<Span>, added: Span) {
   claim not spans.is_empty()

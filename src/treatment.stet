@@ -11,9 +11,6 @@ pub type Treatment =
   | replace(Text)
   | drop
 
-// Every mask has the same stars, so that it doesn't tell how long the value was.
-pub const stars = "****"
-
 // Two replacements are equally strict. The one that sorts first wins, so that the order of the
 // labels never matters. A mask and a front mask each cover what the other shows, so together they
 // show nothing.
@@ -32,26 +29,6 @@ pub fn stricter(a: Treatment, b: Treatment) -> Treatment {
     (:mask(_) | :front_mask(_), :keep) => a
     (:keep, _) => b
   }
-}
-
-// Splits a text into the part that a mask covers and the part that it shows. At least half is
-// covered, or a mask that suits a card number would show the whole of a PIN.
-pub fn split_for_mask(text: Str, last: Size) -> (Str, Str) {
-  claim result.0 + result.1 == text
-  claim result.1.char_count() == min(last, text.char_count() / 2)
-
-  length = text.char_count()
-  covered = text.first_chars(length - min(last, length / 2))
-  (covered, text[covered.size..])
-}
-
-// Splits a text into the part that a front mask shows and the part that it covers.
-pub fn split_for_front_mask(text: Str, first: Size) -> (Str, Str) {
-  claim result.0 + result.1 == text
-  claim result.0.char_count() == min(first, text.char_count() / 2)
-
-  shown = text.first_chars(min(first, text.char_count() / 2))
-  (shown, text[shown.size..])
 }
 
 pub spec fn are_opposite_masks(a: Treatment, b: Treatment) -> Bool {
