@@ -1,11 +1,8 @@
 // Words that are written with combining marks.
-import redaction { Audience }
 import unicode
-import ./helpers { scrubbed_note }
+import ./helpers { note_beside }
 
-fn by_pieces(note: Str) -> Text {
-  scrubbed_note(["राहुल शर्मा", "Ann Leeson"], note, Audience([], by_pieces: ["listed"]))
-}
+fn by_pieces(note: Str) -> Text { note_beside(["राहुल शर्मा", "Ann Leeson"], note, :by_pieces) }
 
 test by_pieces {
   "श्री शर्मा ने"             => "श्री [redacted] ने"
@@ -14,9 +11,7 @@ test by_pieces {
   "1\u{20e3}LEESON"        => "1\u{20e3}[redacted]"
 }
 
-fn loosely(note: Str) -> Text {
-  scrubbed_note(["Zoe\u{308} Lee"], note, Audience([], loosely: ["listed"]))
-}
+fn loosely(note: Str) -> Text { note_beside(["Zoe\u{308} Lee"], note, :loosely) }
 
 test loosely {
   "ZOE\u{308} LEE" => "[redacted]"
@@ -25,11 +20,10 @@ test loosely {
 }
 
 test "every mark belongs to the word that it continues, and is a gap elsewhere" {
-  audience = Audience([], by_pieces: ["listed"])
   for code in 0..0x11_0000 {
     if Char.of(u32(code)) is some(mark) and unicode.category(mark).label.starts_with("M") {
       note = "BO{mark}{mark}, {mark}BO{mark}{mark}, 1{mark}BO{mark}{mark}, BO{mark}, BO"
-      expect scrubbed_note(["Ann Bo{mark}{mark}"], note, audience)
+      expect note_beside(["Ann Bo{mark}{mark}"], note, :by_pieces)
         == "[redacted], {mark}[redacted], 1{mark}[redacted], BO{mark}, BO"
     }
   }

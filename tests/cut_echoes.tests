@@ -1,23 +1,9 @@
 // Masks that cut through an echo of another field's value.
-import json
-import redaction { Audience, Report, Schema, Treatment }
-import ./helpers { redacted, text }
-
-// Returns the copy of a masked text, and checks that it's reported as an echo just if it has a
-// marker. The other values have the label "other".
-fn masked_beside(others: [Str], treatment: Treatment, mask: Treatment, value: Str) -> Text {
-  source = "[{json.quote(value)},[{others.map(other => json.quote(other)).join(",")}]]"
-  schema = Schema.tuple([text("mask"), Schema.list(text("other"))])
-  safe = redacted(source, schema, Audience([("mask", mask), ("other", treatment)]))
-  shown: Text = safe.document.root().item(0).text()
-  expect safe.report.masked.first() == "$[0]"
-  expect safe.report.echoes.count(path => path == "$[0]")
-    == if shown.contains("[redacted]") { 1 } else { 0 }
-  shown
-}
+import redaction { Report, Schema, Treatment }
+import ./helpers { note_beside, redacted, text }
 
 fn beside_secrets(mask: Treatment, value: Str) -> Text {
-  masked_beside(["[REDACTED]", "48213", "p@ssword"], :drop, mask, value)
+  note_beside(["[REDACTED]", "48213", "p@ssword"], value, mask: mask)
 }
 
 test beside_secrets {
@@ -29,25 +15,27 @@ test beside_secrets {
 
 test "an echo that's the whole value doesn't count" {
   card = "4111222233334444"
-  expect masked_beside([card], :drop, :mask(4), card) == "****4444"
+  expect note_beside([card], card, mask: :mask(4)) == "****4444"
   expect beside_secrets(:front_mask(4), "p%40ssword") == "p%40****"
 }
 
 test "nor does an echo of text that's only masked" {
   card = "4111222233334444"
-  expect masked_beside([card], :mask(4), :mask(4), "paid by {card}") == "****4444"
-  expect masked_beside([], :drop, :mask(4), "4242424242424242") == "****4242"
+  safe = redacted("[\"paid by {card}\",\"{card}\"]", Schema.list(text("mask")))
+  expect safe.document.json() == `["****4444","****4444"]`
+  expect safe.report == Report { masked: ["$[0]", "$[1]"] }
+  expect note_beside([], "4242424242424242", mask: :mask(4)) == "****4242"
 }
 
 test "another echo still counts beside one that's the whole value" {
   card = "4111222233334444"
-  expect masked_beside([card, "33334444"], :drop, :mask(4), card) == "****[redacted]"
-  expect masked_beside([card, "411122"], :drop, :front_mask(4), card) == "[redacted]****"
+  expect note_beside([card, "33334444"], card, mask: :mask(4)) == "****[redacted]"
+  expect note_beside([card, "411122"], card, mask: :front_mask(4)) == "[redacted]****"
 }
 
 test "a cut echo and one that it overlaps get one marker, and one that it touches gets its own" {
-  expect masked_beside(["48213", "3-77"], :drop, :mask(7), "my PIN is 48213-77") == "****[redacted]"
-  expect masked_beside(["48213", "-777"], :drop, :mask(7), "my PIN is 48213-777")
+  expect note_beside(["48213", "3-77"], "my PIN is 48213-77", mask: :mask(7)) == "****[redacted]"
+  expect note_beside(["48213", "-777"], "my PIN is 48213-777", mask: :mask(7))
     == "****[redacted][redacted]"
 }
 
@@ -67,19 +55,14 @@ test "what's inside a masked variant counts as dropped" {
 }
 
 test "a trimmed echo counts, even if the untrimmed one is the whole value" {
-  expect masked_beside(["[REDACTED]"], :drop, :mask(4), "[REDACTED]") == "****er22"
-  expect masked_beside(["[REDACTED]\n"], :drop, :mask(4), "[REDACTED]\n") == "****[redacted]\n"
+  expect note_beside(["[REDACTED]"], "[REDACTED]", mask: :mask(4)) == "****er22"
+  expect note_beside(["[REDACTED]\n"], "[REDACTED]\n", mask: :mask(4)) == "****[redacted]\n"
 }
 
 test "a cut echo gets the spare marker if the audience's is hidden" {
-  schema = Schema.tuple([text("mask"), Schema.list(text("drop"))])
-  safe = redacted(`["my PIN is 48213",["48213","redacted"]]`, schema)
-  expect safe.document.json() == `["****█",[]]` and safe.report.echoes == ["$[0]"]
+  expect note_beside(["48213", "redacted"], "my PIN is 48213", mask: :mask(4)) == "****█"
 }
 
 test "a mask may cut through a loose echo" {
-  schema = Schema.tuple([text("mask"), text("pin")])
-  audience = Audience([("mask", :mask(4))], loosely: ["pin"])
-  safe = redacted(`["my PIN is 48 213","48213"]`, schema, audience)
-  expect safe.document.json() == `["**** 213",null]` and safe.report.echoes.is_empty()
+  expect note_beside(["48213"], "my PIN is 48 213", :loosely, mask: :mask(4)) == "**** 213"
 }

@@ -1,56 +1,54 @@
-import json
-import redaction { Audience, Report, Schema }
-import ./helpers { reader, redacted, text }
+import redaction { Report, Schema }
+import ./helpers { note_beside, redacted, text }
 
-// Returns the note after it's been redacted beside this value.
-fn note_beside(value: Str, schema: Schema, note: Str, audience: Audience = reader()) -> Text {
-  source = "\{\"note\":{json.quote(note)},\"other\":{value}}"
-  record = Schema.record([("note", Schema.text()), ("other", schema)])
-  redacted(source, record, audience).document.at("note").text()
-}
+// Describes a value and then a note, as in `["hunter2","I typed hunter2."]`.
+fn with_note(value: Schema) -> Schema { Schema.tuple([value, Schema.text()]) }
 
 test "a hidden value's echo is taken out, whatever its treatment" {
-  label = each("mask", "replace", "drop", "no rule")
-  expect note_beside(`"hunter2"`, text(label), "I typed hunter2.") == "I typed [redacted]."
+  schema = with_note(text(each("mask", "replace", "drop", "no rule")))
+  safe = redacted(`["hunter2","I typed hunter2."]`, schema)
+  expect safe.document.root().item(1).text() == "I typed [redacted]."
 }
 
 test "a value that's shown has no echoes" {
-  expect note_beside(`"hunter2"`, text("keep"), "hunter2") == "hunter2"
+  source = `["hunter2","hunter2"]`
+  expect redacted(source, with_note(text("keep"))).document.json() == source
 }
 
 test "the part that a mask covers is hidden text too" {
-  expect note_beside(`"4111222233334444"`, text("mask"), "411122223333, 4444") == "[redacted], 4444"
+  safe = redacted(`["4111222233334444","411122223333, 4444"]`, with_note(text("mask")))
+  expect safe.document.json() == `["****4444","[redacted], 4444"]`
 }
 
 test "everything in an undescribed value is hidden text" {
-  expect note_beside(
-    `[{"ann@x.org":["hunter2",90210,true]}]`,
-    Schema.text(),
-    "ann@x.org hunter2 90210 true",
-  ) == "[redacted] [redacted] [redacted] true"
-
-  expect note_beside(`{"ann@x.org":1}`, Schema.record([]), "ann@x.org") == "[redacted]"
+  source = `[[{"ann@x.org":["hunter2",90210,true]}],"ann@x.org hunter2 90210 true"]`
+  expect redacted(source, with_note(Schema.text())).document.json()
+    == `[null,"[redacted] [redacted] [redacted] true"]`
+  expect redacted(`[{"ann@x.org":1},"ann@x.org"]`, with_note(Schema.record([]))).document.json()
+    == `[{},"[redacted]"]`
 }
 
 test "a dropped value's keys and cases are hidden text, but not its field names" {
   illness = Schema.variant([("asthma", Schema.record([("since", Schema.number())]))])
   schema = Schema.map(illness).labeled(each("drop", "replace", "mask"))
-  expect note_beside(`{"Ann Lee":{"asthma":{"since":2019}}}`, schema, "Ann Lee: asthma since 2019")
+  source = `[{"Ann Lee":{"asthma":{"since":2019}}},"Ann Lee: asthma since 2019"]`
+  expect redacted(source, with_note(schema)).document.root().item(1).text()
     == "[redacted]: [redacted] since [redacted]"
 }
 
 test "the minimum length is 4 by default" {
-  expect note_beside(`"Ann"`, text("drop"), "Ann") == "Ann"
-  expect note_beside(`"Anna"`, text("drop"), "Anna") == "[redacted]"
+  safe = redacted(`[["Ann","Anna"],"Ann, Anna"]`, with_note(Schema.list(text("drop"))))
+  expect safe.document.json() == `[[],"Ann, [redacted]"]`
 }
 
 test "the audience chooses the minimum length and the marker" {
-  expect note_beside(`"Bo"`, text("x"), "Bo") == "Bo"
-  expect note_beside(`"Bo"`, text("x"), "Bo", Audience([], min_length: 2, marker: "…")) == "…"
+  expect note_beside(["Bo"], "Bo") == "Bo"
+  expect note_beside(["Bo"], "Bo", min_length: 2, marker: "…") == "…"
 }
 
 test "an echo is found however the JSON spelled it" {
-  expect note_beside(`"Zo\u00eb \"Z\""`, text("drop"), `hi Zoë "Z"`) == "hi [redacted]"
+  safe = redacted(`["Zo\u00eb \"Z\"","hi Zoë \"Z\""]`, with_note(text("drop")))
+  expect safe.document.json() == `[null,"hi [redacted]"]`
 }
 
 test "an echo is found in a number, a key, a case, a mask and a replacement" {
@@ -119,8 +117,8 @@ test "of two changed keys that are the same, the first stays" {
 
 test "a piece of a value, or another letter case, isn't an echo" {
   (value, note) = each((`"Ann Lee"`, "Ann, or ANN LEE"), ("-1200.50", "owes 1200.50"))
-
-  expect note_beside(value, Schema.bool(), note) == note
+  safe = redacted("[{value},\"{note}\"]", with_note(Schema.bool()))
+  expect safe.document.root().item(1).text() == note
 }
 
 test "an echo is found in a case that has no value, and in a tag, and neither gets a position" {

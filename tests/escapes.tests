@@ -1,71 +1,60 @@
 // Echoes that are written with JSON's, a URL's or a form's escapes.
-import json
-import redaction { Audience, Report, Schema }
-import ./helpers { reader, redacted, text }
-
-// Returns the copy of a kept note, and checks that it's reported once if it changed.
-fn scrubbed(hidden: [Str], note: Str, audience: Audience = reader()) -> Text {
-  source = "[{json.quote(note)},[{hidden.map(value => json.quote(value)).join(",")}]]"
-  schema = Schema.tuple([Schema.text(), Schema.list(Schema.text()).labeled("drop")])
-  safe = redacted(source, schema, audience)
-  shown: Text = safe.document.root().item(0).text()
-  echoes: List<Text> = if shown == note { [] } else { ["$[0]"] }
-  expect safe.report == Report { dropped: ["$[1]"], echoes }
-  shown
-}
+import redaction { Audience, Schema }
+import ./helpers { note_beside, redacted, text }
 
 test "a logged request shows neither an escaped address nor an escaped name" {
   request = `GET /u?e=ann%40example.com body={"who":"Zo\u00eb Lee"}`
-  expect scrubbed(["Zoë Lee", "ann@example.com"], request)
+  expect note_beside(["Zoë Lee", "ann@example.com"], request)
     == `GET /u?e=[redacted] body={"who":"[redacted]"}`
 }
 
 test "an echo is found in JSON text, and the other escapes stay" {
   body = `body={"who":"Zo\u00eb Lee","pw":"p\"a\\ss\/w\u0026rd","at":"caf\u00e9"}`
-  expect scrubbed(["Zoë Lee", `p"a\ss/w&rd`], body)
+  expect note_beside(["Zoë Lee", `p"a\ss/w&rd`], body)
     == `body={"who":"[redacted]","pw":"[redacted]","at":"caf\u00e9"}`
 }
 
 test "an echo is found in a URL and in a form" {
   hidden: [Str] = ["ann+x@example.com", "Zoë Lee"]
-  expect scrubbed(hidden, "/u?e=ann%2Bx%40example.com&q=a%20b") == "/u?e=[redacted]&q=a%20b"
-  expect scrubbed(hidden, "/u/ann+x%40example.com") == "/u/[redacted]"
-  expect scrubbed(hidden, "n=Zo%c3%AB+Lee&q=a+b") == "n=[redacted]&q=a+b"
+  expect note_beside(hidden, "/u?e=ann%2Bx%40example.com&q=a%20b") == "/u?e=[redacted]&q=a%20b"
+  expect note_beside(hidden, "/u/ann+x%40example.com") == "/u/[redacted]"
+  expect note_beside(hidden, "n=Zo%c3%AB+Lee&q=a+b") == "n=[redacted]&q=a+b"
 }
 
 test "one character may take several escapes" {
-  expect scrubbed(["😀 Ann", "a@b"], `hi \uD83D\ude00 Ann!`) == "hi [redacted]!"
-  expect scrubbed(["😀 Ann", "a@b"], "%F0%9F%98%80%20Ann") == "[redacted]"
+  expect note_beside(["😀 Ann", "a@b"], `hi \uD83D\ude00 Ann!`) == "hi [redacted]!"
+  expect note_beside(["😀 Ann", "a@b"], "%F0%9F%98%80%20Ann") == "[redacted]"
 }
 
 test "the minimum length counts the hidden text's own characters" {
-  expect scrubbed(["😀 Ann", "a@b"], "a%40b") == "a%40b"
-  expect scrubbed(["a%40b"], "a%40b") == "[redacted]"
+  expect note_beside(["😀 Ann", "a@b"], "a%40b") == "a%40b"
+  expect note_beside(["a%40b"], "a%40b") == "[redacted]"
 }
 
 test "a hidden text's own escapes aren't undone" {
-  expect scrubbed(["Ann%20Lee"], "Ann Lee, Ann+Lee, Ann%2520Lee") == "Ann Lee, Ann+Lee, [redacted]"
+  expect note_beside(["Ann%20Lee"], "Ann Lee, Ann+Lee, Ann%2520Lee")
+    == "Ann Lee, Ann+Lee, [redacted]"
 }
 
 test "a broken escape doesn't stop the search" {
-  expect scrubbed(["Ann Lee"], "100% %C3 Ann%20Lee %4") == "100% %C3 [redacted] %4"
-  expect scrubbed(["Ann Lee"], `C:\q \u12 \u0041nn Lee`) == `C:\q \u12 [redacted]`
+  expect note_beside(["Ann Lee"], "100% %C3 Ann%20Lee %4") == "100% %C3 [redacted] %4"
+  expect note_beside(["Ann Lee"], `C:\q \u12 \u0041nn Lee`) == `C:\q \u12 [redacted]`
 }
 
 test "a copy that's escaped twice, or in two ways at once, isn't found" {
   note = each("Ann%2520Lee", `\\u0041nn Lee`, `\u0041nn%20Lee`)
-  expect scrubbed(["Ann Lee"], note) == note
+  expect note_beside(["Ann Lee"], note) == note
 }
 
 test "echoes that overlap get one marker, whichever readings found them" {
   hidden: [Str] = ["Ann Lee", "Lee Road"]
-  expect scrubbed(hidden, "Ann Lee%20Road") == "[redacted]"
-  expect scrubbed(hidden, `\u0041nn Lee+Road`) == "[redacted]"
-  expect scrubbed(hidden, "Ann+LeeAnn%20Lee") == "[redacted][redacted]"
+  expect note_beside(hidden, "Ann Lee%20Road") == "[redacted]"
+  expect note_beside(hidden, `\u0041nn Lee+Road`) == "[redacted]"
+  expect note_beside(hidden, "Ann+LeeAnn%20Lee") == "[redacted][redacted]"
 }
 
 test "an echo as written is still found inside an escape" {
-  expect scrubbed(["2019"], `it\u2019s 5%2019`) == `it\u[redacted]s 5%[redacted]`
+  expect note_beside(["2019"], `it\u2019s 5%2019`) == `it\u[redacted]s 5%[redacted]`
 }
 
 test "an escaped echo is found in a key" {
@@ -93,20 +82,19 @@ test "an escaped echo is found in a number, a case, a mask and a replacement" {
 }
 
 test "a marker spells no hidden text in any reading" {
-  audience = Audience([], marker: "X")
-  expect scrubbed(["9090", "X now"], "pin 9090%20now", audience) == "pin █%20now"
-  expect scrubbed(["9090", "X now", "█ now"], "pin 9090%20now", audience) == "pin X"
+  expect note_beside(["9090", "X now"], "pin 9090%20now", marker: "X") == "pin █%20now"
+  expect note_beside(["9090", "X now", "█ now"], "pin 9090%20now", marker: "X") == "pin X"
 }
 
 test "a marker doesn't complete an escape that spells hidden text" {
-  expect scrubbed(["9090", "Ann Lee"], "Ann%290900Lee", Audience([], marker: "")) == "Ann%2█0Lee"
+  expect note_beside(["9090", "Ann Lee"], "Ann%290900Lee", marker: "") == "Ann%2█0Lee"
 }
 
 test "a second marker follows if taking out an echo turns what comes after it into one" {
-  expect scrubbed([`new\`, "Ann Lee"], `\new\\u0041nn Lee`) == `\[redacted][redacted]`
+  expect note_beside([`new\`, "Ann Lee"], `\new\\u0041nn Lee`) == `\[redacted][redacted]`
 
   // Here the JSON reading's echo takes both backslashes with it.
-  expect scrubbed([`dir\`, "Ann Lee"], `dir\\u0041nn Lee`) == "[redacted]u0041nn Lee"
+  expect note_beside([`dir\`, "Ann Lee"], `dir\\u0041nn Lee`) == "[redacted]u0041nn Lee"
 }
 
 test "a key's position spells no hidden text in any reading" {

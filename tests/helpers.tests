@@ -1,8 +1,8 @@
-import json { Tree }
-import redaction { Audience, Redacted, Schema }
+import json
+import redaction { Audience, Redacted, Report, Schema, Treatment }
 
 // Each label is named after its treatment.
-pub fn reader() -> Audience {
+pub fn usual_audience() -> Audience {
   Audience([
     ("keep", :keep),
     ("mask", :mask(4)),
@@ -14,17 +14,45 @@ pub fn reader() -> Audience {
 
 pub fn text(label: Str) -> Schema { Schema.text().labeled(label) }
 
-pub fn redacted(source: Str, schema: Schema, audience: Audience = reader()) -> Redacted {
+pub fn redacted(source: Str, schema: Schema, audience: Audience = usual_audience()) -> Redacted {
   redaction.redact_json(source, schema, audience)
 }
 
-// Returns the note after it's been redacted beside these values, whose label is "listed". It has to
-// be reported just if it changed.
-pub fn scrubbed_note(hidden: [Str], note: Str, audience: Audience) -> Text {
-  schema = Schema.tuple([Schema.list(text("listed")), Schema.text()])
-  document: Tree = :list([:list(hidden.map(value => Tree.text(value))), :text(note)])
-  safe = redaction.redact(document, schema, audience)
-  copied = safe.document.root().item(1).text()
-  expect safe.report.echoes.join(" ") == if copied == note { "" } else { "$[1]" }
+// How the audience lists the label of the dropped values.
+pub type Listing = unlisted | loosely | by_pieces
+
+// Returns the copy of a note that's redacted beside these dropped values. It checks the whole
+// report, where the note has to be under `echoes` just if it got a marker.
+pub fn note_beside(
+  dropped: [Str],
+  note: Str,
+  listing: Listing = :unlisted,
+  min_length: Size = 4,
+  marker: Str = "[redacted]",
+  mask: Treatment? = none,
+) -> Text {
+  audience = Audience(
+    [("note", mask else :keep), ("secret", :drop)],
+    min_length,
+    marker,
+    loosely: if listing is :loosely { ["secret"] } else { [] },
+    by_pieces: if listing is :by_pieces { ["secret"] } else { [] },
+  )
+
+  source = "[{json.quote(note)},[{dropped.map(value => json.quote(value)).join(",")}]]"
+  safe = redacted(source, Schema.tuple([text("note"), Schema.list(text("secret"))]), audience)
+  copied: Text = safe.document.root().item(0).text()
+  has_marker = if mask is none {
+    copied != note
+  } else {
+    copied.contains(marker) or copied.contains("█")
+  }
+
+  expect safe.report == Report {
+    dropped: List.filled_by(dropped.size, at => "$[1][{at}]"),
+    masked: if mask is none { [] } else { ["$[0]"] },
+    echoes: if has_marker { ["$[0]"] } else { [] },
+  }
+
   copied
 }

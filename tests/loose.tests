@@ -1,11 +1,9 @@
 import redaction { Audience, Report, Schema }
-import ./helpers { redacted, scrubbed_note, text }
+import ./helpers { note_beside, redacted, text }
 
-fn note_beside(hidden: [Str], note: Str, min_length: Size = 4, marker: Str = "[redacted]") -> Text {
-  scrubbed_note(hidden, note, Audience([], min_length, marker, loosely: ["listed"]))
+fn beside_a_name(note: Str) -> Text {
+  note_beside(["Zoë Lee", "Ann.Lee@example.com"], note, :loosely)
 }
-
-fn beside_a_name(note: Str) -> Text { note_beside(["Zoë Lee", "Ann.Lee@example.com"], note) }
 
 test beside_a_name {
   "ZOË  LEE called"       => "[redacted] called"
@@ -22,7 +20,9 @@ test beside_a_name {
   "1zoë 😀 lee2"          => "1[redacted]2"
 }
 
-fn beside_digits(note: Str) -> Text { note_beside(["4111222233334444", "SW1A 1AA", "1-2-3"], note) }
+fn beside_digits(note: Str) -> Text {
+  note_beside(["4111222233334444", "SW1A 1AA", "1-2-3"], note, :loosely)
+}
 
 test beside_digits {
   "card 4111 2222-3333 4444 12/27" => "card [redacted] 12/27"
@@ -34,7 +34,7 @@ test beside_digits {
   "4111 2222 3333"                 => "4111 2222 3333"
 }
 
-fn with_escapes(note: Str) -> Text { note_beside(["Zoë Lee", "4111222233334444"], note) }
+fn with_escapes(note: Str) -> Text { note_beside(["Zoë Lee", "4111222233334444"], note, :loosely) }
 
 test with_escapes {
   `{"who":"ZO\u00cb\nLEE"}`                     => `{"who":"[redacted]"}`
@@ -45,30 +45,31 @@ test with_escapes {
 }
 
 test "the minimum length counts letters and digits, and one is needed" {
-  expect note_beside(["Zoë."], "ZOË") == "ZOË"
-  expect note_beside(["Zoë 1"], "ZOË1") == "[redacted]"
-  expect note_beside(["--", ""], "a - b", min_length: 0) == "a - b"
-  expect note_beside(["-a-"], "A b", min_length: 0) == "[redacted] b"
+  expect note_beside(["Zoë."], "ZOË", :loosely) == "ZOË"
+  expect note_beside(["Zoë 1"], "ZOË1", :loosely) == "[redacted]"
+  expect note_beside(["--", ""], "a - b", :loosely, min_length: 0) == "a - b"
+  expect note_beside(["-a-"], "A b", :loosely, min_length: 0) == "[redacted] b"
 }
 
 test "a gap may be of any length" {
-  expect note_beside(["Ann Lee"], "(ann{" —".repeat(50_000)}lee)") == "([redacted])"
+  note = "(ann{" —".repeat(50_000)}lee)"
+  expect note_beside(["Ann Lee"], note, :loosely) == "([redacted])"
 }
 
 test "echoes that overlap get one marker, and those that touch get one each" {
-  expect note_beside(["Ann Lee", "Lee Road"], "ann lee road") == "[redacted]"
-  expect note_beside(["Ann Lee", "ee!?"], "ann lee!?") == "[redacted]"
-  expect note_beside(["Ann Lee", "9090"], "ann lee9-090") == "[redacted][redacted]"
-  expect note_beside(["Ann Lee"], "ann lee, ann lee") == "[redacted], [redacted]"
+  expect note_beside(["Ann Lee", "Lee Road"], "ann lee road", :loosely) == "[redacted]"
+  expect note_beside(["Ann Lee", "ee!?"], "ann lee!?", :loosely) == "[redacted]"
+  expect note_beside(["Ann Lee", "9090"], "ann lee9-090", :loosely) == "[redacted][redacted]"
+  expect note_beside(["Ann Lee"], "ann lee, ann lee", :loosely) == "[redacted], [redacted]"
 
   // The exact search finds the gaps around the hidden text too.
-  expect note_beside(["<Ann Lee>"], "<Ann Lee> <ANN LEE>") == "[redacted] <[redacted]>"
+  expect note_beside(["<Ann Lee>"], "<Ann Lee> <ANN LEE>", :loosely) == "[redacted] <[redacted]>"
 }
 
 test "a marker never makes a loose echo" {
-  expect note_beside(["Ann Lee", "REDACTED"], "ann lee") == "█"
-  expect note_beside(["Ann Lee", "9090"], "ann 9090 lee") == "ann [redacted] lee"
-  expect note_beside(["Ann Lee", "9090"], "ann 9090 lee", marker: "***") == "***"
+  expect note_beside(["Ann Lee", "REDACTED"], "ann lee", :loosely) == "█"
+  expect note_beside(["Ann Lee", "9090"], "ann 9090 lee", :loosely) == "ann [redacted] lee"
+  expect note_beside(["Ann Lee", "9090"], "ann 9090 lee", :loosely, marker: "***") == "***"
 }
 
 test "only the text under a listed label is searched for loosely" {

@@ -3,7 +3,7 @@
 import json { Tree }
 import random
 import redaction { Redacted, Report, redact }
-import ./plain_reader { Reading, letters, readings }
+import ./plain_readings { Reading, letters, readings }
 import ./plain_words { loose_echoes, phrases }
 import ./samples { Label, Listed, Plan, case_names, field_name, tag_name }
 

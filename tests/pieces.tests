@@ -1,12 +1,8 @@
 import redaction { Audience, Report, Schema }
-import ./helpers { redacted, scrubbed_note, text }
-
-fn note_beside(hidden: [Str], note: Str, min_length: Size = 4, marker: Str = "[redacted]") -> Text {
-  scrubbed_note(hidden, note, Audience([], min_length, marker, by_pieces: ["listed"]))
-}
+import ./helpers { note_beside, redacted, text }
 
 fn beside_a_customer(min_length: Size, note: Str) -> Text {
-  note_beside(["Ann Leeson", "+1 (415) 555-0134"], note, min_length)
+  note_beside(["Ann Leeson", "+1 (415) 555-0134"], note, :by_pieces, min_length)
 }
 
 test beside_a_customer {
@@ -30,16 +26,17 @@ test beside_a_customer {
 }
 
 test "a piece's digits have no word between them" {
-  expect note_beside(["1234 ab 5678901"], "1234567, 2345678") == "1234567, 2345678"
-  expect note_beside(["1234 ab 5678901"], "1234 567-8901") == "1234 [redacted]"
+  expect note_beside(["1234 ab 5678901"], "1234567, 2345678", :by_pieces) == "1234567, 2345678"
+  expect note_beside(["1234 ab 5678901"], "1234 567-8901", :by_pieces) == "1234 [redacted]"
 }
 
 test "a hidden text that has no pieces is still searched for loosely" {
-  expect note_beside(["Bo Li", "90-90"], "BO LI, li, 9 090") == "[redacted], li, [redacted]"
+  expect note_beside(["Bo Li", "90-90"], "BO LI, li, 9 090", :by_pieces)
+    == "[redacted], li, [redacted]"
 }
 
 test "a marker never holds a piece" {
-  expect note_beside(["Gone Fishing"], "out fishing", marker: "[gone]") == "out █"
+  expect note_beside(["Gone Fishing"], "out fishing", :by_pieces, marker: "[gone]") == "out █"
 }
 
 test "the widest search wins if the same text is hidden in several places" {
@@ -117,13 +114,15 @@ test for_support {
 
 test "words are compared letter by letter, and an invisible mark makes another word" {
   names: [Str] = ["Jan Strauß", "Ann Leeson"]
-  expect note_beside(names, "STRAU\u{1e9e}") == "[redacted]"
-  expect note_beside(names, "STRAUSS") == "STRAUSS"
-  expect note_beside(names, "LEESON\u{fe0f}") == "LEESON\u{fe0f}"
+  expect note_beside(names, "STRAU\u{1e9e}", :by_pieces) == "[redacted]"
+  expect note_beside(names, "STRAUSS", :by_pieces) == "STRAUSS"
+  expect note_beside(names, "LEESON\u{fe0f}", :by_pieces) == "LEESON\u{fe0f}"
 }
 
 test "a misspelled label leaves only the exact search" {
-  audience = Audience([], by_pieces: ["lsited"])
-  expect scrubbed_note(["Jan Strauß", "Ann Leeson"], "Ann Leeson, Ms LEESON", audience)
-    == "[redacted], Ms LEESON"
+  schema = Schema.tuple([text("name"), text("name"), Schema.text()])
+  source = `["Jan Strauß","Ann Leeson","Ann Leeson, Ms LEESON"]`
+  safe = redacted(source, schema, Audience([], by_pieces: ["nmae"]))
+  expect safe.document.json() == `[null,null,"[redacted], Ms LEESON"]`
+  expect safe.report == Report { dropped: ["$[0]", "$[1]"], echoes: ["$[2]"] }
 }

@@ -1,6 +1,6 @@
 // A slow, plain way to find loose echoes and pieces, by comparing lists of words and digits.
 import unicode
-import ./plain_reader { Letter, letters }
+import ./plain_readings { Letter, letters }
 
 // A folded word or a digit, and where it's written.
 pub data Token { text: Text, is_word: Bool, start: Size, end: Size }

@@ -3,7 +3,7 @@ import json { Tree }
 import random
 import redaction { Audience, Report, Schema, Treatment, redact }
 import unicode
-import ./plain_reader { Reading, readings }
+import ./plain_readings { Reading, readings }
 import ./samples { Label, audience, draw_document, draw_plan, draw_scraps, draw_spelling }
 
 // Every text, number and name in the tree, apart from the schemas' names.
@@ -67,8 +67,8 @@ test "a front mask shows only a value's start, whatever its other labels and its
       ("other", others[rng.below(others.size)]),
     ]
     listed: List<Text> = if rng.below(2) == 0 { [] } else { ["front"] }
-    reader = Audience(rules, rng.below(5), "█", by_pieces: listed)
-    safe = redact(:list([:text(value), :text(echoed)]), schema, reader)
+    masking = Audience(rules, rng.below(5), "█", by_pieces: listed)
+    safe = redact(:list([:text(value), :text(echoed)]), schema, masking)
     for char in safe.document.root().item(0).text().chars {
       expect char is '*' | '█' or (chars.find(char) is some(at) and at < first and at < length / 2)
     }
@@ -102,9 +102,9 @@ test "a mask shows no part of a withheld value inside its text, and nothing that
 
     hiding = [Schema.text().labeled("drop"), Schema.text().labeled("swap"), Schema.bool()]
     schema = Schema.tuple([Schema.text().labeled("mask"), hiding[rng.below(3)]])
-    reader = Audience([("mask", mask), ("swap", :replace("-"))], marker: "█")
+    masking = Audience([("mask", mask), ("swap", :replace("-"))], marker: "█")
     padded = secret + ["", "\n"][rng.below(2)]
-    safe = redact(:list([:text(value), :text(padded)]), schema, reader)
+    safe = redact(:list([:text(value), :text(padded)]), schema, masking)
     expect safe.document.root().item(0).text() == expected
     expect safe.report.echoes.has("$[0]") == expected.contains("█")
   }

@@ -2,7 +2,7 @@
 import json { Tree }
 import random { Rng }
 import redaction { Audience, Schema }
-import ./plain_reader { Reading }
+import ./plain_readings { Reading }
 
 // The labels go from the least strict to the most, and the last has no rule. The masks may show
 // this many of a value's first and last characters.

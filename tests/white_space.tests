@@ -1,10 +1,8 @@
 // Hidden text that has white space at its ends.
 import redaction { Audience, Report, Schema }
-import ./helpers { redacted, scrubbed_note, text }
+import ./helpers { note_beside, redacted, text }
 
-fn beside_padded_text(note: Str) -> Text {
-  scrubbed_note(["hunter2\n", " Ann Lee ", " ab  "], note, Audience([]))
-}
+fn beside_padded_text(note: Str) -> Text { note_beside(["hunter2\n", " Ann Lee ", " ab  "], note) }
 
 test beside_padded_text {
   "pw is hunter2."    => "pw is [redacted]."

@@ -1,8 +1,8 @@
 import redaction { Schema, Unreadable, redact_json }
-import ./helpers { reader }
+import ./helpers { usual_audience }
 
 fn message_for(source: [u8]) -> Text {
-  _ = redact_json(source, Schema.text(), reader()) catch e { return "{e}" }
+  _ = redact_json(source, Schema.text(), usual_audience()) catch e { return "{e}" }
   "no error"
 }
 
@@ -23,24 +23,29 @@ test "100 levels are read by default, and no more" {
 
 test "the caller's limit on nesting is exact" {
   max_depth = each(1, 101, 10_000)
-  expect redact_json(nested(max_depth), Schema.text(), reader(), max_depth) succeeds
-  expect redact_json(nested(max_depth + 1), Schema.text(), reader(), max_depth) fails Unreadable {
-    cause: :too_deep,
-    ..,
-  }
+  expect redact_json(nested(max_depth), Schema.text(), usual_audience(), max_depth) succeeds
+  expect redact_json(
+    nested(max_depth + 1),
+    Schema.text(),
+    usual_audience(),
+    max_depth,
+  ) fails Unreadable { cause: :too_deep, .. }
 }
 
 test "deep nesting is refused unless the caller allows it" {
   source = "[".repeat(9999) + `"hunter2"` + "]".repeat(9999)
-  expect redact_json(source, Schema.text(), reader()) fails Unreadable { cause: :too_deep, .. }
+  expect redact_json(source, Schema.text(), usual_audience()) fails Unreadable {
+    cause: :too_deep,
+    ..,
+  }
 
   pair = Schema.tuple([Schema.text(), Schema.text()])
-  safe = redact_json("[{source},\"hunter2\"]", pair, reader(), max_depth: 10_000)
+  safe = redact_json("[{source},\"hunter2\"]", pair, usual_audience(), max_depth: 10_000)
   expect safe.document.json() == `[null,"[redacted]"]`
 }
 
 test "half of a surrogate pair is read as U+FFFD, and its echo is still found" {
   schema = Schema.tuple([Schema.text().labeled("drop"), Schema.text(), Schema.text()])
-  safe = redact_json(`["ab\ud800cd","is ab\ud800cd","\ud83d"]`, schema, reader())
+  safe = redact_json(`["ab\ud800cd","is ab\ud800cd","\ud83d"]`, schema, usual_audience())
   expect safe.document.json() == `[null,"is [redacted]","�"]`
 }
