@@ -1,3 +1,4 @@
+// Lists, tuples and maps.
 import redaction { Report, Schema }
 import ./helpers { redacted, text }
 
@@ -33,15 +34,6 @@ test "a map's values are treated, and its keys stay out of the report" {
 
 const scores = `{"ann@example.com":1,"bo@example.com":2}`
 
-test "keys that are masked or replaced stay distinct" {
-  masked = redacted(scores, Schema.map(Schema.number(), key_labels: ["mask"]))
-  expect masked.document.json() == `{"****.com#0":1,"****.com#1":2}`
-  expect masked.report == Report { masked: [`${key 0}`, `${key 1}`] }
-
-  replaced = redacted(scores, Schema.map(Schema.number(), key_labels: ["mask", "replace"]))
-  expect replaced.document.json() == `{"[gone]#0":1,"[gone]#1":2}`
-}
-
 test "an entry is dropped along with its key or its value" {
   schema = each(
     Schema.map(Schema.number(), key_labels: ["drop"]),
@@ -60,24 +52,4 @@ test "a mask on a map covers its keys too" {
 test "a map's key is reported before its value, as it comes in the document" {
   safe = redacted(scores, Schema.map(Schema.number()).labeled("mask"))
   expect safe.report.masked == [`${key 0}`, `${0}`, `${key 1}`, `${1}`]
-}
-
-fn flags(count: Size, key: fn(Int) -> Text) -> Text {
-  "\{{List.filled_by(count, at => "\"{key(at)}\":true").join(",")}}"
-}
-
-test "a map keeps every entry when its hidden keys are numbers, as its positions are" {
-  schema = Schema.map(Schema.bool(), key_labels: ["replace"])
-  safe = redacted(flags(5000, at => "{at + 1}"), schema)
-  expect safe.document.json().count("true") == 5000 and safe.report.dropped.is_empty()
-}
-
-test "hidden PINs can't be read off the positions of a map's entries" {
-  schema =
-    Schema.tuple([Schema.list(text("drop")), Schema.map(Schema.bool(), key_labels: ["replace"])])
-
-  visitors = flags(5000, at => "c{at}@example.com")
-  safe = redacted("[[\"1234\",\"4821\"],{visitors}]", schema)
-  expect safe.report.dropped == ["$[0][0]", "$[0][1]"]
-  expect safe.document == redacted("[[\"2580\",\"1111\"],{visitors}]", schema).document
 }

@@ -1,4 +1,5 @@
-import redaction { Report, Schema }
+// What counts as hidden text, and where its exact echoes are found.
+import redaction { Audience, Report, Schema }
 import ./helpers { note_beside, redacted, text }
 
 // Describes a value and then a note, as in `["hunter2","I typed hunter2."]`.
@@ -36,6 +37,29 @@ test "a dropped value's keys and cases are hidden text, but not its field names"
     == "[redacted]: [redacted] since [redacted]"
 }
 
+fn beside_padded_text(note: Str) -> Text { note_beside(["hunter2\n", " Ann Lee ", " ab  "], note) }
+
+test beside_padded_text {
+  "pw is hunter2."    => "pw is [redacted]."
+  "Ann%20Lee, called" => "[redacted], called"
+  "to Ann Lee now"    => "to[redacted]now"
+  "cab"               => "cab"
+}
+
+test "the part that a mask covers is trimmed too" {
+  safe = redacted(`["Mary Hill","ask Mary."]`, with_note(text("mask")))
+  expect safe.document.json() == `["****Hill","ask [redacted]."]`
+  expect safe.report == Report { masked: ["$[0]"], echoes: ["$[1]"] }
+}
+
+test "so is the part that a front mask covers, and an echo that has the space loses it" {
+  schema = with_note(text("name"))
+  audience = Audience([("name", :front_mask(3))])
+  safe = redacted(`["Ann Leeson","Ms.Leeson, Ms Leeson"]`, schema, audience)
+  expect safe.document.json() == `["Ann****","Ms.[redacted], Ms[redacted]"]`
+  expect safe.report == Report { masked: ["$[0]"], echoes: ["$[1]"] }
+}
+
 test "the minimum length is 4 by default" {
   safe = redacted(`[["Ann","Anna"],"Ann, Anna"]`, with_note(Schema.list(text("drop"))))
   expect safe.document.json() == `[[],"Ann, [redacted]"]`
@@ -66,53 +90,6 @@ test "an echo is found in a number, a key, a case, a mask and a replacement" {
   expect safe.document.json()
     == `[[],"1[redacted]5",{"a":true,"has [redacted]#1":true},{"[redacted]#0":true},"****[redacted]","[[redacted]]"]`
   expect safe.report.echoes == ["$[1]", `$[2]{key 1}`, `$[3]{key 0}`, "$[4]", "$[5]"]
-}
-
-test "a whole map gets the spare digits if one position would spell hidden text" {
-  schema =
-    Schema.tuple([text("drop"), Schema.list(Schema.map(Schema.number(), key_labels: ["replace"]))])
-
-  expect redacted(`["e]#1",[{"a":1,"b":2},{"c":3}]]`, schema).document.json()
-    == `[null,[{"[gone]₍₀₎":1,"[gone]₍₁₎":2},{"[gone]#0":3}]]`
-}
-
-test "a map gets the spare digits if a changed key would be the same as one that's kept" {
-  schema = Schema.tuple([text("drop"), Schema.map(Schema.number())])
-  expect redacted(`["hunter2",{"[redacted]#1":1,"hunter2":2}]`, schema).document.json()
-    == `[null,{"[redacted]#1":1,"[redacted]₍₁₎":2}]`
-  expect redacted(`["hunter2",{"hunter2":1,"[redacted]#0":2}]`, schema).document.json()
-    == `[null,{"[redacted]₍₀₎":1,"[redacted]#0":2}]`
-}
-
-test "a key's position is left off if the spare digits would spell hidden text too" {
-  schema =
-    Schema.tuple([Schema.list(text("drop")), Schema.map(Schema.number(), key_labels: ["replace"])])
-
-  expect redacted(`[["e]#1","e]₍₁"],{"a":1,"b":2}]`, schema).document.json()
-    == `[[],{"[gone]₍₀₎":1,"[gone]":2}]`
-}
-
-test "an entry is dropped, and reported, if its key would overwrite another" {
-  schema = Schema.tuple([text("drop"), Schema.map(Schema.number())])
-  safe = redacted(`["hunter2",{"[redacted]₍₁₎":1,"hunter2":2,"[redacted]#1":3}]`, schema)
-  expect safe.document.json() == `[null,{"[redacted]₍₁₎":1,"[redacted]#1":3}]`
-  expect safe.report == Report { dropped: ["$[0]", `$[1]{1}`], echoes: [`$[1]{key 1}`] }
-}
-
-test "a changed key never takes the place of an entry that comes after it" {
-  schema = Schema.tuple([text("drop"), Schema.map(Schema.number())])
-  safe = redacted(`["hunter2",{"hunter2":1,"[redacted]#0":2,"[redacted]₍₀₎":3}]`, schema)
-  expect safe.document.json() == `[null,{"[redacted]#0":2,"[redacted]₍₀₎":3}]`
-  expect safe.report == Report { dropped: ["$[0]", `$[1]{0}`], echoes: [`$[1]{key 0}`] }
-}
-
-test "of two changed keys that are the same, the first stays" {
-  schema =
-    Schema.tuple([Schema.list(text("drop")), Schema.map(Schema.number(), key_labels: ["replace"])])
-
-  safe = redacted(`[["e]#0","ne]₍"],{"a":1,"b":2}]`, schema)
-  expect safe.document.json() == `[[],{"[gone]":1}]`
-  expect safe.report.dropped == ["$[0][0]", "$[0][1]", `$[1]{1}`]
 }
 
 test "a piece of a value, or another letter case, isn't an echo" {

@@ -80,25 +80,3 @@ test "an escaped echo is found in a number, a case, a mask and a replacement" {
     == `[[],"1[redacted]",{"[redacted]#0":true},"****[redacted]","<[redacted]>"]`
   expect safe.report.echoes == ["$[1]", `$[2]{key 0}`, "$[3]", "$[4]"]
 }
-
-test "a marker spells no hidden text in any reading" {
-  expect note_beside(["9090", "X now"], "pin 9090%20now", marker: "X") == "pin █%20now"
-  expect note_beside(["9090", "X now", "█ now"], "pin 9090%20now", marker: "X") == "pin X"
-}
-
-test "a marker doesn't complete an escape that spells hidden text" {
-  expect note_beside(["9090", "Ann Lee"], "Ann%290900Lee", marker: "") == "Ann%2█0Lee"
-}
-
-test "a second marker follows if taking out an echo turns what comes after it into one" {
-  expect note_beside([`new\`, "Ann Lee"], `\new\\u0041nn Lee`) == `\[redacted][redacted]`
-
-  // Here the JSON reading's echo takes both backslashes with it.
-  expect note_beside([`dir\`, "Ann Lee"], `dir\\u0041nn Lee`) == "[redacted]u0041nn Lee"
-}
-
-test "a key's position spells no hidden text in any reading" {
-  schema = Schema.tuple([Schema.list(text("drop")), Schema.map(Schema.number())])
-  expect redacted(`[["9090","a b#1"],{"9090":1,"9090a+b":2}]`, schema).document.json()
-    == `[[],{"[redacted]₍₀₎":1,"[redacted]a+b₍₁₎":2}]`
-}

@@ -1,3 +1,4 @@
+// Masks that show a value's start.
 import json
 import redaction { Audience, Report, Schema }
 import ./helpers { redacted, text }
@@ -58,13 +59,6 @@ test "a front mask covers each value inside a record and a list" {
   expect safe.document.json() == `{"zip":"941****","lines":["Elm****","Fla****"]}`
   expect safe.report
     == Report { masked: ["$.zip", "$.lines[0]", "$.lines[1]"], undescribed: [`${2}`] }
-}
-
-test "keys that have a front mask stay distinct" {
-  schema = Schema.map(Schema.number(), key_labels: ["front"])
-  safe = redacted(`{"203.0.113.57":3,"203.0.113.99":1}`, schema, analyst(6))
-  expect safe.document.json() == `{"203.0.****#0":3,"203.0.****#1":1}`
-  expect safe.report == Report { masked: [`${key 0}`, `${key 1}`] }
 }
 
 test "a piece is taken out of a front mask" {

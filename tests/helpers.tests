@@ -1,3 +1,4 @@
+// What the examples share.
 import json
 import redaction { Audience, Redacted, Report, Schema, Treatment }
 

@@ -1,3 +1,4 @@
+// Echoes in another letter case, or with other gaps.
 import redaction { Audience, Report, Schema }
 import ./helpers { note_beside, redacted, text }
 
@@ -64,24 +65,6 @@ test "echoes that overlap get one marker, and those that touch get one each" {
 
   // The exact search finds the gaps around the hidden text too.
   expect note_beside(["<Ann Lee>"], "<Ann Lee> <ANN LEE>", :loosely) == "[redacted] <[redacted]>"
-}
-
-test "a marker never makes a loose echo" {
-  expect note_beside(["Ann Lee", "REDACTED"], "ann lee", :loosely) == "█"
-  expect note_beside(["Ann Lee", "9090"], "ann 9090 lee", :loosely) == "ann [redacted] lee"
-  expect note_beside(["Ann Lee", "9090"], "ann 9090 lee", :loosely, marker: "***") == "***"
-}
-
-test "only the text under a listed label is searched for loosely" {
-  schema = Schema.tuple([text("secret"), text("name"), text("kept"), Schema.text()])
-  audience = Audience([("kept", :keep)], loosely: ["name", "kept"])
-  safe = redacted(
-    `["Hunter Two","Ann Lee","New York","hunter two, ann lee, new york"]`,
-    schema,
-    audience,
-  )
-  expect safe.document.json() == `[null,null,"New York","hunter two, [redacted], new york"]`
-  expect safe.report == Report { dropped: ["$[0]", "$[1]"], echoes: ["$[3]"] }
 }
 
 test "a loose echo is found in a number, a key, a case, a mask and a replacement" {

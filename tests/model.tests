@@ -223,13 +223,13 @@ fn Model.key(
   labels: [Label],
   path: Str,
   at: Int,
-  is_spare: Bool,
+  in_subscripts: Bool,
 ) -> Text {
   key = @text(name, level, labels, "{path}\{key {at}}")
   var position = "{at}"
   for digit, small in "₀₁₂₃₄₅₆₇₈₉".char_list() { position = position.replace("{digit}", "{small}") }
   lists_a_label = @listed != Listed {}
-  numbered = if is_spare or lists_a_label { "{key}₍{position}₎" } else { "{key}#{at}" }
+  numbered = if in_subscripts or lists_a_label { "{key}₍{position}₎" } else { "{key}#{at}" }
   if (level == shown and key == name) or @has_echo(numbered) { key } else { numbered }
 }
 
@@ -335,7 +335,7 @@ fn Model.map(
     if key_level == shown and key == name { kept.push(key) } else { changed.push("{key}#{at}") }
   }
 
-  is_spare = changed.any(key => @has_echo(key) or kept.has(key))
+  in_subscripts = changed.any(key => @has_echo(key) or kept.has(key))
   var copied = json.from_members([])
   for at, name in object.names {
     by_position = "{path}\{{at}}"
@@ -345,7 +345,7 @@ fn Model.map(
       continue
     }
 
-    key = @key(name, key_level, of_keys, path, at, is_spare)
+    key = @key(name, key_level, of_keys, path, at, in_subscripts)
     if copied.get(key) is none and (key == name or not kept.has(key)) {
       _ = copied.put(key, @walk(values, object.values[at], level, labels, by_position) else :null)
     } else {
@@ -373,7 +373,7 @@ fn Model.member(
 ) -> (Text, Tree)? {
   by_position = "{path}\{{at}}"
   if plan.kind is :variant {
-    key = @key(name, level, labels, path, at, is_spare: false)
+    key = @key(name, level, labels, path, at, in_subscripts: false)
     return (key, @walk(plan.children[case], value, level, labels, by_position) else :null)
   }
 

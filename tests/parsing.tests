@@ -1,3 +1,4 @@
+// JSON text that can't be read, or only just can.
 import redaction { Schema, Unreadable, redact_json }
 import ./helpers { usual_audience }
 

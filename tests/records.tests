@@ -1,3 +1,4 @@
+// Each treatment, on a record and its fields.
 import redaction { Report, Schema }
 import ./helpers { redacted, text }
 

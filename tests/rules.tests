@@ -18,7 +18,7 @@ fn texts_in(tree: Tree) -> List<Text> {
   }
 }
 
-test "nothing that's withheld can be read in the copy or the report" (seed: u32) {
+test "nothing that's hidden can be read in the copy or the report" (seed: u32) {
   var rng = random.new(seed)
   for _ in 0..20 {
     (private_plan, public_plan) = (draw_plan(edit rng, 2), draw_plan(edit rng, 3))
@@ -75,7 +75,7 @@ test "a front mask shows only a value's start, whatever its other labels and its
   }
 }
 
-test "a mask shows no part of a withheld value inside its text, and nothing that it covers" (
+test "a mask shows no part of a removed value inside its text, and nothing that it covers" (
   seed: u32,
 ) {
   var rng = random.new(seed)
@@ -216,7 +216,7 @@ test "a note loses only its echoes, old or new, if four rounds are enough" (seed
   }
 }
 
-test "no word of what's withheld by pieces can be read in the copy" (seed: u32) {
+test "no word of what's hidden by pieces can be read in the copy" (seed: u32) {
   var rng = random.new(seed)
   for _ in 0..20 {
     (private_plan, public_plan) = (draw_plan(edit rng, 2), draw_plan(edit rng, 3))
@@ -281,7 +281,7 @@ test "an audience that drops no label loses nothing that's described" (seed: u32
     lenient = Audience(rules, 1 + rng.below(4), samples.marker, by_pieces: listed)
     dropped = redact(document, plan.schema(), lenient).report.dropped
 
-    // Only a document that has the spare digits itself can leave a changed key no spelling. The
+    // Only a document that has subscripts itself can leave a changed key no spelling. The
     // samples have them in keys, and as a lone digit, which counts if the minimum length is 1.
     source = document.json()
     expect dropped.is_empty()
@@ -306,8 +306,8 @@ test "a map's copy has every entry, and doesn't tell which number is hidden besi
   label = ["open", "last_three", "first_four", "swapped"][rng.below(4)]
   schema = Schema.tuple([Schema.bool(), Schema.map(Schema.bool(), key_labels: [label])])
   copies = List.filled_by(2, _ => {
-    withheld: Tree = :list([:text("visitor"), :text("{prefix}{lowest + rng.below(9)}")])
-    redact(:list([withheld, map]), schema, audience(digits))
+    undescribed: Tree = :list([:text("visitor"), :text("{prefix}{lowest + rng.below(9)}")])
+    redact(:list([undescribed, map]), schema, audience(digits))
   })
 
   expect copies[0] == copies[1]

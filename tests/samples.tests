@@ -172,7 +172,7 @@ pub fn draw_phrase(edit rng: Rng) -> Text {
   phrase
 }
 
-// A key that's spelled like one that's been scrubbed, now and then with the spare digits.
+// A key that's spelled like one that's been scrubbed, now and then with subscripts.
 fn draw_scrubbed_key(edit rng: Rng) -> Text {
   marker + ["#0", "#0", "#1", "#1", "₍₀₎", "₍₁₎"][rng.below(6)]
 }

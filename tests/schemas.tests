@@ -1,3 +1,4 @@
+// Building a schema.
 import redaction { Schema }
 import sim
 import tasks

@@ -1,3 +1,4 @@
+// Variants, and records with a tag.
 import json { Json }
 import redaction { Report, Schema }
 import ./helpers { redacted, text }

@@ -2,6 +2,32 @@
 import redaction { Audience, Report, Schema }
 import ./helpers { note_beside, redacted, text }
 
+test "a marker spells no hidden text in any reading" {
+  expect note_beside(["9090", "X now"], "pin 9090%20now", marker: "X") == "pin █%20now"
+  expect note_beside(["9090", "X now", "█ now"], "pin 9090%20now", marker: "X") == "pin X"
+}
+
+test "a marker doesn't complete an escape that spells hidden text" {
+  expect note_beside(["9090", "Ann Lee"], "Ann%290900Lee", marker: "") == "Ann%2█0Lee"
+}
+
+test "a marker never makes a loose echo" {
+  expect note_beside(["Ann Lee", "REDACTED"], "ann lee", :loosely) == "█"
+  expect note_beside(["Ann Lee", "9090"], "ann 9090 lee", :loosely) == "ann [redacted] lee"
+  expect note_beside(["Ann Lee", "9090"], "ann 9090 lee", :loosely, marker: "***") == "***"
+}
+
+test "a marker never holds a piece" {
+  expect note_beside(["Gone Fishing"], "out fishing", :by_pieces, marker: "[gone]") == "out █"
+}
+
+test "a second marker follows if taking out an echo turns what comes after it into one" {
+  expect note_beside([`new\`, "Ann Lee"], `\new\\u0041nn Lee`) == `\[redacted][redacted]`
+
+  // Here the JSON reading's echo takes both backslashes with it.
+  expect note_beside([`dir\`, "Ann Lee"], `dir\\u0041nn Lee`) == "[redacted]u0041nn Lee"
+}
+
 test "a hidden word that was joined to an echo gets a marker of its own" {
   note = "Parcel 77 came late. Reply to Johnsmith@example.com by Friday."
   expect note_beside(["John", "Smith"], note, :by_pieces)

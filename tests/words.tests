@@ -1,6 +1,13 @@
-// Words that are written with combining marks.
+// What counts as a word, and as the same word, under a listed label.
 import unicode
 import ./helpers { note_beside }
+
+test "words are compared letter by letter, and an invisible mark makes another word" {
+  names: [Str] = ["Jan Strauß", "Ann Leeson"]
+  expect note_beside(names, "STRAU\u{1e9e}", :by_pieces) == "[redacted]"
+  expect note_beside(names, "STRAUSS", :by_pieces) == "STRAUSS"
+  expect note_beside(names, "LEESON\u{fe0f}", :by_pieces) == "LEESON\u{fe0f}"
+}
 
 fn by_pieces(note: Str) -> Text { note_beside(["राहुल शर्मा", "Ann Leeson"], note, :by_pieces) }
 
