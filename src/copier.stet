@@ -7,14 +7,16 @@ import ./audience { Audience }
 import ./copies { are_items, are_members, is_copy, is_copy_or_null, is_key_copy, is_treated }
 import ./hidden { Hidden, texts_are_filed_by_search }
 import ./loose { Needles }
-import ./masks { Masked, stars }
+import ./masks { stars }
 import ./numbering { Digits, suffix }
 import ./parts { Content, Entry, Member, Part, is_content_of, stands_for }
 import ./places { Place }
 import ./report { Report, Reporter, Step }
+import ./rewrites { Rewrite, rewrite, stand_in }
 import ./scrubber { Scrubber }
 import ./secrets { Job }
 import ./spelling { Secret }
+import ./treatment { Treatment }
 
 pub data Redacted { document: Tree, report: Report }
 
@@ -32,7 +34,7 @@ pub fn safe_copy(root: Part, hidden: Hidden, audience: Audience) -> Redacted {
   scrubber = Scrubber(hidden, needles, audience)
   prove every job: Job {
     if job.audience.min_length == audience.min_length and hidden.is_all_for(job) {
-      serves(scrubber, job)
+      scrubber.serves(job)
     }
   } by {
     texts_are_filed_by_search(hidden, job)
@@ -65,33 +67,23 @@ fn Copier.copy_part(edit self, part: Part) -> Tree? {
       @reporter.note(:dropped)
       none
     }
-    (:replace(text), _) => {
-      @reporter.note(:replaced)
-      :text(@scrub(text) else text)
-    }
+    (:replace(text), _) => :text(@reported(stand_in(text, :replaced, @scrubber)))
     (_, :record(members)) => @copy_record(members)
     (_, :list(items)) => @copy_items(items, keeps_places: false)
     (_, :tuple(items)) => @copy_items(items, keeps_places: true)
     (_, :map(entries)) => @copy_map(entries)
     (_, :case(entry)) => @copy_case(entry)
     (:keep, :variant(case)) => @copy_part(case)
-    (:mask(last), :text(text)) => :text(@mask(masks.mask(text, last)))
-    (:mask(last), :number(number)) => :text(@mask(masks.mask(number.source, last)))
-    (:front_mask(first), :text(text)) => :text(@mask(masks.front_mask(text, first)))
-    (:front_mask(first), :number(number)) => :text(@mask(masks.front_mask(number.source, first)))
-    // Even one letter would tell true from false, or one case from another.
-    (:mask(_) | :front_mask(_), :null | :bool(_) | :variant(_)) => {
-      @reporter.note(:masked)
-      :text(@scrub(stars) else stars)
-    }
-    (:keep, :text(text)) => :text(@scrub(text) else text)
-    (:keep, :number(number)) => if @scrub(number.source) is some(text) {
-      :text(text)
-    } else {
-      :number(number)
+    (_, :text(text)) => :text(@rewritten(text, part.treatment) else text)
+    (_, :number(number)) => match @rewritten(number.source, part.treatment) {
+      some(text) => :text(text)
+      none => :number(number)
     }
     (:keep, :bool(flag)) => :bool(flag)
     (:keep, :null) => :null
+    // Even one letter would tell true from false, or one case from another.
+    (:mask(_) | :front_mask(_), :null | :bool(_) | :variant(_)) =>
+      :text(@reported(stand_in(stars, :masked, @scrubber)))
   }
 }
 
@@ -268,16 +260,17 @@ fn Copier.copy_key(edit self, key: Part, position: Size, digits: Digits) -> Text
   if @scrubber.is_clean(numbered) { numbered } else { shown }
 }
 
-fn Copier.mask(edit self, take masked: Masked) -> Text {
-  @reporter.note(:masked)
-  scrubbed = @scrubber.scrub_masked(masked) else return masked.text
-  @reporter.note(:echo)
-  scrubbed
+// Returns none if the text stays as it is.
+fn Copier.rewritten(edit self, text: Str, treatment: Treatment) -> Text? {
+  @reported(try rewrite(text, treatment, @scrubber))
 }
 
-// Even a replacement or the stars can have an echo.
-fn Copier.scrub(edit self, text: Str) -> Text? {
-  scrubbed = try @scrubber.scrub(text)
-  @reporter.note(:echo)
-  scrubbed
+fn Copier.reported(edit self, take new: Rewrite) -> Text {
+  @note_rewrite(new)
+  new.text
+}
+
+fn Copier.note_rewrite(edit self, new: Rewrite) {
+  if new.change is some(change) { @reporter.note(change) }
+  if new.had_echo { @reporter.note(:echo) }
 }

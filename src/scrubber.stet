@@ -10,6 +10,7 @@ import ./hidden { Hidden }
 import ./loose { Needles }
 import ./masks { Masked }
 import ./readings
+import ./secrets { Job }
 import ./span { Span, merged }
 import ./spelling { Escaping, Secret, first_escape, is_cut, read_as, spells }
 import ./wording { is_exact }
@@ -160,6 +161,13 @@ fn with_markers(text: Str, echoes: [Span], marker: Str) -> Text {
   }
 
   out + text[done..]
+}
+
+// The scrubber looks for just what the job forbids, and across a mask only for what it removes.
+pub spec fn Scrubber.serves(self, job: Job) -> Bool {
+  (every secret: Secret { @looks_for(secret) == job.forbids(secret) }) and every needle: Text {
+    if @finds_cut(needle) { job.removes(needle) }
+  }
 }
 
 pub spec fn Scrubber.looks_for(self, secret: Secret) -> Bool { @finder.looks_for(secret) }

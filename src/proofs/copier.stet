@@ -1,13 +1,6 @@
 // What each of the copier's steps owes, for any value that its part could have come from.
 part of copier
 
-spec fn serves(scrubber: Scrubber, job: Job) -> Bool {
-  (every secret: Secret { scrubber.looks_for(secret) == job.forbids(secret) })
-    and every needle: Text {
-      if scrubber.finds_cut(needle) { job.removes(needle) }
-    }
-}
-
 spec fn suits(digits: Digits, job: Job) -> Bool {
   digits is :spare or not job.audience.lists_a_label()
 }
@@ -25,7 +18,7 @@ spec fn is_right(copied: Tree?, part: Part, scrubber: Scrubber, digits: Digits) 
   every value: Tree {
     every place: Place {
       every job: Job {
-        if comes_from(part, value, place) and serves(scrubber, job) and suits(digits, job) {
+        if comes_from(part, value, place) and scrubber.serves(job) and suits(digits, job) {
           match copied {
             some(tree) => not place.leaves_out(value) and is_copy(tree, value, place, job)
             none => place.leaves_out(value)
@@ -50,7 +43,7 @@ spec fn is_right_up_to(
         if is_content_of(content, value, place)
             and place.fits(value)
             and place.inner(value) is not :drop
-            and serves(scrubber, job)
+            and scrubber.serves(job)
             and suits(digits, job) {
           match value {
             :list(_) => copied is :list(copies) and are_items(copies, value, count, place, job)
@@ -71,7 +64,7 @@ spec fn is_right_key(
   digits: Digits,
 ) -> Bool {
   every job: Job {
-    if key.content is :text(name) and serves(scrubber, job) and suits(digits, job) {
+    if key.content is :text(name) and scrubber.serves(job) and suits(digits, job) {
       match copied {
         some(shown) =>
           key.treatment is not :drop and is_key_copy(shown, name, position, key.treatment, job)
@@ -84,7 +77,7 @@ spec fn is_right_key(
 // A key stands for no value, so this says what the copy of any text is.
 spec fn is_right_text(copied: Tree?, part: Part, scrubber: Scrubber) -> Bool {
   every job: Job {
-    if part.content is :text(text) and serves(scrubber, job) {
+    if part.content is :text(text) and scrubber.serves(job) {
       match copied {
         some(tree) => part.treatment is not :drop and is_treated(tree, text, part.treatment, job)
         none => part.treatment is :drop
