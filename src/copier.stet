@@ -4,11 +4,11 @@ part proofs/copier
 
 import json { Tree }
 import ./audience { Audience }
-import ./copies { are_items, are_members, is_copy, is_copy_or_null, is_key_copy, is_treated }
+import ./copies { are_items, are_members, is_copy, is_copy_or_null }
 import ./hidden { Hidden, texts_are_filed_by_search }
 import ./loose { Needles }
 import ./masks { stars }
-import ./numbering { Digits, suffix }
+import ./numbering { Digits, MapKeys }
 import ./parts { Content, Entry, Member, Part, is_content_of, stands_for }
 import ./places { Place }
 import ./report { Report, Reporter, Step }
@@ -43,20 +43,19 @@ pub fn safe_copy(root: Part, hidden: Hidden, audience: Audience) -> Redacted {
     }
   }
 
-  // The usual digits can complete a loose echo, so a choice by map would hint at a hidden number.
-  var copier = Copier { scrubber, digits: if audience.lists_a_label() { :spare } else { :usual } }
+  var copier = Copier { scrubber, digits: numbering.digits_for(audience) }
   document = copier.copy_part(root) else :null
   Redacted { document, report: copier.reporter.finish() }
 }
 
-// Changed keys are numbered with `digits`, except in a map that needs the spare ones.
+// Changed keys are numbered with `digits`, except in a map that needs subscripts.
 type Copier { scrubber: read Scrubber, digits: Digits, reporter: Reporter = Reporter() }
 
 // Returns none if the part is left out.
 fn Copier.copy_part(edit self, part: Part) -> Tree? {
   from part
   claim identical(@scrubber, old @scrubber) and @digits == old @digits
-  claim is_right(result, part, @scrubber, @digits) and is_right_text(result, part, @scrubber)
+  claim is_right(result, part, @scrubber, @digits)
 
   match (part.treatment, part.content) {
     (_, :undescribed(_)) => {
@@ -90,7 +89,7 @@ fn Copier.copy_part(edit self, part: Part) -> Tree? {
 fn Copier.copy_child(edit self, take step: Step, part: Part) -> Tree? {
   from part
   claim identical(@scrubber, old @scrubber) and @digits == old @digits
-  claim is_right(result, part, @scrubber, @digits) and is_right_text(result, part, @scrubber)
+  claim is_right(result, part, @scrubber, @digits)
 
   @reporter.enter(step)
   copied = @copy_part(part)
@@ -145,91 +144,40 @@ fn Copier.copy_map(edit self, entries: [Entry]) -> Tree {
   claim identical(@scrubber, old @scrubber) and @digits == old @digits
   claim is_right_up_to(entries.size, result, :map(entries), @scrubber, @digits)
 
-  digits = @digits_for(entries)
-  var object = json.from_members([]), kept_keys: Set<Str>? = none
+  map = MapKeys(entries, @digits, @scrubber)
+  var object = json.from_members([])
   for position, entry in entries {
     invariant is_right_up_to(position, object, :map(entries), @scrubber, @digits)
-    invariant if kept_keys is some(kept) {
-      every name: Text {
-        kept.has(name) == any other in entries { kept_text(other.key) == name }
-      }
-    }
 
     // No key that's still to be kept has been taken.
     invariant object is :object(fields) and every name in fields.names {
-      (any done in 0..position { kept_text(entries[done].key) == name })
-        or every other in entries { kept_text(other.key) != name }
+      (any done in 0..position { map.keys[done].is_kept_as(name) })
+        or every key in map.keys { not key.is_kept_as(name) }
     }
 
-    // An entry that's left out is reported just once, by its value.
-    if entry.key.treatment is :drop {
-      _ = @copy_child(:member(position), entry.item)
-      continue
-    }
-
-    key = @copy_key(entry.key, position, digits) else panic("only a dropped key is left out")
-
-    // If the document has the spare digits too, a changed key can still be the same as another. It
-    // gives way to any that's kept, even a later one. Most maps have no changed key, so those are
-    // only gathered once there is one.
-    if kept_text(entry.key) != key {
-      if kept_keys is none { kept_keys = kept_keys_of(entries) }
-      if object.get(key) is not none or (kept_keys is some(kept) and kept.has(key)) {
-        @reporter.note_member(position, :dropped)
+    name: Text = match map.keys[position] {
+      // An entry that's left out is reported just once, by its value.
+      :dropped => {
+        _ = @copy_child(:member(position), entry.item)
         continue
+      }
+      :kept(same) => same
+      :changed(new) => {
+        changed = @changed_key(new, position, map.digits)
+        if map.is_taken(changed, object) {
+          @reporter.note_member(position, :dropped)
+          continue
+        }
+
+        changed
       }
     }
 
     value = @copy_child(:member(position), entry.item) else panic("a value goes with its key")
-    _ = object.put(key, value)
+    _ = object.put(name, value)
   }
 
   object
-}
-
-// If the usual digits won't do for one key, the whole map gets the spare ones. A key that stood out
-// from the rest would tell that its position is a hidden number.
-fn Copier.digits_for(self, entries: [Entry]) -> Digits {
-  from entries
-  claim if @digits is :spare { result is :spare }
-
-  if @digits is :spare { return :spare }
-
-  // Most maps have no changed key.
-  if entries.all(entry => kept_text(entry.key) is some(name) and @scrubber.is_clean(name)) {
-    return :usual
-  }
-
-  kept = kept_keys_of(entries)
-  var trial = Copier { scrubber: @scrubber, digits: :usual }  // Its report is thrown away.
-  for position, entry in entries {
-    if trial.copy_part(entry.key) is some(:text(shown)) and kept_text(entry.key) != shown {
-      numbered = shown + suffix(position, :usual)
-      if kept.has(numbered) or not @scrubber.is_clean(numbered) { return :spare }
-    }
-  }
-
-  :usual
-}
-
-fn kept_text(key: Part) -> Str? {
-  from key
-
-  if key.treatment is :keep and key.content is :text(name) { name } else { none }
-}
-
-fn kept_keys_of(entries: [Entry]) -> Set<Str> {
-  from entries
-  claim every name: Text {
-    result.has(name) == any entry in entries { kept_text(entry.key) == name }
-  }
-
-  var kept = Set<Str>()
-  for entry in entries {
-    if kept_text(entry.key) is some(name) { kept.add(name) }
-  }
-
-  kept
 }
 
 // A case stays even if its value is left out, since the case itself wasn't labeled.
@@ -239,25 +187,22 @@ fn Copier.copy_case(edit self, case: Entry) -> Tree {
   claim is_right_up_to(1, result, :case(Box.of(case)), @scrubber, @digits)
 
   var object = json.from_members([])
-  if @copy_key(case.key, 0, @digits) is some(name) {
-    _ = object.put(name, @copy_child(:member(0), case.item) else :null)
+  name: Text = match numbering.key_of(case.key, @scrubber) {
+    :dropped => panic("a case's name is only dropped along with its variant")
+    :kept(same) => same
+    :changed(new) => @changed_key(new, 0, @digits)
   }
 
+  _ = object.put(name, @copy_child(:member(0), case.item) else :null)
   object
 }
 
-// A key that's changed ends with its position, so that two keys don't become the same, unless that
-// would spell hidden text.
-fn Copier.copy_key(edit self, key: Part, position: Size, digits: Digits) -> Text? {
-  from key
-  claim identical(@scrubber, old @scrubber) and @digits == old @digits
-  claim is_right_key(result, key, position, @scrubber, digits)
-
-  :text(shown) = try @copy_child(:key(position), key) else panic("a copy of text is text")
-  if kept_text(key) == shown { return shown }
-
-  numbered = shown + suffix(position, digits)
-  if @scrubber.is_clean(numbered) { numbered } else { shown }
+// Reports a changed key, and returns its name in the copy.
+fn Copier.changed_key(edit self, new: Rewrite, position: Size, digits: Digits) -> Text {
+  @reporter.enter(:key(position))
+  @note_rewrite(new)
+  @reporter.leave()
+  numbering.numbered(new, position, digits, @scrubber)
 }
 
 // Returns none if the text stays as it is.

@@ -129,7 +129,7 @@ pub spec fn is_key_copy(key: Str, name: Str, at: Size, treatment: Treatment, job
   job.allows(key)
     and (key.bytes == meant
       or (treatment is not :keep and key.bytes == meant + suffix(at, :usual).bytes)
-      or (treatment is not :keep and key.bytes == meant + suffix(at, :spare).bytes)
+      or (treatment is not :keep and key.bytes == meant + suffix(at, :subscripts).bytes)
       or not job.allows(meant)
       or job.cuts_an_echo(name, treatment))
     and (if job.audience.lists_a_label() and not (treatment is :keep and job.allows(name)) {
@@ -139,7 +139,7 @@ pub spec fn is_key_copy(key: Str, name: Str, at: Size, treatment: Treatment, job
 
 // The key ends with its position in subscripts, unless adding that would spell hidden text.
 spec fn has_subscripts(key: Str, at: Size, job: Job) -> Bool {
-  position = suffix(at, :spare).bytes
+  position = suffix(at, :subscripts).bytes
   key.bytes.ends_with(position) or not job.allows(key.bytes + position)
 }
 

@@ -13,6 +13,7 @@ internal data Rewrite { text: Text, change: Change?, had_echo: Bool }
 // Returns none if the text stays as it is.
 internal fn rewrite(text: Str, treatment: Treatment, scrubber: Scrubber) -> Rewrite? {
   require treatment is not :drop
+  claim (result is none) == (treatment is :keep and scrubber.allows(text))
   claim every job: Job {
     if scrubber.serves(job) {
       match result {

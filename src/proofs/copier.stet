@@ -1,10 +1,6 @@
 // What each of the copier's steps owes, for any value that its part could have come from.
 part of copier
 
-spec fn suits(digits: Digits, job: Job) -> Bool {
-  digits is :spare or not job.audience.lists_a_label()
-}
-
 // The part stands for the value, or is the case inside a variant that's kept.
 spec fn comes_from(part: Part, value: Tree, place: Place) -> Bool {
   stands_for(part, value, place)
@@ -18,7 +14,7 @@ spec fn is_right(copied: Tree?, part: Part, scrubber: Scrubber, digits: Digits) 
   every value: Tree {
     every place: Place {
       every job: Job {
-        if comes_from(part, value, place) and scrubber.serves(job) and suits(digits, job) {
+        if comes_from(part, value, place) and scrubber.serves(job) and digits.suit(job) {
           match copied {
             some(tree) => not place.leaves_out(value) and is_copy(tree, value, place, job)
             none => place.leaves_out(value)
@@ -44,43 +40,13 @@ spec fn is_right_up_to(
             and place.fits(value)
             and place.inner(value) is not :drop
             and scrubber.serves(job)
-            and suits(digits, job) {
+            and digits.suit(job) {
           match value {
             :list(_) => copied is :list(copies) and are_items(copies, value, count, place, job)
             else => copied is :object(copies)
               and are_members(copies.names, copies.values, value, count, place, job)
           }
         }
-      }
-    }
-  }
-}
-
-spec fn is_right_key(
-  copied: Text?,
-  key: Part,
-  position: Size,
-  scrubber: Scrubber,
-  digits: Digits,
-) -> Bool {
-  every job: Job {
-    if key.content is :text(name) and scrubber.serves(job) and suits(digits, job) {
-      match copied {
-        some(shown) =>
-          key.treatment is not :drop and is_key_copy(shown, name, position, key.treatment, job)
-        none => key.treatment is :drop
-      }
-    }
-  }
-}
-
-// A key stands for no value, so this says what the copy of any text is.
-spec fn is_right_text(copied: Tree?, part: Part, scrubber: Scrubber) -> Bool {
-  every job: Job {
-    if part.content is :text(text) and scrubber.serves(job) {
-      match copied {
-        some(tree) => part.treatment is not :drop and is_treated(tree, text, part.treatment, job)
-        none => part.treatment is :drop
       }
     }
   }
