@@ -100,7 +100,7 @@ pub fn redact(document: Tree, schema: Schema, audience: Audience) -> Redacted {
     harms.open_document_is_unchanged(result.document, job)
   }
 
-  root = parts.match_schema(document, schema, audience, :keep, :exact)
+  root = parts.match_document(document, schema, audience)
   prove every one: HiddenText { hidden.part_hides(root, one) == job.hides(one) } by {
     hidden.parts_hide_the_same(root, document, job.top(), one)
   }

@@ -57,7 +57,7 @@ fn Copier.copy_part(edit self, part: Part) -> Tree? {
   claim identical(@scrubber, old @scrubber) and @digits == old @digits
   claim is_right(result, part, @scrubber, @digits)
 
-  match (part.treatment, part.content) {
+  match (part.handling.treatment, part.content) {
     (_, :undescribed(_)) => {
       @reporter.note(:undescribed)
       none
@@ -73,8 +73,8 @@ fn Copier.copy_part(edit self, part: Part) -> Tree? {
     (_, :map(entries)) => @copy_map(entries)
     (_, :case(entry)) => @copy_case(entry)
     (:keep, :variant(case)) => @copy_part(case)
-    (_, :text(text)) => :text(@rewritten(text, part.treatment) else text)
-    (_, :number(number)) => match @rewritten(number.source, part.treatment) {
+    (_, :text(text)) => :text(@rewritten(text, part.handling.treatment) else text)
+    (_, :number(number)) => match @rewritten(number.source, part.handling.treatment) {
       some(text) => :text(text)
       none => :number(number)
     }

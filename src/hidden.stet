@@ -4,11 +4,11 @@ part proofs/hidden
 
 import json { Tree }
 import ./breadth { Breadth }
+import ./handling { Handling }
 import ./masks { split_for_front_mask, split_for_mask }
 import ./parts { Member, Part, is_content_of, member_part, stands_for }
 import ./places { Place }
 import ./secrets { HiddenText, Job, hides, is_hidden_by, is_withheld }
-import ./treatment { Treatment }
 
 // Text is removed if it's dropped, replaced or withheld.
 pub type Hiding = masked | removed
@@ -60,8 +60,8 @@ fn add_part(edit hidden: Hidden, part: Part) {
 
   match part.content {
     :null | :bool(_) => {}
-    :number(number) => add_text(edit hidden, number.source, part.treatment, part.breadth)
-    :text(text) => add_text(edit hidden, text, part.treatment, part.breadth)
+    :number(number) => add_text(edit hidden, number.source, part.handling)
+    :text(text) => add_text(edit hidden, text, part.handling)
     :list(items) | :tuple(items) => for at, item in items {
       invariant every one: HiddenText {
         hidden.has(one)
@@ -90,28 +90,30 @@ fn add_part(edit hidden: Hidden, part: Part) {
       invariant every one: HiddenText {
         hidden.has(one)
           == ((old hidden).has(one)
-            or any done in members[..at] { member_hides(done, part.breadth, one) })
+            or any done in members[..at] { member_hides(done, part.handling.breadth, one) })
       }
 
       match member {
         :field(_, value) => add_part(edit hidden, value)
         :undescribed(name, value) => {
-          hidden.add(name, :removed, part.breadth)
-          add_undescribed(edit hidden, value, part.breadth)
+          hidden.add(name, :removed, part.handling.breadth)
+          add_undescribed(edit hidden, value, part.handling.breadth)
         }
       }
     }
-    :undescribed(value) => add_undescribed(edit hidden, value, part.breadth)
+    :undescribed(value) => add_undescribed(edit hidden, value, part.handling.breadth)
   }
 }
 
-fn add_text(edit hidden: Hidden, text: Str, treatment: Treatment, breadth: Breadth) {
+fn add_text(edit hidden: Hidden, text: Str, handling: Handling) {
   from text
   claim every one: HiddenText {
-    hidden.has(one) == ((old hidden).has(one) or is_hidden_by(treatment, breadth, text, one))
+    hidden.has(one)
+      == ((old hidden).has(one) or is_hidden_by(handling.treatment, handling.breadth, text, one))
   }
 
-  match treatment {
+  breadth = handling.breadth
+  match handling.treatment {
     :keep => {}
     // A copy of just the covered part would complete what the mask shows.
     :mask(last) => {

@@ -12,7 +12,7 @@ fn listed(source: Str, schema: Schema) -> (Text, Text) {
   )
 
   document = json.parse(source).tree()
-  root = parts.match_schema(document, schema, audience, :keep, :exact)
+  root = parts.match_document(document, schema, audience)
   found = hidden_texts(root)
   (found.loose.sorted().join(" "), found.pieces.sorted().join(" "))
 }

@@ -27,9 +27,13 @@ internal fn key_of(part: Part, scrubber: Scrubber) -> Key {
   from part
   claim is_key_for(result, part, scrubber)
 
-  if part.treatment is :drop { return :dropped }
+  if part.handling.treatment is :drop { return :dropped }
   :text(name) = part.content else panic("a key is text")
-  if rewrite(name, part.treatment, scrubber) is some(new) { :changed(new) } else { :kept(name) }
+  if rewrite(name, part.handling.treatment, scrubber) is some(new) {
+    :changed(new)
+  } else {
+    :kept(name)
+  }
 }
 
 // Returns a changed key with its position, or without it if that would spell hidden text.

@@ -1,8 +1,10 @@
+import ./handling { Handling }
 import ./parts { Part }
 
 fn scrubbed(dropped: [Str], text: Str, min_length: Size = 4, marker: Str = "[redacted]") -> Text? {
-  items = dropped.map(value => Part { treatment: :drop, breadth: :exact, content: :text(value) })
-  root = Part { treatment: :drop, breadth: :exact, content: :list(items) }
+  handling = Handling { treatment: :drop, breadth: :exact }
+  items = dropped.map(value => Part { handling, content: :text(value) })
+  root = Part { handling, content: :list(items) }
   audience = Audience([], min_length, marker)
   Scrubber(hidden.hidden_texts(root), Needles([], [], min_length), audience).scrub(text)
 }

@@ -6,7 +6,7 @@ spec fn comes_from(part: Part, value: Tree, place: Place) -> Bool {
   stands_for(part, value, place)
     or (place.fits(value)
       and place.treatment(value) is :keep
-      and part.treatment is :keep
+      and part.handling.treatment is :keep
       and is_content_of(part.content, value, place))
 }
 

@@ -6,14 +6,14 @@ pub spec fn Digits.suit(self, job: Job) -> Bool {
 }
 
 internal spec fn is_key_for(key: Key, part: Part, scrubber: Scrubber) -> Bool {
-  if part.treatment is :drop { return key is :dropped }
+  if part.handling.treatment is :drop { return key is :dropped }
 
   :text(name) = part.content else return false
   match key {
     :dropped => false
-    :kept(same) => same == name and part.treatment is :keep and scrubber.allows(name)
+    :kept(same) => same == name and part.handling.treatment is :keep and scrubber.allows(name)
     :changed(new) => every job: Job {
-      if scrubber.serves(job) { is_changed_to(new.text, name, part.treatment, job) }
+      if scrubber.serves(job) { is_changed_to(new.text, name, part.handling.treatment, job) }
     }
   }
 }

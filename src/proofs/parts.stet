@@ -1,17 +1,22 @@
 // What it means for a Part to be the right account of a value.
 part of parts
 
+// The place of a value that's inside one with this handling.
+spec fn place_in(outer: Handling, schema: Schema, audience: Audience) -> Place {
+  Place { schema, audience, outer: outer.treatment, outer_breadth: outer.breadth }
+}
+
 internal spec fn stands_for(part: Part, value: Tree, place: Place) -> Bool {
   decreases (value.weight(), 2)
 
-  part.treatment == place.treatment(value)
-    and part.breadth == place.breadth(value)
+  part.handling.treatment == place.treatment(value)
+    and part.handling.breadth == place.breadth(value)
     and if not place.fits(value) {
       part.content is :undescribed(whole) and identical(whole, value)
     } else if place.holds_variant(value) {
       part.content is :variant(case)
-        and case.treatment == place.inner(value)
-        and case.breadth == part.breadth
+        and case.handling.treatment == place.inner(value)
+        and case.handling.breadth == part.handling.breadth
         and is_content_of(case.content, value, place)
     } else {
       is_content_of(part.content, value, place)
@@ -63,8 +68,8 @@ internal spec fn is_content_of(content: Content, value: Tree, place: Place) -> B
 }
 
 internal spec fn is_key(key: Part, name: Str, treatment: Treatment, breadth: Breadth) -> Bool {
-  key.treatment == treatment
-    and key.breadth == breadth
+  key.handling.treatment == treatment
+    and key.handling.breadth == breadth
     and key.content is :text(text)
     and text == name
 }
@@ -75,12 +80,11 @@ spec fn is_member(
   value: Tree,
   fields: Map<Text, Field>,
   audience: Audience,
-  outer: Treatment,
-  outer_breadth: Breadth,
+  outer: Handling,
 ) -> Bool {
   match (member, fields.get(name)) {
-    (:field(known, part), some(field)) => known.text == name
-      and stands_for(part, value, Place { schema: field.schema, audience, outer, outer_breadth })
+    (:field(known, part), some(field)) =>
+      known.text == name and stands_for(part, value, place_in(outer, field.schema, audience))
     (:undescribed(unknown, whole), none) => unknown == name and identical(whole, value)
     else => false
   }
