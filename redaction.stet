@@ -6,16 +6,15 @@ import json { Tree }
 import unicode
 import ./src/audience
 import ./src/copier
-import ./src/copies
-import ./src/harms
 import ./src/hidden
 import ./src/parts
 import ./src/report
 import ./src/schema
-import ./src/secrets { HiddenText, Job }
-import ./src/spelling { Secret }
 import ./src/treatment
-import ./src/wording
+import ./src/spec/copy_rules
+import ./src/spec/harms
+import ./src/spec/phrases
+import ./src/spec/secrets { HiddenText, Job, Secret }
 
 pub type Audience = audience.Audience
 pub type Redacted = copier.Redacted
@@ -32,7 +31,7 @@ pub fn redact(document: Tree, schema: Schema, audience: Audience) -> Redacted {
   // - Otherwise, what a text with an echo becomes is only tested, apart from having no echo.
   // - So is exactly when a map's entry is dropped because its changed key is taken.
   // - The report is only tested.
-  claim copies.is_copy_or_null(result.document, document, job.top(), job)
+  claim copy_rules.is_copy_or_null(result.document, document, job.top(), job)
 
   // No hidden text of the minimum length or more can be read in a text, a number or a key: as it's
   // written, as JSON text, as a URL or as a form. Under a listed label, nor can its words and
@@ -69,8 +68,8 @@ pub fn redact(document: Tree, schema: Schema, audience: Audience) -> Redacted {
   // can one in a value that doesn't fit its schema, if that schema has a listed label anywhere.
   claim every text: Text {
     if harms.is_listed(text, document, schema, audience, audience.loosely + audience.by_pieces)
-        and wording.length(wording.tokens(text)) >= max(audience.min_length, 1) {
-      not harms.shows(result.document, :loose(wording.tokens(text)), schema)
+        and phrases.length(phrases.tokens(text)) >= max(audience.min_length, 1) {
+      not harms.shows(result.document, :loose(phrases.tokens(text)), schema)
     }
   } by {
     harms.listed_text_is_hidden(
@@ -87,7 +86,7 @@ pub fn redact(document: Tree, schema: Schema, audience: Audience) -> Redacted {
     every secret: Secret {
       if harms.is_listed(text, document, schema, audience, audience.by_pieces)
           and secret is :loose(phrase)
-          and wording.is_piece(phrase, text, audience.min_length) {
+          and phrases.is_piece(phrase, text, audience.min_length) {
         not harms.shows(result.document, secret, schema)
       }
     }
@@ -96,7 +95,7 @@ pub fn redact(document: Tree, schema: Schema, audience: Audience) -> Redacted {
   }
 
   // A document that has nothing to hide arrives unchanged.
-  claim if copies.is_open(document, job.top()) { harms.is_same(result.document, document) } by {
+  claim if copy_rules.is_open(document, job.top()) { harms.is_same(result.document, document) } by {
     harms.open_document_is_unchanged(result.document, job)
   }
 

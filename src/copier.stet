@@ -4,19 +4,18 @@ part proofs/copier
 
 import json { Tree }
 import ./audience { Audience }
-import ./copies { are_items, are_members, is_copy, is_copy_or_null }
 import ./hidden { Hidden, texts_are_filed_by_search }
 import ./loose { Needles }
 import ./masks { stars }
 import ./numbering { Digits, MapKeys }
 import ./parts { Content, Entry, Member, Part, is_content_of, stands_for }
-import ./places { Place }
 import ./report { Report, Reporter, Step }
 import ./rewrites { Rewrite, rewrite, stand_in }
 import ./scrubber { Scrubber }
-import ./secrets { Job }
-import ./spelling { Secret }
 import ./treatment { Treatment }
+import ./spec/copy_rules { are_items, are_members, is_copy, is_copy_or_null }
+import ./spec/places { Place }
+import ./spec/secrets { Job, Secret }
 
 pub data Redacted { document: Tree, report: Report }
 

@@ -3,7 +3,7 @@ import ./masks { Masked, stars }
 import ./readings { Reading }
 import ./search { Search, Subset }
 import ./span { Span }
-import ./spelling { is_cut }
+import ./spec/spelling { is_cut }
 
 // It borrows the exact search's automaton for each call, and looks for just some of its needles.
 pub type CutSearch { subset: Subset }

@@ -1,7 +1,10 @@
 // Undoes a text's escapes, so that it can be searched. Whatever isn't a whole escape reads as
 // itself, where std's decoders would fail or give bytes that aren't UTF-8.
 import ./span { Span }
-import ./spelling { Escaping, first_escape, read_as, read_position }
+import ./spec/spelling { first_escape, read_as, read_position }
+
+// The ways in which a text may be escaped.
+pub type Escaping = json | url | form
 
 const escape_starts = ascii_set("\\%+")
 

@@ -2,7 +2,7 @@
 import ./loose { LooseSearch, Needles }
 import ./search { Search }
 import ./span { Span, merged }
-import ./spelling { Secret }
+import ./spec/secrets { Secret }
 
 pub type Finder { pub readonly exact: Search, loose: LooseSearch? }
   claim @exact.is_ready()

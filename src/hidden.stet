@@ -7,8 +7,8 @@ import ./breadth { Breadth }
 import ./handling { Handling }
 import ./masks { split_for_front_mask, split_for_mask }
 import ./parts { Member, Part, is_content_of, member_part, stands_for }
-import ./places { Place }
-import ./secrets { HiddenText, Job, hides, is_hidden_by, is_withheld }
+import ./spec/places { Place }
+import ./spec/secrets { HiddenText, Job, hides, is_hidden_by, is_withheld }
 
 // Text is removed if it's dropped, replaced or withheld.
 pub type Hiding = masked | removed

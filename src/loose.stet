@@ -4,11 +4,11 @@ part proofs/loose
 
 import ./search { Search }
 import ./span { Span, add_span, are_within, merged }
-import ./spelling { Secret }
-import ./wording { Token, has_phrase, is_piece, is_whole, length, tokens }
 import ./words {
   has_long_words, is_long_word, is_sound, outline_holds_phrase, outline_of, token_bytes,
 }
+import ./spec/phrases { Token, has_phrase, is_piece, is_whole, length, tokens }
+import ./spec/secrets { Secret }
 
 const min_run_size = 7
 

@@ -4,12 +4,12 @@ part proofs/numbering
 
 import json { Tree }
 import ./audience { Audience }
-import ./copies { is_key_copy, is_treated }
 import ./parts { Entry, Part }
 import ./rewrites { Rewrite, rewrite }
 import ./scrubber { Scrubber }
-import ./secrets { Job }
 import ./treatment { Treatment }
+import ./spec/copy_rules { is_key_copy, is_treated }
+import ./spec/secrets { Job }
 
 // Ordinary hidden text, such as an id or a PIN, can't spell subscripts.
 pub type Digits = usual | subscripts

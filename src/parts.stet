@@ -9,9 +9,9 @@ import json { Tree }
 import ./audience { Audience }
 import ./breadth { Breadth }
 import ./handling { Handling }
-import ./places { Place }
 import ./schema { Field, Name, Schema, is_filed_by_name }
 import ./treatment { Treatment }
+import ./spec/places { Place }
 
 // A part's treatment is never less strict than that of the part around it, nor its search narrower.
 internal data Part { handling: Handling, content: Content }

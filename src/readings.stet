@@ -1,7 +1,6 @@
 // Takes a search through each reading of a text, and traces what it finds back to the written text.
-import ./escapes
+import ./escapes { Escaping }
 import ./span { Span, merged }
-import ./spelling { Escaping, read_as, read_position }
 
 // A text as it's written, or with one kind of escape undone.
 pub data Reading { written: [u8], escaping: Escaping?, text: [u8] }

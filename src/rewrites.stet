@@ -1,11 +1,11 @@
 // Makes the new text for a text, a number or a key, apart from reporting it. All the text in the
 // copy goes through here, since even a mask or a replacement can have an echo.
-import ./copies { is_text, is_treated }
 import ./masks { Masked }
 import ./report { Change }
 import ./scrubber { Scrubber }
-import ./secrets { Job }
 import ./treatment { Treatment }
+import ./spec/copy_rules { is_text, is_treated }
+import ./spec/secrets { Job }
 
 // `change` is none for a text that's kept, and only loses its echoes.
 internal data Rewrite { text: Text, change: Change?, had_echo: Bool }

@@ -7,7 +7,7 @@
 part search_subset, proofs/search, proofs/search_words
 
 import ./span { Span, add_span, are_within }
-import ./spelling { lies_over }
+import ./spec/spelling { lies_over }
 
 const root: u32 = 0
 

@@ -7,7 +7,7 @@ part proofs/words
 
 import unicode
 import ./span { Span, are_within }
-import ./wording { Token, first_word, has_phrase, length, tokens }
+import ./spec/phrases { Token, first_word, has_phrase, length, tokens }
 
 // An outline relies on no letter folding to a bracket or a digit.
 type Folded = Char where it >= 'A'
@@ -116,7 +116,7 @@ fn read_first(text: [u8], edit out: Outline) -> Size {
 
 // A combining mark that continues a word counts as a letter.
 fn first_letter(text: [u8], in_word: Bool) -> (Char, Size)? {
-  claim match wording.first_letter(text, in_word) {
+  claim match phrases.first_letter(text, in_word) {
     some(letter) => result is some((char, size)) and char == letter and size == utf8_width(text[0])
     none => result is none
   }

@@ -71,7 +71,7 @@ proof fn match_is_a_phrase(all: [Token], phrase: [Token], at: Int) {
     same_start(all, phrase)
     prove all[0..phrase.size] == phrase
   } else {
-    if all[0] is :word(letters) { letters_are_not_marks(letters) }
+    if all[0] is :word(letters) { letters_are_not_brackets_or_digits(letters) }
     prove at >= token_bytes(all[0]).size
     match_is_a_phrase(all[1..], phrase, at - token_bytes(all[0]).size)
     phrase_is_in_longer(all, phrase)
@@ -83,7 +83,7 @@ proof fn phrase_is_in_longer(all: [Token], phrase: [Token]) {
   claim has_phrase(all, phrase)
 }
 
-proof fn letters_are_not_marks(letters: [Char]) {
+proof fn letters_are_not_brackets_or_digits(letters: [Char]) {
   require every letter in letters { letter >= 'A' }
   claim every byte in letter_bytes(letters) { byte >= 'A' }
 }

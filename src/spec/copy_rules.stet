@@ -1,11 +1,11 @@
 // Defines, for the claims, what the copy of a document has to be. Like places.stet, it speaks only
 // of documents, schemas and audiences, and none of it runs.
 import json { Tree }
-import ./masks { split_for_front_mask, split_for_mask }
-import ./numbering { suffix }
+import ../masks { split_for_front_mask, split_for_mask }
+import ../numbering { suffix }
+import ../treatment { Treatment }
 import ./places { Place }
 import ./secrets { Job }
-import ./treatment { Treatment }
 
 // The copy of a value that can't just be missing: a whole document, a tuple's item or a case's
 // value.

@@ -1,17 +1,16 @@
 // Defines the harms that the claims rule out, without the rules in places.stet, secrets.stet and
-// copies.stet. If one of those is loosened by mistake, a proof about these should fail.
+// copy_rules.stet. If one of those is loosened by mistake, a proof about these should fail.
 
 part proofs/harms
 
 import json { Tree }
-import ./audience { Audience }
-import ./breadth { Breadth }
-import ./copies { are_items, are_members, is_copy_or_null, is_open, treated }
+import ../audience { Audience }
+import ../breadth { Breadth }
+import ../schema { Field, Schema, has_label }
+import ../treatment { Treatment, is_as_strict }
+import ./copy_rules { are_items, are_members, is_copy_or_null, is_open, treated }
 import ./places { Place }
-import ./schema { Field, Schema, has_label }
-import ./secrets { HiddenText, Job, hides, holds, is_searched_for, is_withheld }
-import ./spelling { Secret, spells }
-import ./treatment { Treatment, is_as_strict }
+import ./secrets { HiddenText, Job, Secret, hides, holds, is_searched_for, is_withheld, spells }
 
 // Whether the secret can be read in a text, a number or a key of the tree, at any depth and in any
 // reading. The names that the schema gives to fields are exempt.

@@ -1,10 +1,10 @@
 // Defines, for the claims, how a schema and an audience apply to each value of a document. None of
 // this runs, and it's written apart from the code that it judges.
 import json { Tree }
-import ./audience { Audience }
-import ./breadth { Breadth }
-import ./schema { Field, Schema, has_label_inside }
-import ./treatment { Treatment }
+import ../audience { Audience }
+import ../breadth { Breadth }
+import ../schema { Field, Schema, has_label_inside }
+import ../treatment { Treatment }
 
 // Where a value stands: what describes it, who reads it, and how what's around it is treated
 // and searched for.

@@ -1,35 +1,6 @@
-// Defines, for the claims, what can be read in a text. None of this runs, and it's written apart
-// from the code that it judges.
-import ./wording { Token, has_phrase, tokens }
-
-// The ways in which a text may be escaped.
-pub type Escaping = json | url | form
-
-// Something to look for: a text, or some words and digits in any letter case and with any gaps.
-pub spec type Secret = exact(Text) | loose(List<Token>)
-
-pub spec fn Secret.is_in(self, reading: [u8]) -> Bool {
-  match self {
-    :exact(text) => reading.contains(text)
-    :loose(phrase) => has_phrase(tokens(reading), phrase)
-  }
-}
-
-pub spec fn Secret.is_empty(self) -> Bool {
-  match self {
-    :exact(text) => text.is_empty()
-    :loose(phrase) => phrase.is_empty()
-  }
-}
-
-// Whether the secret can be read in the text, as it's written or with one kind of escape undone.
-pub spec fn spells(text: [u8], secret: Secret) -> Bool {
-  opaque
-
-  claim if result and text.is_empty() { secret.is_empty() }
-
-  secret.is_in(text) or any escaping: Escaping { secret.is_in(read_as(escaping, text)) }
-}
+// Defines, for the claims, how a text reads with its escapes undone, and what a mask's edge cuts
+// through. None of this runs, and it's written apart from the code that it judges.
+import ../escapes { Escaping }
 
 // Reads the text from left to right, once. What doesn't start an escape reads as itself.
 pub spec fn read_as(escaping: Escaping, text: [u8]) -> [u8] {

@@ -1,4 +1,4 @@
-// Defines, for the claims, a text's words and digits, and what stands for a hidden text.
+// Defines, for the claims, a text's words and digits, and the phrases that stand for a hidden text.
 // None of this runs, and it's written apart from the code that it judges.
 import unicode
 
@@ -56,14 +56,6 @@ pub spec fn length(phrase: [Token]) -> Int {
 pub spec fn has_phrase(all: [Token], phrase: [Token]) -> Bool {
   opaque
   any at in 0..=all.size - phrase.size { all[at..at + phrase.size] == phrase }
-}
-
-// The needle is the hidden text, with or without the white space at its ends, and is long enough to
-// be searched for.
-pub spec fn is_exact(needle: Str, hidden: Str, min_length: Int) -> Bool {
-  (needle == hidden or needle == unicode.trim(hidden))
-    and not needle.is_empty()
-    and needle.char_count() >= min_length
 }
 
 // The phrase is all of the hidden text, and is long enough to be searched for.

@@ -1,15 +1,51 @@
-// Defines, for the claims, which text is hidden. Like places.stet, it speaks only of documents,
-// schemas and audiences, and none of it runs.
+// Defines, for the claims, which text is hidden, and which secrets that forbids. Like places.stet,
+// it speaks only of documents, schemas and audiences, and none of it runs.
 import json { Tree }
-import ./audience { Audience }
-import ./breadth { Breadth }
-import ./hidden { Hiding }
-import ./masks { split_for_front_mask, split_for_mask }
+import unicode
+import ../audience { Audience }
+import ../breadth { Breadth }
+import ../escapes { Escaping }
+import ../hidden { Hiding }
+import ../masks { split_for_front_mask, split_for_mask }
+import ../schema { Schema }
+import ../treatment { Treatment }
+import ./phrases { Token, has_phrase, is_piece, is_whole, tokens }
 import ./places { Place }
-import ./schema { Schema }
-import ./spelling { Secret, is_cut, spells }
-import ./treatment { Treatment }
-import ./wording { is_exact, is_piece, is_whole }
+import ./spelling { is_cut, read_as }
+
+// Something to look for: a text, or some words and digits in any letter case and with any gaps.
+pub spec type Secret = exact(Text) | loose(List<Token>)
+
+pub spec fn Secret.is_in(self, reading: [u8]) -> Bool {
+  match self {
+    :exact(text) => reading.contains(text)
+    :loose(phrase) => has_phrase(tokens(reading), phrase)
+  }
+}
+
+pub spec fn Secret.is_empty(self) -> Bool {
+  match self {
+    :exact(text) => text.is_empty()
+    :loose(phrase) => phrase.is_empty()
+  }
+}
+
+// Whether the secret can be read in the text, as it's written or with one kind of escape undone.
+pub spec fn spells(text: [u8], secret: Secret) -> Bool {
+  opaque
+
+  claim if result and text.is_empty() { secret.is_empty() }
+
+  secret.is_in(text) or any escaping: Escaping { secret.is_in(read_as(escaping, text)) }
+}
+
+// The needle is the hidden text, with or without the white space at its ends, and is long enough to
+// be searched for.
+pub spec fn is_exact(needle: Str, hidden: Str, min_length: Int) -> Bool {
+  (needle == hidden or needle == unicode.trim(hidden))
+    and not needle.is_empty()
+    and needle.char_count() >= min_length
+}
 
 // A text that's hidden in one place. The same text may be hidden elsewhere too, in another way.
 pub spec data HiddenText { text: Text, hiding: Hiding, breadth: Breadth }
