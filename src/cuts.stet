@@ -10,16 +10,16 @@ pub type CutSearch { subset: Subset }
 
 // Returns none if no mask could cut through an echo of these needles, which is often so, since an
 // echo that's cut is shorter than the masked text.
-pub fn CutSearch.of(exact: Search, needles: [Str], longest_masked: Size) -> CutSearch? {
+pub fn CutSearch.of(exact: Search, take needles: List<Str>, longest_masked: Size) -> CutSearch? {
   proved require exact.is_ready()
   claim if result is some(cuts) {
     cuts.is_for(exact) and every needle: Text {
-      if cuts.looks_for(needle) { needles.has(needle) }
+      if cuts.looks_for(needle) { (old needles).has(needle) }
     }
   }
 
-  short = needles.filter(needle => needle.size < longest_masked)
-  if short.is_empty() { none } else { CutSearch { subset: exact.subset(short) } }
+  needles.retain(needle => needle.size < longest_masked)
+  if needles.is_empty() { none } else { CutSearch { subset: exact.subset(needles) } }
 }
 
 // Returns the stretch of the masked text that shows part of an echo which its edge cuts through, in

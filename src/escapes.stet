@@ -57,6 +57,7 @@ pub fn unescaped_position(text: [u8], escaping: Escaping, position: Size) -> Siz
   claim result == read_position(escaping, text, position)
 
   var out = List<u8>(), at = 0
+  out.reserve(position + 1)
   loop {
     invariant 0 <= at <= position
       and out.size + read_position(escaping, text[at..], position - at)

@@ -40,7 +40,9 @@ internal fn key_of(part: Part, scrubber: Scrubber) -> Key {
 internal fn numbered(new: Rewrite, position: Size, digits: Digits, scrubber: Scrubber) -> Text {
   claim is_name_for(result, new, position, digits, scrubber)
 
-  name = new.text + suffix(position, digits)
+  // This copies the text once, where `+` would copy it and then grow it.
+  var name = suffix(position, digits)
+  name.insert(0, new.text)
   if scrubber.is_clean(name) { name } else { new.text }
 }
 

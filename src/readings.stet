@@ -23,7 +23,9 @@ pub inline fn spans_in(written: [u8], find: fn(Reading) -> List<Span>) -> List<S
     if not escapes.is_worth_reading(written, escaping) { continue }
 
     found = find(Reading { written, escaping, text: escapes.unescaped(written, escaping) })
-    spans = merged(spans, escapes.traced_back(written, escaping, found))
+    if not found.is_empty() {
+      spans = merged(spans, escapes.traced_back(written, escaping, found))
+    }
   }
 
   spans
