@@ -71,3 +71,9 @@ test for_support {
   "ann-leeson, Ms LEESON"          => "[redacted], Ms [redacted]"
   "annleeson, Léeson, 我是leeson"  => "annleeson, Léeson, 我是leeson"
 }
+
+test "a dropped card's first twelve digits stay in a note, unless it's listed by pieces" {
+  expect note_beside(["4111222233334444"], "411122223333", each(:unlisted, :loosely))
+    == "411122223333"
+  expect note_beside(["4111222233334444"], "411122223333", :by_pieces) == "[redacted]"
+}
