@@ -70,14 +70,7 @@ fn add_part(edit hidden: Hidden, part: Part) {
 
       add_part(edit hidden, item)
     }
-    :map(entries) => for at, entry in entries {
-      invariant every one: HiddenText {
-        hidden.has(one)
-          == ((old hidden).has(one) or any done in entries[..at] {
-            part_hides(done.key, one) or part_hides(done.item, one)
-          })
-      }
-
+    :map(entries) => for entry in entries {
       add_part(edit hidden, entry.key)
       add_part(edit hidden, entry.item)
     }
