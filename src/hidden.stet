@@ -21,6 +21,7 @@ pub type Hidden {
   // These are also looked for across a mask's edge, if they're shorter than some masked text.
   pub readonly removed: List<Str> = [],
   pub readonly longest_masked: Size = 0,
+  // The claims say how the lists follow from this, which isn't built.
   all: ProofOnly<List<HiddenText>> = proof_only([]),
 }
   claim are_searched_for(@exact, :exact, @all) and are_searched_for(@loose, :loose, @all)

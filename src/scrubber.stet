@@ -81,20 +81,22 @@ pub fn Scrubber.scrub(self, text: Str) -> Text? {
 
 // The same for a masked text, where what shows of an echo that the mask cuts through counts too.
 pub fn Scrubber.scrub_masked(self, masked: Masked) -> Text? {
-  claim if result is none { @allows(masked.text) }
-  claim if result is some(scrubbed) {
-    @is_fit_to_show(scrubbed)
-      and (not @allows(masked.text) or any needle: Text {
-        @finds_cut(needle) and is_cut(masked.original, masked.cut, needle)
-      })
-  }
+  claim (result is none) == (@allows(masked.text) and @cut_part(masked) is none)
+  claim if result is some(scrubbed) { @is_fit_to_show(scrubbed) }
 
   var echoes = @echoes_in(masked.text)
-  if @cuts is some(cuts) and cuts.shown_part(@finder.exact, masked) is some(part) {
-    echoes = merged(echoes, [part])
+  if @cut_part(masked) is some(part) { echoes = merged(echoes, [part]) }
+  if echoes.is_empty() { none } else { @without(masked.text, echoes) }
+}
+
+fn Scrubber.cut_part(self, masked: Masked) -> Span? {
+  claim if result is not none {
+    any needle: Text {
+      @finds_cut(needle) and is_cut(masked.original, masked.cut, needle)
+    }
   }
 
-  if echoes.is_empty() { none } else { @without(masked.text, echoes) }
+  (try @cuts).shown_part(@finder.exact, masked)
 }
 
 // Returns the text without these echoes, or any new ones that their markers make.
