@@ -22,10 +22,13 @@ pub inline fn spans_in(written: [u8], find: fn(Reading) -> List<Span>) -> List<S
   for escaping in Escaping.all {
     if not escapes.is_worth_reading(written, escaping) { continue }
 
-    found = find(Reading { written, escaping, text: escapes.unescaped(written, escaping) })
-    if not found.is_empty() {
-      spans = merged(spans, escapes.traced_back(written, escaping, found))
-    }
+    found = escapes.traced_back(written, escaping, find(Reading {
+      written,
+      escaping,
+      text: escapes.unescaped(written, escaping),
+    }))
+
+    if not found.is_empty() { spans = merged(spans, found) }
   }
 
   spans
